@@ -1,0 +1,14 @@
+import ./building { Space }
+import ./plan { Plan, Tray, tray_at }
+import ./recipes { Recipe }
+
+pub fn tray(recipe: Recipe, space: Space, start: Int, end: Int) -> Tray {
+  tray_at(recipe, space, start, end) else panic("the tray isn't within the day")
+}
+
+// Leaves out any tray that an earlier one is in the way of.
+pub fn plan_of(trays: [Tray]) -> Plan {
+  var made = Plan()
+  for next in trays { _ = made.add(next) }
+  made
+}

@@ -1,0 +1,107 @@
+// A plan says which trays go where and when, and when the door is propped open.
+import json { Json }
+import ./building { Building, Space }
+import ./calendar { Time }
+import ./ingredients { Ingredient }
+import ./recipes { Recipe }
+
+// A tray goes in at `start`, and comes out at `end`, when another can take its place.
+pub data Tray { recipe: Recipe, space: Space, start: Time, end: Time } where start < end
+
+// Returns none unless the tray would spend some time in the oven, all of it between dawn and dusk.
+pub fn tray_at(recipe: Recipe, space: Space, start: Int, end: Int) -> Tray? {
+  if start >= end { return none }
+  Tray { recipe, space, start: try Time.of(start), end: try Time.of(end) }
+}
+
+pub fn Tray.is_inside(self, time: Int) -> Bool { @start <= time < @end }
+
+pub fn are_apart(a: Tray, b: Tray) -> Bool {
+  a.space != b.space or a.end <= b.start or b.end <= a.start
+}
+
+pub type Plan { pub readonly trays: List<Tray>, pub readonly propped: List<Time> }
+  // allow(slow-guard): A day has room for only a few hundred trays.
+  claim every i, a in @trays {
+    every j, b in @trays { i == j or are_apart(a, b) }
+  }
+
+pub Plan is Json
+
+pub fn Plan.new() -> Plan { Plan { trays: [], propped: [] } }
+
+// Returns false if another tray is in the way.
+pub fn Plan.add(edit self, tray: Tray) -> Bool {
+  claim result == every other in old @trays { are_apart(other, tray) }
+  claim if result { @trays == old @trays + [tray] } else { identical(self, old self) }
+
+  if not @trays.all(other => are_apart(other, tray)) { return false }
+  @trays.push(tray)
+  true
+}
+
+// Puts `tray` in place of the one at `index`. Returns false if another tray is in the way.
+pub fn Plan.move(edit self, index: Size, tray: Tray) -> Bool {
+  require index < @trays.size
+  claim @trays.size == old @trays.size
+  claim if result { @trays[index] == tray } else { identical(self, old self) }
+  claim every i, other in old @trays { i == index or @trays[i] == other }
+
+  for i, other in @trays {
+    if i != index and not are_apart(other, tray) { return false }
+  }
+
+  @trays[index] = tray
+  true
+}
+
+pub fn Plan.remove(edit self, index: Size) {
+  require index < @trays.size
+
+  _ = @trays.remove(index)
+}
+
+// Props the door open for the quarter that begins at `time`, or shuts it again.
+pub fn Plan.toggle_door(edit self, time: Time) {
+  if @propped.has(time) { @propped.retain(other => other != time) } else { @propped.push(time) }
+}
+
+// All the trays that go in or come out at one time share a single opening of the door. The loft has
+// a ladder of its own.
+pub fn Plan.opens_door(self, time: Int) -> Bool {
+  @trays.any(tray => not tray.space.is_in_loft and (tray.start == time or tray.end == time))
+}
+
+pub fn Plan.needs(self, ingredient: Ingredient) -> Int {
+  @trays.sum(tray => tray.recipe.measures(ingredient))
+}
+
+pub fn Plan.fits(self, building: Building) -> Bool { @trays.all(tray => building.has(tray.space)) }
+
+// At no moment are there more trays inside than the building has spaces.
+pub proof fn trays_never_exceed_spaces(plan: Plan, building: Building, time: Int) {
+  require plan.fits(building)
+  claim plan.trays.count(tray => tray.is_inside(time)) <= 2 + building.shelves + building.loft
+
+  one_tray_to_a_space(plan.trays, time)
+}
+
+spec fn taken(trays: [Tray], space: Space, time: Int) -> Int {
+  if trays.any(tray => tray.space == space and tray.is_inside(time)) { 1 } else { 0 }
+}
+
+proof fn one_tray_to_a_space(trays: [Tray], time: Int) {
+  require every i, a in trays {
+    every j, b in trays { i == j or are_apart(a, b) }
+  }
+
+  claim trays.count(tray => tray.is_inside(time))
+    <= taken(trays, :rafters, time)
+      + taken(trays, :loft, time)
+      + taken(trays, :top, time)
+      + taken(trays, :middle, time)
+      + taken(trays, :low, time)
+      + taken(trays, :hearth, time)
+
+  if trays.size > 0 { one_tray_to_a_space(trays[..trays.size - 1], time) }
+}
