@@ -1,11 +1,4 @@
-import ./helpers { plan_of, tray }
-
-const first_oven = Oven {
-  building: Building {},
-  age: :hatchling,
-  meal: Meal { fuel: :oak, bundles: 4 },
-  season: :spring,
-}
+import ./helpers { first_oven, plan_of, tray }
 
 test "a shut oven loses 4% of its warmth in each quarter" {
   curve = first_oven.curve(Plan())

@@ -1,6 +1,15 @@
-import ./building { Space }
+import ./building { Building, Space }
+import ./heat { Oven }
 import ./plan { Plan, Tray, tray_at }
 import ./recipes { Recipe }
+import ./salamander { Meal }
+
+pub const first_oven = Oven {
+  building: Building {},
+  age: :hatchling,
+  meal: Meal { fuel: :oak, bundles: 4 },
+  season: :spring,
+}
 
 pub fn tray(recipe: Recipe, space: Space, start: Int, end: Int) -> Tray {
   tray_at(recipe, space, start, end) else panic("the tray isn't within the day")

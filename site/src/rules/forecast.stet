@@ -1,0 +1,70 @@
+// Works out a whole day's baking and selling. The preview shows this, and the bake pays by it.
+import ./heat { Curve, Oven }
+import ./judging { Verdict, judge }
+import ./market { Order, demand, order_for, surplus_percent }
+import ./plan { Plan, Tray }
+
+pub data Sale { tray: Tray, verdict: Verdict, is_surplus: Bool, coins: Size }
+
+// `sales` has an item for each of the plan's trays, in the same order. `delivered` counts the trays
+// that suit the day's order.
+pub data Forecast { curve: Curve, sales: List<Sale>, delivered: Int, tip: Size }
+
+pub fn Forecast.takings(self) -> Int { @sales.sum(sale => sale.coins) + @tip }
+
+pub fn forecast(oven: Oven, plan: Plan) -> Forecast {
+  claim result.curve == oven.curve(plan)
+  claim result.sales.size == plan.trays.size
+  claim every i, tray in plan.trays {
+    result.sales[i].tray == tray
+      and result.sales[i].verdict == judge(tray.recipe, result.curve.felt_by(tray))
+  }
+
+  claim every sale in result.sales {
+    sale.coins <= sale.tray.recipe.price and (sale.coins == 0) == (sale.verdict.grade() == :ruined)
+  }
+
+  curve = oven.curve(plan)
+  verdicts = plan.trays.map(tray => judge(tray.recipe, curve.felt_by(tray)))
+  sales = List.filled_by(plan.trays.size, i => {
+    tray = plan.trays[i]
+    sell(
+      tray,
+      verdicts[i],
+      sold_before(plan.trays, verdicts, i) >= demand(tray.recipe, oven.season),
+    )
+  })
+
+  order = order_for(oven.age, oven.season)
+  delivered = sales.count(sale => suits(sale, order))
+  Forecast { curve, sales, delivered, tip: if delivered >= order.trays { order.tip } else { 0 } }
+}
+
+// Counts the trays of the same recipe that reach the counter first. Ruined ones never get there.
+fn sold_before(trays: [Tray], verdicts: [Verdict], index: Int) -> Int {
+  var count = 0
+  for i, other in trays {
+    is_earlier = (other.end, i) < (trays[index].end, index)
+    if is_earlier and other.recipe == trays[index].recipe and verdicts[i].grade() != :ruined {
+      count += 1
+    }
+  }
+
+  count
+}
+
+fn sell(tray: Tray, verdict: Verdict, is_surplus: Bool) -> Sale {
+  percent = if is_surplus { surplus_percent } else { 100 }
+  Sale {
+    tray,
+    verdict,
+    is_surplus,
+    coins: tray.recipe.price * verdict.grade().pay * percent / 10_000,
+  }
+}
+
+fn suits(sale: Sale, order: Order) -> Bool {
+  sale.tray.recipe == order.recipe
+    and sale.tray.end <= order.due
+    and sale.verdict.grade() == :perfect
+}

@@ -1,0 +1,38 @@
+import ./building { Building, Space }
+import ./helpers { first_oven, plan_of, tray }
+
+test "earlier trays steal the heat that a later one needed" {
+  flatbread = tray(:flatbread, :hearth, 3, 5)
+  alone = forecast(first_oven, plan_of([flatbread]))
+  expect alone.sales[0].coins == 11
+
+  thieves = [0, 1, 2].map(start => tray(:custards, :low, start, start + 1))
+  robbed = forecast(first_oven, plan_of([flatbread] + thieves))
+  expect robbed.sales[0].verdict.flaw() == :chilled
+  expect robbed.takings() == 4
+}
+
+test "the miller tips for two perfect trays of loaves, and not for one" {
+  loaves = [tray(:loaves, :hearth, 8, 12), tray(:loaves, :low, 8, 12)]
+  expect forecast(first_oven, plan_of(loaves)).takings() == 19 + 19 + 15
+  expect forecast(first_oven, plan_of(loaves[..1])).takings() == 19
+}
+
+test "an order isn't filled by trays that are late or less than perfect" {
+  (start, takings) = each((9, 19 + 19), (6, 14 + 14))
+  loaves = [tray(:loaves, :hearth, start, start + 4), tray(:loaves, :low, start, start + 4)]
+  expect forecast(first_oven, plan_of(loaves)).takings() == takings
+}
+
+test "the last tray out is the surplus one, and a ruined tray uses up no demand" {
+  oven = Oven { ..first_oven, building: Building { shelves: 1 } }
+  trays = [
+    tray(:loaves, :middle, 7, 11), tray(:loaves, :hearth, 0, 1), tray(:loaves, :hearth, 6, 10),
+    tray(:loaves, :low, 6, 10),
+  ]
+  sales = forecast(oven, plan_of(trays)).sales
+  expect sales.map(sale => sale.is_surplus) == [true, false, false, false]
+}
+
+expect sell(tray(:loaves, :low, 0, 4), Verdict { baked: 100, too_hot: 0, too_cool: 0 }, true).coins
+  == 5
