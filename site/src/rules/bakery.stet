@@ -1,0 +1,171 @@
+// The whole game. Each day has a morning, for planning and buying, and an evening after the bake.
+import json { Json }
+import ./building { Building, Part }
+import ./calendar { Season, season_of, year_of }
+import ./forecast { Forecast, forecast }
+import ./heat { Oven }
+import ./ingredients { Ingredient, measures_in_sack }
+import ./pantry { Pantry }
+import ./plan { Plan }
+import ./recipes { Recipe, first_recipes }
+import ./salamander { Age, Meal }
+
+// A line in the ledger. `costs` is what was paid for fuel and groceries when the oven was lit.
+pub data Entry { day: Size, takings: Size, costs: Size }
+
+pub table Refusal | reason: Str {
+  already_baked   | "Today's baking is already done."
+  too_poor        | "There isn't enough in the purse."
+  not_available   | "The bakery can't do that."
+}
+
+pub type Bakery {
+  pub readonly day: Size = 0,
+  pub readonly is_baked: Bool = false,
+  pub readonly coins: Size = 70,
+  pub readonly age: Age = :hatchling,
+  pub readonly meal: Meal = Meal { fuel: :oak, bundles: 4 },
+  pub readonly building: Building = Building {},
+  pub readonly recipes: List<Recipe> = first_recipes,
+  pub readonly pantry: Pantry = Pantry(),
+  pub readonly plan: Plan = Plan(),
+  pub readonly ledger: List<Entry> = [],
+  pub readonly is_legend: Bool = false,
+}
+  claim @plan.fits(@building)
+  claim @meal.bundles <= @age.appetite
+
+pub Bakery is Json
+
+pub fn Bakery.new() -> Bakery {
+  var pantry = Pantry()
+  pantry.add(:flour, measures_in_sack)
+  Bakery { pantry }
+}
+
+pub fn Bakery.season(self) -> Season { season_of(@day) }
+
+pub fn Bakery.oven(self) -> Oven {
+  Oven { building: @building, age: @age, meal: @meal, season: @season() }
+}
+
+pub fn Bakery.preview(self) -> Forecast { forecast(@oven(), @plan) }
+
+pub fn Bakery.costs(self) -> Int {
+  @meal.cost(@season()) + @pantry.grocery_bill(@plan, @season())
+}
+
+// Pays for the fuel and the groceries, bakes the plan and sells what comes out.
+pub fn Bakery.bake(edit self) {
+  claim succeeds == (not old @is_baked and old @costs() <= old @coins)
+  claim if fails { identical(self, old self) } else { @is_baked and @day == old @day }
+
+  // The evening's results are the morning's preview, and so is the pay.
+  claim @oven() == old @oven() and identical(@plan, old @plan)
+  claim if succeeds {
+    @coins == old @coins - old @costs() + old @preview().takings()
+  }
+
+  // Every tray's ingredients go, whatever becomes of it.
+  claim if succeeds {
+    every item: Ingredient {
+      @pantry.stock(item)
+        == max(old @pantry.stock(item) - @plan.trays.sum(tray => tray.recipe.measures(item)), 0)
+    }
+  }
+
+  entry = Entry { day: @day, takings: @preview().takings(), costs: @costs() }
+  @pay(entry.costs)
+  @pantry.supply(@plan)
+  @coins += entry.takings
+  @ledger.push(entry)
+  @is_baked = true
+}
+
+pub fn Bakery.year_takings(self) -> Int {
+  @ledger.sum(entry => if year_of(entry.day) == year_of(@day) { entry.takings } else { 0 })
+}
+
+pub fn Bakery.ends_good_year(self) -> Bool {
+  @is_baked and @season() == :winter and @year_takings() >= @age.goal
+}
+
+// Goes on to the next morning, and keeps the plan. It does nothing until today's bake is done.
+pub fn Bakery.sleep(edit self) {
+  claim if old @is_baked {
+    @day == old @day + 1 and not @is_baked
+  } else {
+    identical(self, old self)
+  }
+
+  claim @age == if old @ends_good_year() { (old @age).next() else old @age } else { old @age }
+  claim identical(@pantry, old @pantry)
+
+  // Nobody wakes up too poor to light the oven.
+  claim if old @is_baked {
+    @coins >= Meal { fuel: :oak, bundles: @age.appetite }.cost(@season()) + 20
+  }
+
+  if not @is_baked { return }
+  if @ends_good_year() { @grow() }
+  @coins = max(@coins, @least_purse())
+  @day += 1
+  @is_baked = false
+}
+
+// Overnight, the neighbors make a smaller purse up to this.
+pub fn Bakery.least_purse(self) -> Int { 10 * @age.appetite }
+
+fn Bakery.grow(edit self) {
+  if @age.next() is some(grown) {
+    @age = grown
+    @meal = Meal { ..@meal, bundles: grown.appetite }
+  } else {
+    @is_legend = true
+  }
+}
+
+pub fn Bakery.set_plan(edit self, plan: Plan) {
+  claim identical(self, Bakery { ..old self, plan: @plan })
+
+  @check_is_morning()
+  if not plan.fits(@building) or plan.trays.any(tray => not @recipes.has(tray.recipe)) {
+    fail Refusal.not_available
+  }
+
+  @plan = plan
+}
+
+pub fn Bakery.set_meal(edit self, meal: Meal) {
+  @check_is_morning()
+  if meal.bundles > @age.appetite { fail Refusal.not_available }
+  @meal = meal
+}
+
+pub fn Bakery.buy_sack(edit self, ingredient: Ingredient) {
+  @pay(ingredient.sack_price(@season()))
+  @pantry.add(ingredient, measures_in_sack)
+}
+
+pub fn Bakery.learn(edit self, recipe: Recipe) {
+  if @recipes.has(recipe) { fail Refusal.not_available }
+  @pay(recipe.fee)
+  @recipes.push(recipe)
+}
+
+pub fn Bakery.improve(edit self, part: Part) {
+  stage = @building.next_stage(part) else fail Refusal.not_available
+  improved = @building.improved(part) else fail Refusal.not_available
+  @pay(stage.price)
+  @building = improved
+}
+
+fn Bakery.pay(edit self, price: Int) {
+  @check_is_morning()
+  if price > @coins { fail Refusal.too_poor }
+  @coins -= price
+}
+
+fn Bakery.check_is_morning(self) {
+  if @is_baked { fail Refusal.already_baked }
+}
