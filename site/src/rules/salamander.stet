@@ -4,11 +4,11 @@ import ./calendar { Season }
 // `appetite` is how many bundles fill the salamander, and `blaze` is how hot the bricks get once
 // it's full of oak. Asleep, it still keeps them at `glow` degrees, so the oven never gets cooler.
 pub table Age | label: Str    | appetite: Int | blaze: Int | glow: Int | goal: Int {
-  hatchling   | "Hatchling"   | 4             | 330        | 30        | 560
-  kindler     | "Kindler"     | 6             | 390        | 55        | 1100
-  hearthling  | "Hearthling"  | 9             | 450        | 100       | 2000
-  firedrake   | "Firedrake"   | 13            | 510        | 130       | 3300
-  old_inferno | "Old Inferno" | 18            | 570        | 165       | 5200
+  hatchling   | "Hatchling"   | 4             | 330        | 30        | 600
+  kindler     | "Kindler"     | 6             | 390        | 55        | 1450
+  hearthling  | "Hearthling"  | 9             | 450        | 100       | 2500
+  firedrake   | "Firedrake"   | 13            | 510        | 130       | 3900
+  old_inferno | "Old Inferno" | 18            | 570        | 165       | 5800
 }
 
 // `heat` is a percentage of what oak gives.
