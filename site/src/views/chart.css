@@ -1,0 +1,14 @@
+.chart { position: relative; height: clamp(190px, 28vh, 300px) }
+.plot { display: block; width: 100%; height: 100%; overflow: visible }
+.plot path, .plot polyline { fill: none; vector-effect: non-scaling-stroke; stroke-linejoin: round }
+.grid { stroke: #ffffff12 }
+.curve { stroke: #ffe2a0; stroke-width: 2.5 }
+.loft-curve { stroke: #b5e2f5; stroke-width: 1.5 }
+.glow { stroke: #ffb38a; stroke-dasharray: 2 4 }
+
+.chart > span { position: absolute; font-size: 11px; white-space: nowrap }
+.degrees { right: calc(100% + 10px); translate: 0 50%; color: var(--ash) }
+.note { left: 8px }
+.glow-note { translate: 0 100%; color: #ffd3ba }
+.loft-note { color: #e2f5fd }
+.landmark { display: flex; translate: -15% -3px; filter: drop-shadow(0 1px 2px #0009) }

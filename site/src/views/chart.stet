@@ -1,0 +1,73 @@
+// The heat curve. It's drawn in quarters and degrees and stretched to fit, so its labels are HTML.
+import ../rules/calendar { quarters_in_day }
+import ../rules/heat { Curve, Oven, in_loft }
+import ../rules/recipes { Recipe }
+import ../rules/salamander { Meal }
+import ./axis { across }
+import ./food { FoodIcon }
+
+pub view Chart(oven: Oven, curve: Curve, menu: [Recipe]) {
+  // The scale suits the hottest meal, so that changing the fuel visibly moves the curve.
+  live top = oven.age.dawn_heat(Meal { fuel: :charcoal, bundles: oven.age.appetite }) + 10
+
+  <div class="chart">
+    <svg
+      class="plot"
+      viewBox="0 {-@top} {quarters_in_day} {@top}"
+      preserveAspectRatio="none"
+      role="img"
+      aria-label="The oven cools from {curve.before(0)}° at dawn to {curve.before(quarters_in_day)}° at dusk"
+    >
+      <linearGradient id="heat" gradientUnits="userSpaceOnUse" x1="0" x2="0" y1="0" y2="480">
+        <stop offset="0" stop-color="#5c1f24" stop-opacity="0.4"/>
+        <stop offset="0.35" stop-color="#b5341b" stop-opacity="0.75"/>
+        <stop offset="0.65" stop-color="#f5821f" stop-opacity="0.9"/>
+        <stop offset="1" stop-color="#ffd56b"/>
+      </linearGradient>
+      <g transform="scale(1 -1)">
+        for degrees in 100..@top by 100 { <path class="grid" d="M0 {degrees}H{quarters_in_day}"/> }
+        for time in 0..=quarters_in_day by 4 { <path class="grid" d="M{time} 0V{@top}"/> }
+        <polygon fill="url(#heat)" points="0,0 {points(curve.readings)} {quarters_in_day},0"/>
+        <path class="glow" d="M0 {oven.age.glow}H{quarters_in_day}"/>
+        if oven.building.has(:loft) {
+          <polyline class="loft-curve" points={points(curve.readings.map(in_loft))}/>
+        }
+        <polyline class="curve" points={points(curve.readings)}/>
+      </g>
+    </svg>
+    <Labels oven={oven} curve={curve} top={@top}/>
+    for recipe in menu { <Landmark recipe={recipe} curve={curve} top={@top}/> }
+  </div>
+}
+
+view Labels(oven: Oven, curve: Curve, top: Int) {
+  for degrees in 100..top by 100 {
+    <span class="degrees" style.bottom="{up(degrees, top)}%">"{degrees}°"</span>
+  }
+  <span class="note glow-note" style.bottom="{up(oven.age.glow, top)}%">
+    "Its sleeping glow: never below {oven.age.glow}°"
+  </span>
+  if oven.building.has(:loft) {
+    <span class="note loft-note" style.bottom="{up(in_loft(curve.during(0)), top)}%">"Loft"</span>
+  }
+}
+
+// Marks where the curve passes the middle of a recipe's range, if it does.
+view Landmark(recipe: Recipe, curve: Curve, top: Int) {
+  step = curve.readings.find_where(degrees => degrees <= (recipe.low + recipe.high) / 2)
+    else curve.readings.size - 1
+  degrees = curve.readings[step]
+
+  if recipe.low <= degrees <= recipe.high {
+    <span class="landmark" style.left="{across(step / 2)}%" style.bottom="{up(degrees, top)}%">
+      <FoodIcon recipe={recipe} size={26}/>
+    </span>
+  }
+}
+
+fn up(degrees: Int, top: Int) -> F64 { F64(degrees) * 100.0 / F64(top) }
+
+// Each time has two readings, so an opened door shows as a sheer drop.
+fn points(readings: [Int]) -> Text {
+  List.filled_by(readings.size, step => "{step / 2},{readings[step]}").join(" ")
+}

@@ -1,0 +1,12 @@
+.masthead { display: flex; flex-wrap: wrap; align-items: center; gap: 8px 24px; margin-bottom: 12px }
+h1 { margin-right: auto; font-size: 1.8rem; font-weight: 700; letter-spacing: -0.01em }
+h1 em { color: var(--ember) }
+
+.calendar, ol { display: flex; align-items: center; gap: 10px }
+ol { gap: 0; margin: 0; padding: 3px; border-radius: 99px; background: #ebdab8; list-style: none }
+li { margin: 0; padding: 2px 10px; border-radius: 99px; color: #684d31; font-size: 13px }
+li[aria-current="date"] { background: var(--ink); color: var(--sheet) }
+
+.goal { gap: 3px; width: 200px; font-size: 13px; font-weight: 400; white-space: nowrap }
+progress { width: 100%; height: 8px; background: #e3cfa8 }
+.purse { font-size: 1.4rem }
