@@ -43,3 +43,12 @@ small { color: var(--faded-ink) }
 .recipe-custards { --food: #fbeb8f }
 .recipe-meringues { --food: #f7c1d6 }
 .recipe-dried_fruit { --food: #c2dc94 }
+
+.row-label { position: absolute; top: 50%; right: calc(100% + 12px); translate: 0 -50%; color: var(--ash); font-size: 12px; white-space: nowrap }
+
+.cards { display: grid; grid-template-columns: repeat(auto-fill, minmax(212px, 1fr)); gap: 10px; margin: 0; padding: 0; outline: none; list-style: none }
+.cards > li { display: flex; flex-direction: column; gap: 4px; margin: 0; padding: 10px }
+.cards footer { display: flex; align-items: center; justify-content: space-between; gap: 6px; margin-top: auto }
+
+[role="tablist"] { margin: 6px 0 10px; border-color: var(--rule) }
+[role="tabpanel"] { margin: 0; padding: 0 }

@@ -1,24 +1,22 @@
+import widgets/toasts
+import widgets/tooltips
 import ./state/game
-import ./views/axis { Hours }
-import ./views/chart { Chart }
 import ./views/masthead { Masthead }
+import ./views/shops { Shops }
+import ./views/timeline { Timeline }
 
 view Page() {
   <div class="game light">
     <Masthead bakery={game.bakery}/>
     <main>
-      <section class="planner" aria-label="The day’s plan">
-        <div class="timeline-scroller">
-          <div class="timeline">
-            <Chart
-              oven={game.bakery.oven()}
-              curve={game.bakery.preview().curve}
-              menu={game.bakery.recipes}
-            />
-            <Hours/>
-          </div>
-        </div>
-      </section>
+      <div class="workbench">
+        <section class="planner" aria-label="The day’s plan">
+          <Timeline/>
+        </section>
+        <Shops/>
+      </div>
     </main>
+    <toasts.ToastList/>
+    <tooltips.Tooltips/>
   </div>
 }

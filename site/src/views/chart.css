@@ -12,3 +12,16 @@
 .glow-note { translate: 0 100%; color: #ffd3ba }
 .loft-note { color: #e2f5fd }
 .landmark { display: flex; translate: -15% -3px; filter: drop-shadow(0 1px 2px #0009) }
+
+.band {
+  position: absolute;
+  inset-inline: 0;
+  padding: 0 8px;
+  border-block: 1px solid color-mix(in srgb, var(--food) 55%, transparent);
+  background: color-mix(in srgb, var(--food) 13%, transparent);
+  color: var(--food);
+  font-size: 12px;
+  text-align: right;
+  text-shadow: 0 0 3px #000;
+  transition: bottom 0.2s, height 0.2s;
+}

@@ -6,7 +6,7 @@ import ../rules/salamander { Meal }
 import ./axis { across }
 import ./food { FoodIcon }
 
-pub view Chart(oven: Oven, curve: Curve, menu: [Recipe]) {
+pub view Chart(oven: Oven, curve: Curve, menu: [Recipe], chosen: Recipe) {
   // The scale suits the hottest meal, so that changing the fuel visibly moves the curve.
   live top = oven.age.dawn_heat(Meal { fuel: :charcoal, bundles: oven.age.appetite }) + 10
 
@@ -35,8 +35,20 @@ pub view Chart(oven: Oven, curve: Curve, menu: [Recipe]) {
         <polyline class="curve" points={points(curve.readings)}/>
       </g>
     </svg>
+    <Band recipe={chosen} top={@top}/>
     <Labels oven={oven} curve={curve} top={@top}/>
     for recipe in menu { <Landmark recipe={recipe} curve={curve} top={@top}/> }
+  </div>
+}
+
+view Band(recipe: Recipe, top: Int) {
+  if recipe.low >= top { return }
+  <div
+    class="band recipe-{recipe.name}"
+    style.bottom="{up(recipe.low, top)}%"
+    style.height="{up(min(recipe.high, top) - recipe.low, top)}%"
+  >
+    "{recipe.label} {recipe.low}–{recipe.high}°"
   </div>
 }
 

@@ -1,0 +1,34 @@
+// The door's row shows what each opening costs, and lets the player prop the door open.
+import ../rules/calendar { clock, quarters_in_day }
+import ../state/planner
+import ./axis { across }
+
+pub view DoorRow() {
+  // The Tab key stops at only one of the row's buttons, and the arrow keys reach the others.
+  var tab_stop = 0
+
+  <div class="door-row" role="toolbar" aria-label="Door">
+    <span class="row-label">"Door"</span>
+    for time in 0..quarters_in_day {
+      <button
+        class="plain"
+        id="door-{time}"
+        aria-label="Prop the door open at {clock(time)}"
+        aria-pressed={planner.bakery.plan.propped.has(time)}
+        data-tip="Prop the door open at {clock(time)}, to let heat out"
+        tabindex={if time == @tab_stop { 0 } else { -1 }}
+        disabled={planner.bakery.is_baked}
+        on.focus={@tab_stop = time}
+        on.keydown.left.prevent={Window.focus("door-{max(time - 1, 0)}")}
+        on.keydown.right.prevent={Window.focus("door-{min(time + 1, quarters_in_day - 1)}")}
+        on.click={planner.toggle_door(time)}
+      ></button>
+    }
+    for time in 0..quarters_in_day {
+      stolen = planner.preview.curve.before(time) - planner.preview.curve.during(time)
+      if stolen > 0 {
+        <span class="stolen" style.left="{across(time)}%">"−{stolen}"</span>
+      }
+    }
+  </div>
+}

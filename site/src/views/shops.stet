@@ -1,0 +1,27 @@
+import widgets/tabs
+import ./recipe_book { Menu, NewRecipes }
+
+table Shop | label: Str {
+  menu     | "Menu"
+  recipes  | "New recipes"
+}
+
+pub view Shops() {
+  var open = Shop.menu
+
+  <tabs.Tabs
+    id="shops"
+    aria-label="The bakery"
+    items={Shop.all}
+    selected={@open}
+    on.select={@open = value}
+  >
+    view label(shop) { {shop.label} }
+  </tabs.Tabs>
+  <tabs.Panel id="shops">
+    match @open {
+      :menu => <Menu/>
+      :recipes => <NewRecipes/>
+    }
+  </tabs.Panel>
+}
