@@ -29,7 +29,7 @@ small { color: var(--faded-ink) }
 
 /* The chart and the shelves share one time axis, with their labels in a gutter beside it. */
 .timeline-scroller { overflow-x: auto }
-.timeline { min-width: 780px; padding: 14px 22px 10px 76px; user-select: none }
+.timeline { min-width: 780px; padding: 6px 22px 10px 76px; user-select: none }
 
 .recipe-dragon_glass { --food: #ffd75e }
 .recipe-phoenix_cake { --food: #ff9a8a }
@@ -52,3 +52,6 @@ small { color: var(--faded-ink) }
 
 [role="tablist"] { margin: 6px 0 10px; border-color: var(--rule) }
 [role="tabpanel"] { margin: 0; padding: 0 }
+
+.planner-heading { display: flex; flex-wrap: wrap; align-items: center; gap: 0 10px; padding: 8px 12px 0 18px; background: none; color: inherit }
+.planner-heading p { margin-right: auto; color: var(--ash); font-size: 13px }

@@ -1,6 +1,7 @@
 import widgets/toasts
 import widgets/tooltips
 import ./state/game
+import ./views/inspector { Inspector }
 import ./views/masthead { Masthead }
 import ./views/shops { Shops }
 import ./views/timeline { Timeline }
@@ -12,6 +13,7 @@ view Page() {
       <div class="workbench">
         <section class="planner" aria-label="The day’s plan">
           <Timeline/>
+          <Inspector/>
         </section>
         <Shops/>
       </div>

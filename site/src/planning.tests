@@ -1,4 +1,4 @@
-import test_tabs { BrowserTab, css, open_tab }
+import test_tabs { BrowserTab, becomes_true, css, open_tab }
 import ./helpers { open_saved, purse }
 
 with test_tabs
@@ -57,4 +57,86 @@ test "a recipe is paid for once, even on a double click, and joins the menu" {
   expect purse(tab) == "210"
   tab.click("Menu")
   expect tab.texts(css(".recipe-honey_buns .ingredients")) == ["1 flour, 1 honey"]
+}
+
+fn with_loaves() -> BrowserTab {
+  open_saved(
+    `{"plan": {"propped": [], "trays": [`
+      + `{"recipe": "loaves", "space": "hearth", "start": 8, "end": 12},`
+      + `{"recipe": "custards", "space": "hearth", "start": 16, "end": 21}]}}`
+  )
+}
+
+fn begin_drag(tab: BrowserTab, from: F64, to: F64, row: Int) {
+  point(tab, from, 1)
+  tab.pointer_down()
+  point(tab, to, row)
+}
+
+fn selected(tab: BrowserTab) -> Text { tab.texts(css(".judgment strong")).join("") }
+
+test "a selected tray shows the temperatures that it's judged by" {
+  tab = with_loaves()
+  tab.click("Loaves, Hearth, 8:00 to 9:00, Perfect")
+
+  // That's 30° + 300° × 0.96⁸ × (1 − 0.036 − 0.026), and then 4% less each quarter.
+  expect tab.texts(css(".readings span")) == ["232°", "224°", "217°", "209°"]
+  expect tab.texts(css(".readings b")) == ["107% baked"]
+  expect tab.texts(css(".judgment .coins")) == ["19"]
+  tab.click("Earlier")
+  expect tab.texts(css(".readings .hot")) == ["241°"]
+  expect tab.is_visible("It starts 1° too hot. Put it in later.")
+  expect tab.texts(css(".judgment .coins")) == ["14"]
+}
+
+test "a tray is dragged to another shelf and time, and one Undo puts it back" {
+  tab = with_loaves()
+  begin_drag(tab, 9.0, 14.0, 0)
+  point(tab, 10.0, 0)
+  tab.pointer_up()
+  expect tab.is_visible("Loaves, Low shelf, 8:15 to 9:15, Perfect") and tab.count(css(".tray")) == 2
+  tab.click("Undo")
+  expect tab.is_visible("Loaves, Hearth, 8:00 to 9:00, Perfect") and tab.is_disabled("Undo")
+}
+
+test "a tray's end is dragged, but not into the next tray" {
+  tab = with_loaves()
+  begin_drag(tab, 11.8, 13.8, 1)
+  point(tab, 18.8, 1)
+  tab.pointer_up()
+  tab.reload()
+  expect tab.is_visible("Loaves, Hearth, 8:00 to 9:30, Ruined")
+}
+
+test "Escape calls off a drag" {
+  tab = with_loaves()
+  begin_drag(tab, 9.0, 3.0, 1)
+  expect selected(tab) == "Loaves, 6:30–7:30"
+  tab.press("escape")
+  point(tab, 2.0, 1)
+  tab.pointer_up()
+  expect selected(tab) == "Loaves, 8:00–9:00" and tab.is_disabled("Undo")
+}
+
+test "the keys move a tray, hop it over another, stretch it and remove it" {
+  tab = with_loaves()
+  tab.focus("Loaves, Hearth, 8:00 to 9:00, Perfect")
+  for _ in 0..5 { tab.press("right") }
+  tab.press("shift+right")
+  tab.press("up")
+  expect tab.is_focused("Loaves, Low shelf, 11:15 to 12:30, Ruined")
+  tab.press("delete")
+  tab.press("delete")
+  expect tab.count(css(".tray")) == 1 and tab.count(css(".tray.recipe-custards")) == 1
+}
+
+test "Clear can be undone, but not once another tab has changed the plan" {
+  tab = with_loaves()
+  tab.click("Clear")
+  expect tab.count(css(".tray")) == 0
+  tab.click("Undo")
+  expect tab.count(css(".tray")) == 2
+  tab.click("Clear")
+  open_tab("/").click("Add Flatbread")
+  expect becomes_true(1s, () => tab.count(css(".tray")) == 1 and tab.is_disabled("Undo"))
 }

@@ -3,7 +3,10 @@ import storage
 import widgets/toasts
 import ../rules/bakery { Bakery, Refusal }
 
-live saved = storage.slot("bakery", Bakery())
+// This counts the times that another tab has changed the game.
+pub var outside_changes = 0
+
+live saved = storage.slot("bakery", Bakery(), on.outside_change: @outside_changes += 1)
 
 pub live bakery = @saved.value
 

@@ -1,9 +1,11 @@
 // What the player is doing to the plan.
+import extra/undo
 import widgets/toasts
 import ../rules/advice { find_place, timed }
+import ../rules/bakery { Bakery }
 import ../rules/building { Space }
-import ../rules/calendar { Time }
-import ../rules/plan { Plan, Tray }
+import ../rules/calendar { Time, quarters_in_day }
+import ../rules/plan { Plan, Tray, tray_at }
 import ../rules/recipes { Recipe }
 import ./game
 
@@ -13,10 +15,53 @@ pub var chosen = Recipe.flatbread
 // This is an index into the plan's trays.
 pub var selected: Size? = none
 
-pub live bakery = game.bakery
-pub live preview = @bakery.preview()
+var history = undo.History<Plan>.new()
 
-fn commit(plan: Plan) { game.change(it => it.set_plan(plan)) }
+// While a tray is dragged, this is the plan that dropping it would make.
+var draft: Plan? = none
+
+pub live bakery = with_draft(game.bakery, @draft)
+pub live can_undo = @history.can_undo() and not game.bakery.is_baked
+pub live preview = @bakery.preview()
+pub live selected_sale = if @selected is some(index) { @preview.sales.get(index) } else { none }
+
+fn with_draft(take bakery: Bakery, draft: Plan?) -> Bakery {
+  // A draft can be refused only if another tab has just changed the game, and is then ignored.
+  if draft is some(plan) {
+    bakery.set_plan(plan) catch _ {}
+  }
+
+  bakery
+}
+
+// Undo mustn't bring back a plan from another day, or erase another tab's work.
+task forget_when_the_game_moves_on {
+  restart on game.outside_changes, game.bakery.day
+
+  forget()
+}
+
+pub fn forget() {
+  @history.clear()
+  @draft = none
+  @selected = none
+  if not game.bakery.recipes.has(@chosen) { @chosen = :flatbread }
+}
+
+fn commit(plan: Plan) {
+  @draft = none
+  before = copy game.bakery.plan
+  if plan != before and game.change(it => it.set_plan(plan)) { @history.record(before) }
+}
+
+pub fn undo_last() {
+  var plan = copy game.bakery.plan
+  if not @can_undo { return }
+  @history.undo(edit plan)
+  game.change(it => it.set_plan(plan))
+  @draft = none
+  @selected = none
+}
 
 pub fn choose(recipe: Recipe) {
   @chosen = recipe
@@ -55,3 +100,61 @@ pub fn toggle_door(time: Time) {
   plan.toggle_door(time)
   commit(plan)
 }
+
+pub fn clear() {
+  commit(Plan())
+  @selected = none
+}
+
+pub fn remove_selected() {
+  index = @selected else return
+  var plan = copy game.bakery.plan
+  plan.remove(index)
+  commit(plan)
+  @selected = none
+}
+
+// Returns the plan with `tray` in place of the selected one, or none if another is in the way.
+fn with_selected_at(tray: Tray) -> Plan? {
+  var plan = game.bakery.plan
+  if plan.move(try @selected, tray) { plan } else { none }
+}
+
+// Each column says how far the nudge shifts that part of a tray.
+pub table Nudge | label: Str     | start: Int | end: Int | row: Int {
+  earlier       | "Earlier"      | -1         | -1       | 0
+  later         | "Later"        | 1          | 1        | 0
+  up            | "Up a shelf"   | 0          | 0        | -1
+  down          | "Down a shelf" | 0          | 0        | 1
+  shorter       | "Shorter"      | 0          | -1       | 0
+  longer        | "Longer"       | 0          | 1        | 0
+}
+
+// A tray hops over any that are in its way, so that the keys can reach every free place.
+pub fn nudged(nudge: Nudge) -> Plan? {
+  tray = try game.bakery.plan.trays.get(try @selected)
+  spaces = game.bakery.building.spaces()
+  row = try spaces.find(tray.space)
+  for steps in 1..=quarters_in_day {
+    space = try spaces.get(row + nudge.row * steps)
+    (start, end) = (tray.start + nudge.start * steps, tray.end + nudge.end * steps)
+    if with_selected_at(try tray_at(tray.recipe, space, start, end)) is some(plan) { return plan }
+  }
+
+  none
+}
+
+pub fn nudge_selected(nudge: Nudge) {
+  if nudged(nudge) is some(plan) { commit(plan) }
+}
+
+// Where another tray is in the way, the dragged one waits in the last place that it fitted.
+pub fn drag_to(tray: Tray) {
+  if with_selected_at(tray) is some(plan) { @draft = plan }
+}
+
+pub fn drop() {
+  if @draft is some(plan) { commit(plan) }
+}
+
+pub fn cancel_drag() { @draft = none }

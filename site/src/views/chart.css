@@ -25,3 +25,6 @@
   text-shadow: 0 0 3px #000;
   transition: bottom 0.2s, height 0.2s;
 }
+
+.dot { width: 9px; height: 9px; border: 2px solid var(--soot); border-radius: 50%; translate: -50% 50%; background: #fff; box-shadow: 0 0 0 1px #fff }
+.dot.outside { background: #ff5333; box-shadow: 0 0 0 1px #ff5333 }

@@ -1,12 +1,13 @@
 // The heat curve. It's drawn in quarters and degrees and stretched to fit, so its labels are HTML.
 import ../rules/calendar { quarters_in_day }
 import ../rules/heat { Curve, Oven, in_loft }
+import ../rules/plan { Tray }
 import ../rules/recipes { Recipe }
 import ../rules/salamander { Meal }
 import ./axis { across }
 import ./food { FoodIcon }
 
-pub view Chart(oven: Oven, curve: Curve, menu: [Recipe], chosen: Recipe) {
+pub view Chart(oven: Oven, curve: Curve, menu: [Recipe], chosen: Recipe, selected: Tray?) {
   // The scale suits the hottest meal, so that changing the fuel visibly moves the curve.
   live top = oven.age.dawn_heat(Meal { fuel: :charcoal, bundles: oven.age.appetite }) + 10
 
@@ -38,6 +39,7 @@ pub view Chart(oven: Oven, curve: Curve, menu: [Recipe], chosen: Recipe) {
     <Band recipe={chosen} top={@top}/>
     <Labels oven={oven} curve={curve} top={@top}/>
     for recipe in menu { <Landmark recipe={recipe} curve={curve} top={@top}/> }
+    if selected is some(tray) { <Readings tray={tray} curve={curve} top={@top}/> }
   </div>
 }
 
@@ -74,6 +76,18 @@ view Landmark(recipe: Recipe, curve: Curve, top: Int) {
     <span class="landmark" style.left="{across(step / 2)}%" style.bottom="{up(degrees, top)}%">
       <FoodIcon recipe={recipe} size={26}/>
     </span>
+  }
+}
+
+// The points of the curve that a tray is judged by.
+view Readings(tray: Tray, curve: Curve, top: Int) {
+  for i, degrees in curve.felt_by(tray) key i {
+    <span
+      class="dot"
+      class.outside={not (tray.recipe.low <= degrees <= tray.recipe.high)}
+      style.left="{across(tray.start + i)}%"
+      style.bottom="{up(degrees, top)}%"
+    ></span>
   }
 }
 

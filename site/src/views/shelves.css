@@ -33,3 +33,15 @@
 
 .face { display: flex; align-items: center; justify-content: center; gap: 4px; height: 100%; font-size: 12px; line-height: 1 }
 .face.stacked { flex-direction: column; gap: 0; font-size: 9px }
+
+.shelves:not(.locked) .tray { cursor: grab; touch-action: none }
+
+/* This is the handle that changes how long a tray stays in. */
+.shelves:not(.locked) .tray::after {
+  position: absolute;
+  inset: 0 0 0 auto;
+  width: min(10px, 33%);
+  background: linear-gradient(#0004, #0004) 70% 40% / 2px 12px no-repeat;
+  content: "";
+  cursor: ew-resize;
+}

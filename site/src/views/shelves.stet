@@ -1,4 +1,5 @@
 // The plan, as a row of trays for each space in the building.
+import page
 import ../rules/advice { timed }
 import ../rules/building { Space }
 import ../rules/calendar { clock, quarters_in_day }
@@ -11,6 +12,11 @@ import ./food { FoodIcon }
 import ./stars { Stars }
 
 const row_pixels = 44
+
+// A tray as it was when a pointer took hold of it, by its body or by its end.
+data Grip { index: Size, tray: Tray, pointer: Int, x: F64, is_by_end: Bool }
+
+var grip: Grip? = none
 
 pub view Shelves() {
   live spaces = planner.bakery.building.spaces()
@@ -90,10 +96,83 @@ view TrayButton(index: Size, sale: Sale, row: Int) {
     style.top="{row * row_pixels}px"
     style.left="{across(tray.start)}%"
     style.width="{across(tray.end - tray.start)}%"
+    on.focus={planner.select(index)}
     on.click={planner.select(index)}
+    on.keydown={press_key(index, event)}
+    on.pointerdown={take_hold(index, tray, event)}
+    on.pointermove={follow(event)}
+    on.pointerup={let_go(event)}
+    on.pointercancel={cancel_drag()}
   >
     <TrayFace tray={tray} grade={grade}/>
   </button>
+}
+
+fn take_hold(index: Size, tray: Tray, event: PointerEvent) {
+  cancel_drag()
+  planner.select(index)
+  if event.button != 0 or planner.bakery.is_baked { return }
+  is_by_end = event.x > event.width - min(10.0, event.width / 3.0)
+  @grip = Grip { index, tray, pointer: event.id, x: event.client_x, is_by_end }
+}
+
+fn follow(event: PointerEvent) {
+  held = @grip else return
+  if held.pointer != event.id or planner.selected != held.index { return }
+  box = page.rect("#shelves") else return
+  quarters = ((event.client_x - held.x) / box.width * F64(quarters_in_day)).round()
+  spaces = planner.bakery.building.spaces()
+  row = ((event.client_y - box.y) / F64(row_pixels)).to_int_clamped(0, spaces.size - 1)
+  planner.drag_to(
+    if held.is_by_end {
+      stretched(held.tray, quarters)
+    } else {
+      slid(held.tray, quarters, spaces[row])
+    }
+  )
+}
+
+fn stretched(tray: Tray, quarters: F64) -> Tray {
+  Tray { ..tray, end: (F64(tray.end) + quarters).to_int_clamped(tray.start + 1, quarters_in_day) }
+}
+
+fn slid(tray: Tray, quarters: F64, space: Space) -> Tray {
+  shift = quarters.to_int_clamped(-tray.start, quarters_in_day - tray.end)
+  Tray { ..tray, space, start: tray.start + shift, end: tray.end + shift }
+}
+
+fn let_go(event: PointerEvent) {
+  if @grip?.pointer != event.id { return }
+  @grip = none
+  planner.drop()
+}
+
+fn cancel_drag() {
+  @grip = none
+  planner.cancel_drag()
+}
+
+table nudge_for(key: Str, shift: Bool) -> planner.Nudge? {
+  "ArrowLeft"  | false => :earlier
+  "ArrowRight" | false => :later
+  "ArrowLeft"  | true  => :shorter
+  "ArrowRight" | true  => :longer
+  "ArrowUp"    | _     => :up
+  "ArrowDown"  | _     => :down
+  _            | _     => none
+}
+
+// Any key, such as Escape, ends a drag.
+fn press_key(index: Size, event: KeyEvent) {
+  cancel_drag()
+  planner.select(index)
+  if nudge_for(event.key, event.shift) is some(nudge) {
+    event.prevent_default()
+    planner.nudge_selected(nudge)
+  } else if event.key is "Delete" | "Backspace" {
+    planner.remove_selected()
+    Window.focus("shelves")
+  }
 }
 
 view TrayFace(tray: Tray, grade: Grade) {

@@ -1,3 +1,5 @@
+import icons { Icon }
+import ../rules/plan { Plan }
 import ../state/planner
 import ./axis { Hours }
 import ./chart { Chart }
@@ -5,6 +7,20 @@ import ./door { DoorRow }
 import ./shelves { Shelves }
 
 pub view Timeline() {
+  <header class="planner-heading dark">
+    <h2>"The cooling day"</h2>
+    <p>{planner.bakery.season().weather}</p>
+    <button class="ghost small" disabled={not planner.can_undo} on.click={planner.undo_last()}>
+      <Icon name={icons.undo_2}/>"Undo"
+    </button>
+    <button
+      class="ghost small"
+      disabled={planner.bakery.is_baked or planner.bakery.plan == Plan()}
+      on.click={planner.clear()}
+    >
+      <Icon name={icons.eraser}/>"Clear"
+    </button>
+  </header>
   <div class="timeline-scroller">
     <div class="timeline">
       <Chart
@@ -12,6 +28,7 @@ pub view Timeline() {
         curve={planner.preview.curve}
         menu={planner.bakery.recipes}
         chosen={planner.chosen}
+        selected={planner.selected_sale?.tray}
       />
       <Hours/>
       <Shelves/>

@@ -1,0 +1,98 @@
+// Explains the selected tray's grade, and has buttons that do what dragging it does.
+import icons { Icon }
+import ../rules/calendar { clock }
+import ../rules/forecast { Sale }
+import ../rules/market { surplus_percent }
+import ../state/planner { Nudge }
+import ./coins { Coins }
+import ./food { FoodIcon }
+import ./stars { Stars }
+
+pub view Inspector() {
+  <div class="inspector dark" tabindex="-1">
+    if planner.selected_sale is some(sale) {
+      <FoodIcon recipe={sale.tray.recipe} size={44}/>
+      <Judgment sale={sale}/>
+      if not planner.bakery.is_baked { <Controls/> }
+    } else {
+      <p class="hint">{hint()}</p>
+    }
+  </div>
+}
+
+fn hint() -> Text {
+  if planner.bakery.is_baked {
+    return "Select a tray to see the temperatures that it passed through."
+  }
+
+  if planner.bakery.plan.trays.is_empty() {
+    return "The shelves are empty. Press Add on a recipe below, or choose one and click a shelf where it glows."
+  }
+
+  "Drag a tray to move it, or its right edge to change its time. Trays that go in or come out together share one opening of the door."
+}
+
+view Judgment(sale: Sale) {
+  (tray, grade) = (sale.tray, sale.verdict.grade())
+
+  <div class="judgment">
+    <p class="title">
+      <strong>"{tray.recipe.label}, {clock(tray.start)}–{clock(tray.end)}"</strong>
+      <span class="grade"><Stars grade={grade}/>" {grade.label}"</span>
+      <Coins amount={sale.coins}/>
+    </p>
+    <p class="readings">
+      for i, degrees in planner.preview.curve.felt_by(tray) key i {
+        <span class.hot={degrees > tray.recipe.high} class.cool={degrees < tray.recipe.low}>
+          "{degrees}°"
+        </span>
+      }
+      <b>"{sale.verdict.baked}% baked"</b>
+    </p>
+    <p class="advice" role="status">{advice(sale)}</p>
+  </div>
+}
+
+fn advice(sale: Sale) -> Text {
+  match sale.verdict.flaw() {
+    some(:scorched) => "It starts {sale.verdict.too_hot}° too hot. Put it in later."
+    some(:chilled) =>
+      "It ends {sale.verdict.too_cool}° too cool. Put it in earlier, or steal less heat before it."
+    some(:overbaked) => "It’s overbaked. Take it out sooner."
+    some(:underbaked) => "It’s underbaked. Leave it in longer."
+    none if sale.is_surplus =>
+      "The village has had enough of these, so it sells for {surplus_percent}%."
+    none => "Just right."
+  }
+}
+
+view Controls() {
+  <div class="controls">
+    for nudge in Nudge.all {
+      <button
+        class="icon small"
+        aria-label={nudge.label}
+        data-tip={nudge.label}
+        disabled={planner.nudged(nudge) is none}
+        on.click={planner.nudge_selected(nudge)}
+      >
+        match nudge {
+          :earlier => <Icon name={icons.arrow_left}/>
+          :later => <Icon name={icons.arrow_right}/>
+          :up => <Icon name={icons.arrow_up}/>
+          :down => <Icon name={icons.arrow_down}/>
+          :shorter => <Icon name={icons.minus}/>
+          :longer => <Icon name={icons.plus}/>
+        }
+      </button>
+    }
+    <button
+      class="icon small"
+      aria-label="Remove"
+      data-tip="Remove"
+      on.click={planner.remove_selected()}
+    >
+      <Icon name={icons.trash_2}/>
+    </button>
+  </div>
+}
