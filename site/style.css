@@ -18,7 +18,7 @@
   --leaf: #3d7030;
 }
 
-body { background: var(--paper); color: var(--ink) }
+html, body { background: var(--paper); color: var(--ink) }
 h1, h2, h3, p, dl, dd { margin: 0 }
 h2, h3 { font-family: var(--font-heading); font-size: 1.1rem; font-weight: 700 }
 small { color: var(--faded-ink) }
@@ -29,7 +29,7 @@ small { color: var(--faded-ink) }
 
 /* The chart and the shelves share one time axis, with their labels in a gutter beside it. */
 .timeline-scroller { overflow-x: auto }
-.timeline { min-width: 780px; padding: 6px 22px 10px 76px; user-select: none }
+.timeline { position: relative; min-width: 720px; margin: 6px 22px 10px 76px; user-select: none }
 
 .recipe-dragon_glass { --food: #ffd75e }
 .recipe-phoenix_cake { --food: #ff9a8a }
@@ -55,3 +55,14 @@ small { color: var(--faded-ink) }
 
 .planner-heading { display: flex; flex-wrap: wrap; align-items: center; gap: 0 10px; padding: 8px 12px 0 18px; background: none; color: inherit }
 .planner-heading p { margin-right: auto; color: var(--ash); font-size: 13px }
+
+.playhead { position: absolute; z-index: 2; inset-block: 0; right: 0; border-left: 2px solid var(--gold); background: #27161299; transition: left 170ms linear; pointer-events: none }
+
+.sums { display: flex; justify-content: space-around; gap: 10px; text-align: center }
+.sums dt { color: var(--faded-ink); font-size: 12px; font-weight: 400 }
+.sums dd { font-size: 1.1rem; font-variant-numeric: tabular-nums }
+.next-step { width: 100%; min-height: 44px; font-family: var(--font-heading); font-size: 1.2rem; font-weight: 700 }
+
+main { display: grid; grid-template-columns: clamp(320px, 26vw, 400px) minmax(0, 1fr); align-items: start; gap: 16px }
+.bakehouse { display: grid; gap: 10px; outline: none }
+dialog { background: var(--sheet); color: var(--ink) }

@@ -1,15 +1,28 @@
+import widgets/dialog
 import widgets/toasts
 import widgets/tooltips
+import ./state/day
 import ./state/game
+import ./views/evening { Receipt }
 import ./views/inspector { Inspector }
 import ./views/masthead { Masthead }
+import ./views/morning { Estimate, Feeding, OrderNote }
 import ./views/shops { Shops }
 import ./views/timeline { Timeline }
 
 view Page() {
   <div class="game light">
-    <Masthead bakery={game.bakery}/>
+    <Masthead bakery={game.bakery} unsold={day.unsold}/>
     <main>
+      <div class="bakehouse" tabindex="-1">
+        if game.bakery.is_baked {
+          <Receipt/>
+        } else {
+          <Feeding/>
+          <OrderNote/>
+          <Estimate/>
+        }
+      </div>
       <div class="workbench">
         <section class="planner" aria-label="The day’s plan">
           <Timeline/>
@@ -18,6 +31,7 @@ view Page() {
         <Shops/>
       </div>
     </main>
+    <dialog.ConfirmDialog/>
     <toasts.ToastList/>
     <tooltips.Tooltips/>
   </div>

@@ -2,7 +2,10 @@ import ../rules/calendar { Season, year_of }
 import ../rules/bakery { Bakery }
 import ./coins { Coins }
 
-pub view Masthead(bakery: Bakery) {
+// `unsold` is left out of the totals, so that they rise as the day plays out.
+pub view Masthead(bakery: Bakery, unsold: Int) {
+  takings = bakery.year_takings() - unsold
+
   <header class="masthead">
     <h1>"The Baker’s " <em>"Salamander"</em></h1>
     <div class="calendar">
@@ -18,10 +21,12 @@ pub view Masthead(bakery: Bakery) {
     <label class="goal">
       <span>
         "A good year: "
-        <strong>"{bakery.year_takings().with_commas()} of {bakery.age.goal.with_commas()}"</strong>
+        <strong>"{takings.with_commas()} of {bakery.age.goal.with_commas()}"</strong>
       </span>
-      <progress max={bakery.age.goal} value={bakery.year_takings()}></progress>
+      <progress max={bakery.age.goal} value={takings}></progress>
     </label>
-    <p class="purse"><span class="sr-only">"Purse: "</span><Coins amount={bakery.coins}/></p>
+    <p class="purse">
+      <span class="sr-only">"Purse: "</span><Coins amount={bakery.coins - unsold}/>
+    </p>
   </header>
 }

@@ -1,7 +1,8 @@
 import icons { Icon }
 import ../rules/plan { Plan }
+import ../state/day
 import ../state/planner
-import ./axis { Hours }
+import ./axis { Hours, across }
 import ./chart { Chart }
 import ./door { DoorRow }
 import ./shelves { Shelves }
@@ -33,6 +34,9 @@ pub view Timeline() {
       <Hours/>
       <Shelves/>
       <DoorRow/>
+      if day.phase is :firing | :baking(_) {
+        <div class="playhead" style.left="{across(day.time)}%"></div>
+      }
     </div>
   </div>
 }

@@ -1,0 +1,98 @@
+import json
+import test_tabs { BrowserTab, becomes_true, css, open_tab, wait }
+import ./helpers { open_saved, purse }
+
+with test_tabs
+
+// The trays sell for 11 + 19 + 19 + 23 and fill the miller's order, and the custards' groceries
+// are 4.
+fn planned_morning() -> BrowserTab {
+  tab = open_tab("/")
+  for recipe in ["Flatbread", "Loaves", "Loaves", "Custards"] { tab.click("Add {recipe}") }
+  tab
+}
+
+fn winter_evening(age: Str, takings: Int) -> BrowserTab {
+  open_saved(
+    json.fill(
+      `{"day": 3, "is_baked": true, "age": ?, "ledger": [{"day": 3, "takings": ?, "costs": 0}]}`,
+      age,
+      takings,
+    )
+  )
+}
+
+test "the day pays what the estimate promised, as each tray comes out" {
+  tab = planned_morning()
+  expect tab.texts(css(".estimate dd")) == ["87", "-16", "-4", "67"]
+  expect tab.texts(css(".order.filled strong")) == ["2/2"]
+  tab.click("Light the oven")
+  expect purse(tab) == "50" and tab.is_disabled("Add Loaves")
+  wait(2600ms)
+  expect purse(tab) == "61" and tab.texts(css(".receipt li .coins")) == ["11"]
+  wait(10s)
+  expect tab.texts(css(".receipt li .coins")) == ["11", "38", "23", "15"]
+  expect tab.texts(css(".receipt dd")) == ["87", "-20", "67"]
+  expect purse(tab) == "137" and tab.texts(css(".goal strong")) == ["87 of 600"]
+  tab.click("On to summer")
+  expect tab.texts(css("[aria-current=date]")) == ["Summer"] and tab.count(css(".tray")) == 4
+}
+
+test "skipping the day or reloading during it pays just the same" {
+  tab = planned_morning()
+  tab.click("Light the oven")
+  wait(3s)
+  if each(true, false) { tab.reload() } else { tab.click("Skip to dusk") }
+  wait(1s)
+  expect purse(tab) == "137" and tab.is_visible("On to summer")
+}
+
+test "a second tab can't bake the same day again" {
+  tab = planned_morning()
+  other = open_tab("/")
+  expect other.is_visible("Light the oven")
+  tab.click("Light the oven")
+  expect becomes_true(1s, () => not other.is_visible("Light the oven"))
+  expect purse(other) == "137"
+}
+
+test "the meal sets the dawn's heat and the fuel bill" {
+  tab = open_tab("/")
+  tab.click("Charcoal")
+  tab.type("Bundles", "3")
+  expect tab.texts(css(".dawn-heat")) == ["307°"]
+  expect (tab.attribute(css(".curve"), "points") else "").starts_with("0,307 ")
+  expect tab.texts(css(".estimate dd")) == ["0", "-21", "0", "-21"]
+}
+
+test "an empty purse stops the fire but not the game" {
+  tab = open_saved(`{"coins": 3}`)
+  expect tab.is_disabled("Light the oven")
+  expect tab.is_visible("You’re 13 coins short. Use less fuel, or bake fewer trays.")
+  tab.type("Bundles", "0")
+  tab.click("Light the oven")
+  tab.click("Cancel")
+  tab.click("Light the oven")
+  tab.click("Light it anyway")
+  wait(12s)
+  tab.click("On to summer")
+  expect purse(tab) == "40"
+}
+
+test "a good year grows the salamander, and a lean one doesn't" {
+  (takings, heading, heat) =
+    each((600, "A good year! Meet your Kindler", "390°"), (599, "A lean year", "330°"))
+  tab = winter_evening("hatchling", takings)
+  tab.click("Close the year")
+  expect tab.is_visible(heading)
+  tab.click("Begin year 2")
+  expect tab.texts(css(".dawn-heat")) == [heat]
+}
+
+test "the last good year makes a legend, and the bakery goes on" {
+  tab = winter_evening("old_inferno", 5800)
+  tab.click("Close the year")
+  expect tab.is_visible("A legend of the valley")
+  tab.click("Begin year 2")
+  expect tab.is_visible("Light the oven")
+}

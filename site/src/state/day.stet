@@ -1,0 +1,74 @@
+// Plays out a baking day. The bake itself is settled and saved as the oven is lit, so all the rest
+// is only a show, which can be skipped or interrupted at no cost.
+import widgets/dialog
+import widgets/toasts
+import ../rules/calendar { quarters_in_day }
+import ./game
+import ./planner
+
+const firing_time = 1800ms
+const quarter_time = 170ms
+
+pub type Phase = morning | firing | baking(time: Int) | evening
+
+var showing = Phase.evening
+
+pub live phase: Phase = if game.bakery.is_baked { @showing } else { :morning }
+
+pub live time = match @phase {
+  :morning | :firing => 0
+  :baking(now) => now
+  :evening => quarters_in_day
+}
+
+// These takings are already in the purse, but the show hasn't reached them yet.
+pub live unsold = match @phase {
+  :morning | :evening => 0
+  :firing | :baking(_) => planner.preview.tip
+    + planner.preview.sales.sum(sale => if sale.tray.end > @time { sale.coins } else { 0 })
+}
+
+pub action light_oven() {
+  skip if running
+
+  if game.bakery.plan.trays.is_empty() {
+    detail = "The day will pass, and you’ll have nothing to sell."
+    if not await dialog.confirm(
+      "The shelves are empty.",
+      detail: detail,
+      accept: "Light it anyway",
+    ) {
+      return
+    }
+  }
+
+  if not game.change(it => it.bake()) { return }
+  planner.forget()
+  play()
+}
+
+action play() {
+  restart if running
+
+  @showing = :firing
+  await sleep(firing_time)
+  for now in 0..quarters_in_day {
+    @showing = :baking(now)
+    await sleep(quarter_time)
+  }
+
+  @showing = :evening
+}
+
+pub fn skip_to_dusk() {
+  play.stop()
+  @showing = :evening
+}
+
+pub fn go_to_bed() {
+  purse = game.bakery.coins
+  game.change(it => it.sleep())
+  if game.bakery.coins > purse {
+    toasts.show("The neighbors miss your bread. They’ve made your purse up to {game.bakery.coins}.")
+  }
+}
