@@ -7,6 +7,7 @@ import ./views/evening { Receipt }
 import ./views/inspector { Inspector }
 import ./views/masthead { Masthead }
 import ./views/morning { Estimate, Feeding, OrderNote }
+import ./views/scene { Scene }
 import ./views/shops { Shops }
 import ./views/timeline { Timeline }
 
@@ -15,6 +16,7 @@ view Page() {
     <Masthead bakery={game.bakery} unsold={day.unsold}/>
     <main>
       <div class="bakehouse" tabindex="-1">
+        <Scene/>
         if game.bakery.is_baked {
           <Receipt/>
         } else {

@@ -96,3 +96,14 @@ test "the last good year makes a legend, and the bakery goes on" {
   tab.click("Begin year 2")
   expect tab.is_visible("Light the oven")
 }
+
+test "the picture follows the day, from the woodpile to the counter" {
+  tab = planned_morning()
+  expect tab.count(css(".bundle")) == 4 and tab.count(css(".mood-awake")) == 1
+  tab.click("Light the oven")
+  expect tab.count(css(".bundle")) == 0 and tab.count(css(".mood-breathing")) == 1
+  wait(3200ms)
+  expect tab.has_text(css(".receipt h2"), "8:00") and tab.count(css(".mood-asleep")) == 1
+  expect tab.count(css(".inside")) == 2 and tab.count(css(".inside-loaves")) == 2
+  expect tab.count(css(".on-sale")) == 1
+}

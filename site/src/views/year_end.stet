@@ -2,6 +2,7 @@ import widgets/dialog
 import ../rules/bakery { Bakery }
 import ../rules/calendar { year_of }
 import ../rules/salamander { Age }
+import ./creature { Salamander }
 
 table news_of(age: Age) -> Str {
   :hatchling   => "It fits in a mixing bowl."
@@ -16,6 +17,7 @@ pub view YearEnd(bakery: Bakery, on.close, on.go_on) {
 
   <dialog.Dialog aria-label="The year’s end" on.close={on.close()}>
     <div class="year-end">
+      <Portrait bakery={bakery}/>
       <small>
         "Year {year} took {bakery.year_takings().with_commas()}, and a good year needs {bakery.age.goal.with_commas()}."
       </small>
@@ -36,6 +38,23 @@ pub view YearEnd(bakery: Bakery, on.close, on.go_on) {
       <button class="primary next-step" on.click={on.go_on()}>"Begin year {year + 1}"</button>
     </div>
   </dialog.Dialog>
+}
+
+fn next_morning(take bakery: Bakery) -> Bakery {
+  bakery.sleep()
+  bakery
+}
+
+view Portrait(bakery: Bakery) {
+  tomorrow = next_morning(bakery)
+
+  <svg class="portrait" viewBox="-120 -94 240 104" aria-hidden="true">
+    <Salamander
+      age={tomorrow.age}
+      mood={if bakery.ends_good_year() { :awake } else { :asleep }}
+      is_crowned={tomorrow.is_legend}
+    />
+  </svg>
 }
 
 view Growth(age: Age, grown: Age) {
