@@ -10,13 +10,7 @@ pub table Space | label: Str  | is_in_loft: Bool {
   hearth        | "Hearth"    | false
 }
 
-pub table Part | label: Str {
-  walls        | "Walls"
-  shelves      | "Shelves"
-  door         | "Door"
-  loft         | "Loft"
-  cupboard     | "Cupboard"
-}
+pub type Part = walls | shelves | door | loft | cupboard
 
 pub data Stage { name: Text, price: Int }
 

@@ -1,7 +1,7 @@
 import ./calendar { Season }
 
 pub const measures_in_sack = 8
-const measures_paid_for_in_sack = 6
+pub const measures_paid_for_in_sack = 6
 
 pub table Ingredient | label: Str | usual_price: Int | cheap_in: Season | dear_in: Season {
   flour              | "Flour"    | 2                | :autumn          | :summer

@@ -1,9 +1,15 @@
 import widgets/tabs
+import ./builder { Builder }
+import ./grocer { Grocer }
+import ./ledger { Ledger }
 import ./recipe_book { Menu, NewRecipes }
 
 table Shop | label: Str {
   menu     | "Menu"
   recipes  | "New recipes"
+  builder  | "Builder"
+  pantry   | "Pantry"
+  ledger   | "Ledger"
 }
 
 pub view Shops() {
@@ -22,6 +28,9 @@ pub view Shops() {
     match @open {
       :menu => <Menu/>
       :recipes => <NewRecipes/>
+      :builder => <Builder/>
+      :pantry => <Grocer/>
+      :ledger => <Ledger/>
     }
   </tabs.Panel>
 }

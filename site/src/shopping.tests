@@ -1,0 +1,56 @@
+import test_tabs { css, open_tab, wait }
+import ./helpers { open_saved, purse }
+
+with test_tabs
+
+test "thicker walls flatten the curve, and show in the picture" {
+  tab = open_saved(`{"coins": 500}`)
+  tab.click("Builder")
+  expect tab.has_text(
+    css(".part-walls"),
+    "leak 3.2% of the warmth each quarter hour, down from 4.0%",
+  )
+  tab.double_click("Build Double brick for 110")
+  expect purse(tab) == "390" and tab.count(css(".wall")) == 2
+  expect (tab.attribute(css(".curve"), "points") else "").starts_with("0,330 0,330 1,320")
+}
+
+test "a shelf and a loft each add a row to the plan" {
+  tab = open_saved(`{"coins": 500}`)
+  tab.click("Builder")
+  tab.click("Build Three shelves for 160")
+  tab.click("Build Drying loft for 200")
+  expect tab.texts(css(".lane .row-label")) == ["Loft", "Mid shelf", "Low shelf", "Hearth"]
+  expect tab.count(css(".shelf")) == 4 and tab.is_disabled("Build Four shelves for 700")
+  expect (tab.attribute(css(".loft-curve"), "points") else "").starts_with("0,144 0,144 1,139")
+}
+
+test "a ruined tray's flour leaves the pantry once, however the day is interrupted" {
+  tab = open_tab("/")
+  tab.click("Add Loaves")
+  for _ in 0..4 { tab.click("Longer") }
+  tab.click("Pantry")
+  tab.click("Sack of flour for 12")
+  expect tab.texts(css(".stock-flour small")) == ["Have 16, need 2"]
+  tab.click("Light the oven")
+  wait(3s)
+  tab.reload()
+  expect tab.has_text(css(".receipt li"), "Loaves × 1 (1 ruined)")
+  tab.click("On to summer")
+  tab.click("Pantry")
+  expect tab.texts(css(".stock-flour small")) == ["Have 14, need 2"] and purse(tab) == "42"
+}
+
+test "the ledger lists the days, with the latest first" {
+  tab = open_tab("/")
+  tab.click("Ledger")
+  expect tab.is_visible("Nothing has been baked yet.")
+  tab.store(
+    :local,
+    "bakery",
+    `{"day": 5, "ledger": [{"day": 3, "takings": 90, "costs": 20}, {"day": 4, "takings": 45, "costs": 40}]}`,
+  )
+  wait(1s)
+  expect tab.texts(css("tbody td"))
+    == ["Spring, year 2", "45", "40", "5", "Winter, year 1", "90", "20", "70"]
+}

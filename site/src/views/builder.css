@@ -1,0 +1,1 @@
+.benefit, small { font-size: 13px }
