@@ -14,6 +14,9 @@ import ./views/timeline { Timeline }
 view Page() {
   <div class="game light">
     <Masthead bakery={game.bakery} unsold={day.unsold}/>
+    if game.is_unreadable {
+      <p class="alert warning">"Your saved bakery couldn’t be read, so this is a new one."</p>
+    }
     <main>
       <div class="bakehouse" tabindex="-1">
         <Scene/>

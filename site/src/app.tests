@@ -1,4 +1,5 @@
 import test_tabs { css, open_tab }
+import ./helpers { open_saved, purse }
 
 with test_tabs
 
@@ -10,4 +11,30 @@ test "the first morning shows the purse, the goal and an empty oven's curve" {
   points = tab.attribute(css(".curve"), "points") else ""
   expect points.starts_with("0,330 0,330 1,318 1,318 2,306") and points.ends_with(" 48,72")
   expect tab.count(css(".landmark")) == 4
+}
+
+test "starting over asks first" {
+  tab = open_saved(`{"coins": 900}`)
+  tab.click("Add Loaves")
+  for (answer, coins) in [("Cancel", "900"), ("Start over", "70")] {
+    tab.click("How to play")
+    tab.click("New bakery…")
+    tab.click(answer)
+    expect purse(tab) == coins
+  }
+
+  expect tab.count(css(".tray")) == 0 and tab.is_disabled("Undo")
+}
+
+test "a damaged save is reported" {
+  tab = open_saved(`{"coins": -5}`)
+  expect tab.is_visible("Your saved bakery couldn’t be read, so this is a new one.")
+  expect purse(tab) == "70"
+}
+
+test "random play never panics" {
+  set_time_limit(120s)
+  tab = open_saved(`{"coins": 5000}`)
+  for recipe in ["Flatbread", "Loaves", "Custards"] { tab.click("Add {recipe}") }
+  tab.run_random_steps(80)
 }

@@ -9,6 +9,7 @@ pub var outside_changes = 0
 live saved = storage.slot("bakery", Bakery(), on.outside_change: @outside_changes += 1)
 
 pub live bakery = @saved.value
+pub live is_unreadable = @saved.is_unreadable
 
 // Returns false, and says why, if the bakery refuses.
 pub fn change(make_change: pure fn(edit Bakery) fails Refusal) -> ignorable Bool {
@@ -19,3 +20,5 @@ pub fn change(make_change: pure fn(edit Bakery) fails Refusal) -> ignorable Bool
 
   true
 }
+
+pub fn start_over() { @saved.set(Bakery()) }

@@ -1,5 +1,6 @@
 .inspector { display: flex; flex-wrap: wrap; align-items: center; gap: 8px 14px; min-height: 86px; padding: 8px 18px; outline: none; background: #38211a; color: inherit }
 .hint { margin: auto; color: #ecd6c0; text-align: center }
+.hint strong { display: block; color: var(--gold); font: italic 700 1.2rem var(--font-heading) }
 .judgment { display: grid; flex: 1 1 240px; gap: 2px }
 .title { display: flex; flex-wrap: wrap; gap: 0 14px }
 .grade { color: var(--gold) }

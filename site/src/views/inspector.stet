@@ -15,7 +15,14 @@ pub view Inspector() {
       <Judgment sale={sale}/>
       if not planner.bakery.is_baked { <Controls/> }
     } else {
-      <p class="hint">{hint()}</p>
+      <p class="hint">
+        if planner.bakery.ledger.is_empty() {
+          <strong>
+            "The salamander heats the bricks once, at dawn. Sell the day as it cools."
+          </strong>
+        }
+        {hint()}
+      </p>
     }
   </div>
 }

@@ -1,6 +1,7 @@
 import ../rules/calendar { Season, year_of }
 import ../rules/bakery { Bakery }
 import ./coins { Coins }
+import ./help { Help }
 
 // `unsold` is left out of the totals, so that they rise as the day plays out.
 pub view Masthead(bakery: Bakery, unsold: Int) {
@@ -28,5 +29,6 @@ pub view Masthead(bakery: Bakery, unsold: Int) {
     <p class="purse">
       <span class="sr-only">"Purse: "</span><Coins amount={bakery.coins - unsold}/>
     </p>
+    <Help/>
   </header>
 }
