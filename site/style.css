@@ -24,12 +24,10 @@ h2, h3 { font-family: var(--font-heading); font-size: 1.1rem; font-weight: 700 }
 small { color: var(--faded-ink) }
 
 .game { max-width: 1480px; margin: 0 auto; padding: 12px 20px 40px; background: none; color: var(--ink) }
+:is(.cards, .receipt) button:not(.primary, .plain) { background-color: #f3e2bf }
+:is(.cards, .receipt) button:not(.primary, .plain):hover:enabled { background-color: #ecd09a }
 .sheet { padding: 12px 14px; border: 1px solid var(--rule); border-radius: 14px; background: var(--sheet) }
 .planner { overflow: hidden; border-radius: 14px; background: var(--soot); color: #fbeedd; box-shadow: 0 6px 20px #4a220d33 }
-
-/* The chart and the shelves share one time axis, with their labels in a gutter beside it. */
-.timeline-scroller { overflow-x: auto }
-.timeline { position: relative; min-width: 720px; margin: 6px 22px 10px 76px; user-select: none }
 
 .recipe-dragon_glass { --food: #ffd75e }
 .recipe-phoenix_cake { --food: #ff9a8a }
@@ -50,13 +48,11 @@ small { color: var(--faded-ink) }
 .cards > li { display: flex; flex-direction: column; gap: 4px; margin: 0; padding: 10px }
 .cards footer { display: flex; align-items: center; justify-content: space-between; gap: 6px; margin-top: auto }
 
+.ledger { padding: 4px 20px; background: var(--background) }
+.closed { margin-bottom: 8px; color: var(--ember) }
+
 [role="tablist"] { margin: 6px 0 10px; border-color: var(--rule) }
 [role="tabpanel"] { margin: 0; padding: 0 }
-
-.planner-heading { display: flex; flex-wrap: wrap; align-items: center; gap: 0 10px; padding: 8px 12px 0 18px; background: none; color: inherit }
-.planner-heading p { margin-right: auto; color: var(--ash); font-size: 13px }
-
-.playhead { position: absolute; z-index: 2; inset-block: 0; right: 0; border-left: 2px solid var(--gold); background: #27161299; transition: left 170ms linear; pointer-events: none }
 
 .sums { display: flex; justify-content: space-around; gap: 10px; text-align: center }
 .sums dt { color: var(--faded-ink); font-size: 12px; font-weight: 400 }
@@ -66,3 +62,16 @@ small { color: var(--faded-ink) }
 main { display: grid; grid-template-columns: clamp(320px, 26vw, 400px) minmax(0, 1fr); align-items: start; gap: 16px }
 .bakehouse { display: grid; gap: 10px; outline: none }
 dialog { background: var(--sheet); color: var(--ink) }
+
+@media (min-height: 780px) {
+  .bakehouse { position: sticky; top: 10px }
+}
+
+/* On a narrow screen, the plan goes between the morning's order and the button that lights it. */
+@media (max-width: 1020px) {
+  .game { padding-inline: 10px }
+  main { grid-template-columns: minmax(0, 1fr); gap: 10px }
+  .bakehouse { display: contents }
+  .scene { max-width: 460px; margin-inline: auto }
+  .estimate { order: 1 }
+}

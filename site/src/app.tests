@@ -38,3 +38,13 @@ test "random play never panics" {
   for recipe in ["Flatbread", "Loaves", "Custards"] { tab.click("Add {recipe}") }
   tab.run_random_steps(80)
 }
+
+test "every tab fits a phone" {
+  tab = open_tab("/")
+  tab.resize(390, 800)
+  tab.click("Add Dried fruit")
+  for name in ["New recipes", "Builder", "Pantry", "Ledger", "Menu"] {
+    tab.click(name)
+    expect not tab.overflows_horizontally(css("html"))
+  }
+}

@@ -140,3 +140,26 @@ test "Clear can be undone, but not once another tab has changed the plan" {
   open_tab("/").click("Add Flatbread")
   expect becomes_true(1s, () => tab.count(css(".tray")) == 1 and tab.is_disabled("Undo"))
 }
+
+test "the palette counts what's still wanted, and lights the shelves where the heat suits it" {
+  tab = with_loaves()
+  tab.click("Loaves: 1 more wanted")
+  expect tab.texts(css(".band")) == ["Loaves 185–240°"]
+
+  // The oven reads 255° at 7:45 and 232° at 8:00, and then 189° at 9:15 and 183° at 9:30.
+  shelves = tab.bounding_box(css("#shelves"))
+  lit = tab.bounding_box(css(".lane-low .right-heat"))
+  expect ((lit.x - shelves.x) * 48.0 / shelves.width).round() == 8.0
+  expect (lit.width * 48.0 / shelves.width).round() == 6.0
+}
+
+test "a recipe that the salamander has outgrown says so" {
+  tab = open_saved(
+    `{"age": "hearthling", "plan": {"propped": [], "trays": [`
+      + `{"recipe": "dried_fruit", "space": "low", "start": 36, "end": 48}]}}`
+  )
+  expect tab.has_text(css(".hint"), "Today’s heat would ruin 1 tray.")
+  expect tab.texts(css(".recipe-dried_fruit .obstacle")) == ["Outgrown! It needs a loft now."]
+  tab.click("Dried fruit, Low shelf, 15:00 to 18:00, Ruined")
+  expect tab.is_visible("The salamander has outgrown this. Build a loft for it.")
+}

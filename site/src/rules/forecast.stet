@@ -3,6 +3,7 @@ import ./heat { Curve, Oven }
 import ./judging { Verdict, judge }
 import ./market { Order, demand, order_for, surplus_percent }
 import ./plan { Plan, Tray }
+import ./recipes { Recipe }
 
 pub data Sale { tray: Tray, verdict: Verdict, is_surplus: Bool, coins: Size }
 
@@ -11,6 +12,10 @@ pub data Sale { tray: Tray, verdict: Verdict, is_surplus: Bool, coins: Size }
 pub data Forecast { curve: Curve, sales: List<Sale>, delivered: Int, tip: Size }
 
 pub fn Forecast.takings(self) -> Int { @sales.sum(sale => sale.coins) + @tip }
+
+pub fn Forecast.trays_sold(self, recipe: Recipe) -> Int {
+  @sales.count(sale => sale.tray.recipe == recipe and sale.coins > 0)
+}
 
 pub fn forecast(oven: Oven, plan: Plan) -> Forecast {
   claim result.curve == oven.curve(plan)

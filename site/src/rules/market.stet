@@ -34,7 +34,7 @@ fn order(customer: Str, trays: Int, recipe: Recipe, due: Int, tip: Int) -> Order
 // The bakery's fame grows with its salamander, and so do its customers' hopes.
 pub table order_for(age: Age, season: Season) -> Order {
   :hatchling   | :spring => order("The miller", 2, :loaves, 12, 15)
-  :hatchling   | :summer => order("The haymakers' cook", 4, :flatbread, 6, 20)
+  :hatchling   | :summer => order("The haymakers’ cook", 4, :flatbread, 6, 20)
   :hatchling   | :autumn => order("The schoolmistress", 2, :custards, 20, 25)
   :hatchling   | :winter => order("The choirmaster", 2, :honey_buns, 16, 35)
   :kindler     | :spring => order("The ferryman", 3, :flame_tart, 6, 35)
@@ -44,7 +44,7 @@ pub table order_for(age: Age, season: Season) -> Order {
   :hearthling  | :spring => order("The abbess", 2, :custards, 16, 80)
   :hearthling  | :summer => order("A spice merchant", 4, :ember_naan, 6, 80)
   :hearthling  | :autumn => order("The mayor", 2, :cheesecake, 16, 90)
-  :hearthling  | :winter => order("A ship's captain", 2, :dried_fruit, 44, 90)
+  :hearthling  | :winter => order("A ship’s captain", 2, :dried_fruit, 44, 90)
   :firedrake   | :spring => order("The goose girl", 4, :honey_buns, 40, 110)
   :firedrake   | :summer => order("The glassblower", 2, :dragon_glass, 4, 140)
   :firedrake   | :autumn => order("The harvest queen", 4, :loaves, 32, 140)

@@ -44,6 +44,7 @@ pub action light_oven() {
 
   if not game.change(it => it.bake()) { return }
   planner.forget()
+  Window.scroll_into_view("scene")
   play()
 }
 

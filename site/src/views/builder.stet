@@ -10,14 +10,12 @@ pub view Builder() {
 }
 
 view PartCard(part: Part, building: Building) {
-  current = stages(part)[building.level(part)].name
-
   <li class="sheet part-{part.name}">
     if building.next_stage(part) is some(stage) and building.improved(part) is some(improved) {
       <h3>{stage.name}</h3>
       <p class="benefit">{benefit(part, building, improved)}</p>
       <footer>
-        <small>"Now: {current.lower_ascii()}"</small>
+        <small>"Stage {building.level(part) + 1} of {stages(part).size - 1}"</small>
         <BuyButton
           verb="Build"
           item={stage.name}
@@ -26,7 +24,7 @@ view PartCard(part: Part, building: Building) {
         />
       </footer>
     } else {
-      <h3>"{current} ✓"</h3>
+      <h3>"{stages(part)[building.level(part)].name} ✓"</h3>
       <p class="benefit">"The mason can do no better."</p>
     }
   </li>

@@ -16,15 +16,14 @@
 .band {
   position: absolute;
   inset-inline: 0;
-  padding: 0 8px;
   border-block: 1px solid color-mix(in srgb, var(--food) 55%, transparent);
   background: color-mix(in srgb, var(--food) 13%, transparent);
   color: var(--food);
   font-size: 12px;
-  text-align: right;
-  text-shadow: 0 0 3px #000;
   transition: bottom 0.2s, height 0.2s;
 }
+
+.band span { position: absolute; z-index: 1; top: 50%; right: 36px; padding: 0 8px; border-radius: 9px; translate: 0 -50%; background: #271612e0 }
 
 .dot { width: 9px; height: 9px; border: 2px solid var(--soot); border-radius: 50%; translate: -50% 50%; background: #fff; box-shadow: 0 0 0 1px #fff }
 .dot.outside { background: #ff5333; box-shadow: 0 0 0 1px #ff5333 }

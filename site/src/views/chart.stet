@@ -50,7 +50,7 @@ view Band(recipe: Recipe, top: Int) {
     style.bottom="{up(recipe.low, top)}%"
     style.height="{up(min(recipe.high, top) - recipe.low, top)}%"
   >
-    "{recipe.label} {recipe.low}–{recipe.high}°"
+    <span>"{recipe.label} {recipe.low}–{recipe.high}°"</span>
   </div>
 }
 
@@ -73,7 +73,11 @@ view Landmark(recipe: Recipe, curve: Curve, top: Int) {
   degrees = curve.readings[step]
 
   if recipe.low <= degrees <= recipe.high {
-    <span class="landmark" style.left="{across(step / 2)}%" style.bottom="{up(degrees, top)}%">
+    <span
+      class="landmark"
+      style.left="{across(min(step / 2, quarters_in_day - 1))}%"
+      style.bottom="{up(degrees, top)}%"
+    >
       <FoodIcon recipe={recipe} size={26}/>
     </span>
   }

@@ -1,5 +1,6 @@
 // Explains the selected tray's grade, and has buttons that do what dragging it does.
 import icons { Icon }
+import ../rules/advice { obstacle }
 import ../rules/calendar { clock }
 import ../rules/forecast { Sale }
 import ../rules/market { surplus_percent }
@@ -36,6 +37,11 @@ fn hint() -> Text {
     return "The shelves are empty. Press Add on a recipe below, or choose one and click a shelf where it glows."
   }
 
+  ruined = planner.preview.sales.count(sale => sale.verdict.grade() == :ruined)
+  if ruined > 0 {
+    return "Today’s heat would ruin {ruined.with_noun("tray", "trays")}. Select one with a ✕ to see why, or Clear the plan."
+  }
+
   "Drag a tray to move it, or its right edge to change its time. Trays that go in or come out together share one opening of the door."
 }
 
@@ -61,7 +67,10 @@ view Judgment(sale: Sale) {
 }
 
 fn advice(sale: Sale) -> Text {
+  out_of_reach = obstacle(planner.bakery.oven(), sale.tray.recipe)
   match sale.verdict.flaw() {
+    some(_) if out_of_reach == :outgrown => "The salamander has outgrown this. Build a loft for it."
+    some(_) if out_of_reach == :too_hot_to_reach => "Today’s oven is never hot enough for this."
     some(:scorched) => "It starts {sale.verdict.too_hot}° too hot. Put it in later."
     some(:chilled) =>
       "It ends {sale.verdict.too_cool}° too cool. Put it in earlier, or steal less heat before it."

@@ -24,18 +24,19 @@ pub view Ledger() {
   live table =
     data_table.table(@lines, line => "{line.day}", @columns, default_sort: "-day", is_paged: false)
 
-  <data_table.Table
-    table={@table}
-    label="Ledger"
-    empty="Nothing has been baked yet."
-    class="sheet"
-    style.max-height="420px"
-  >
-    view cell(line, field) {
-      match field {
-        "day" => "{season_of(line.day).label}, year {year_of(line.day)}"
-        else => "{@table.cell_text(line, field)}"
+  <div class="sheet ledger">
+    <data_table.Table
+      table={@table}
+      label="Ledger"
+      empty="Nothing has been baked yet."
+      style.max-height="420px"
+    >
+      view cell(line, field) {
+        match field {
+          "day" => "{season_of(line.day).label}, year {year_of(line.day)}"
+          else => "{@table.cell_text(line, field)}"
+        }
       }
-    }
-  </data_table.Table>
+    </data_table.Table>
+  </div>
 }

@@ -8,5 +8,17 @@ li { margin: 0; padding: 2px 10px; border-radius: 99px; color: #684d31; font-siz
 li[aria-current="date"] { background: var(--ink); color: var(--sheet) }
 
 .goal { gap: 3px; width: 200px; font-size: 13px; font-weight: 400; white-space: nowrap }
-progress { width: 100%; height: 8px; background: #e3cfa8 }
+progress { width: 100%; height: 8px; overflow: hidden; border-radius: 4px; background: #e3cfa8 }
+progress::-webkit-progress-bar { height: 8px; background: none }
 .purse { font-size: 1.4rem }
+
+@media (max-width: 1240px) {
+  .masthead { column-gap: 10px }
+  h1 { font-size: 1.45rem }
+}
+
+@media (max-width: 600px) {
+  .masthead { column-gap: 8px }
+  .goal { flex: 1 0 165px; width: auto; font-size: 12px }
+  .purse { font-size: 1.1rem }
+}

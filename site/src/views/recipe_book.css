@@ -10,6 +10,7 @@ header p { font-size: 13px; white-space: nowrap }
 h3 { display: flex; justify-content: space-between; gap: 4px; font-size: 1.02rem }
 .plate { display: grid; flex: none; place-items: center; width: 44px; height: 44px; border-radius: 50%; background: var(--food) }
 
+.ingredients { font-size: 12.5px }
 .demand { font-size: 13px; white-space: nowrap }
 .demand.met { color: var(--leaf); font-weight: 700 }
 .obstacle { color: var(--ember); font-size: 12.5px }

@@ -21,7 +21,7 @@ pub view Menu() {
 
 view MenuCard(recipe: Recipe) {
   live wanted = demand(recipe, game.bakery.season())
-  live planned = planner.preview.sales.count(sale => sale.tray.recipe == recipe and sale.coins > 0)
+  live planned = planner.preview.trays_sold(recipe)
 
   <li class="sheet recipe recipe-{recipe.name}" class.chosen={planner.chosen == recipe}>
     <button

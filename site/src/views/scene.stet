@@ -18,6 +18,7 @@ pub view Scene() {
 
   <svg
     class="scene in-{bakery.season().name} at-{light_at(day.time)}"
+    id="scene"
     viewBox="0 0 360 314"
     role="img"
     aria-label="The bakery in {bakery.season().name}, with your {bakery.age.label} under the oven"

@@ -32,7 +32,7 @@
 .proposal { border: 1.5px dashed var(--food); background: #271612bb; color: var(--food) }
 
 .face { display: flex; align-items: center; justify-content: center; gap: 4px; height: 100%; font-size: 12px; line-height: 1 }
-.face.stacked { flex-direction: column; gap: 0; font-size: 9px }
+.face.stacked { flex-direction: column; gap: 0; font-size: 9px; letter-spacing: -0.08em }
 
 .shelves:not(.locked) .tray { cursor: grab; touch-action: none }
 

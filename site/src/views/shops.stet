@@ -1,4 +1,5 @@
 import widgets/tabs
+import ../state/game
 import ./builder { Builder }
 import ./grocer { Grocer }
 import ./ledger { Ledger }
@@ -25,6 +26,9 @@ pub view Shops() {
     view label(shop) { {shop.label} }
   </tabs.Tabs>
   <tabs.Panel id="shops">
+    if game.bakery.is_baked and @open is :recipes | :builder | :pantry {
+      <p class="closed">"The shops open again in the morning."</p>
+    }
     match @open {
       :menu => <Menu/>
       :recipes => <NewRecipes/>

@@ -1,16 +1,21 @@
 import icons { Icon }
 import ../rules/plan { Plan }
+import ../rules/market { demand }
+import ../rules/recipes { Recipe }
 import ../state/day
 import ../state/planner
 import ./axis { Hours, across }
 import ./chart { Chart }
 import ./door { DoorRow }
+import ./food { FoodIcon }
 import ./shelves { Shelves }
 
 pub view Timeline() {
   <header class="planner-heading dark">
     <h2>"The cooling day"</h2>
     <p>{planner.bakery.season().weather}</p>
+    <Palette/>
+    <p class="narrow-only">"Swipe for the afternoon →"</p>
     <button class="ghost small" disabled={not planner.can_undo} on.click={planner.undo_last()}>
       <Icon name={icons.undo_2}/>"Undo"
     </button>
@@ -38,5 +43,24 @@ pub view Timeline() {
         <div class="playhead" style.left="{across(day.time)}%"></div>
       }
     </div>
+  </div>
+}
+
+// A long menu runs off the screen, so its recipes can also be chosen here, beside the shelves.
+view Palette() {
+  <div class="palette" role="group" aria-label="What a click on a shelf puts in">
+    for recipe in Recipe.all.filter(it => planner.bakery.recipes.has(it)) {
+      unmet = max(demand(recipe, planner.bakery.season()) - planner.preview.trays_sold(recipe), 0)
+      <button
+        class="plain"
+        aria-label="{recipe.label}: {unmet} more wanted"
+        data-tip="{recipe.label}: {unmet} more wanted"
+        aria-pressed={planner.chosen == recipe}
+        on.click={planner.choose(recipe)}
+      >
+        <FoodIcon recipe={recipe} size={24}/>
+        if unmet > 0 { <span>"{unmet}"</span> }
+      </button>
+    }
   </div>
 }
