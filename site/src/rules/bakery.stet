@@ -137,23 +137,32 @@ pub fn Bakery.set_plan(edit self, plan: Plan) {
 }
 
 pub fn Bakery.set_meal(edit self, meal: Meal) {
+  claim identical(self, Bakery { ..old self, meal: @meal })
+
   @check_is_morning()
   if meal.bundles > @age.appetite { fail Refusal.not_available }
   @meal = meal
 }
 
 pub fn Bakery.buy_sack(edit self, ingredient: Ingredient) {
+  claim identical(self, Bakery { ..old self, coins: @coins, pantry: @pantry })
+  claim every item: Ingredient { @pantry.stock(item) >= old @pantry.stock(item) }
+
   @pay(ingredient.sack_price(@season()))
   @pantry.add(ingredient, measures_in_sack)
 }
 
 pub fn Bakery.learn(edit self, recipe: Recipe) {
+  claim identical(self, Bakery { ..old self, coins: @coins, recipes: @recipes })
+
   if @recipes.has(recipe) { fail Refusal.not_available }
   @pay(recipe.fee)
   @recipes.push(recipe)
 }
 
 pub fn Bakery.improve(edit self, part: Part) {
+  claim identical(self, Bakery { ..old self, coins: @coins, building: @building })
+
   stage = @building.next_stage(part) else fail Refusal.not_available
   improved = @building.improved(part) else fail Refusal.not_available
   @pay(stage.price)
