@@ -163,3 +163,23 @@ test "a recipe that the salamander has outgrown says so" {
   tab.click("Dried fruit, Low shelf, 15:00 to 18:00, Ruined")
   expect tab.is_visible("The salamander has outgrown this. Build a loft for it.")
 }
+
+test "a finger drags a tray, which stops at dawn" {
+  tab = with_loaves()
+  quarter = tab.bounding_box(css("#shelves")).width / 48.0
+  tab.finger_down(css("#shelves"), 10.0 * quarter, 66.0)
+  tab.finger_move(css("#shelves"), 0.2 * quarter, 66.0)
+  tab.finger_up()
+  expect selected(tab) == "Loaves, 6:00–7:00" and not tab.is_disabled("Undo")
+}
+
+test "a baked tray can be inspected but not moved" {
+  tab = with_loaves()
+  tab.click("Light the oven")
+  tab.reload()
+  begin_drag(tab, 9.0, 3.0, 1)
+  tab.pointer_up()
+  tab.press("left")
+  expect selected(tab) == "Loaves, 8:00–9:00"
+  expect tab.is_visible("Today's baking is already done.")
+}

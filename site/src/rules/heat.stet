@@ -50,7 +50,7 @@ fn Oven.loss(self, plan: Plan, step: Size) -> Int {
 
   time = step / 2
   if step % 2 == 1 {
-    draft = if plan.propped.any(it => it == time) { propped_door_loss } else { 0 }
+    draft = if plan.is_propped(time) { propped_door_loss } else { 0 }
     return @building.wall_loss() * @season.draft / 100 + draft
   }
 

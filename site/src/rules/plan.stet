@@ -61,6 +61,8 @@ pub fn Plan.remove(edit self, index: Size) {
   _ = @trays.remove(index)
 }
 
+pub fn Plan.is_propped(self, time: Int) -> Bool { @propped.any(it => it == time) }
+
 // Props the door open for the quarter that begins at `time`, or shuts it again.
 pub fn Plan.toggle_door(edit self, time: Time) {
   if @propped.has(time) { @propped.retain(other => other != time) } else { @propped.push(time) }

@@ -42,8 +42,7 @@ pub view Cutaway(bakery: Bakery, phase: Phase, degrees: Int) {
   if bakery.building.has(:rafters) {
     <Shelf bakery={bakery} phase={phase} space={:rafters} y={66} size={0.6}/>
   }
-  if phase is :baking(time)
-      and (bakery.plan.opens_door(time) or bakery.plan.propped.any(it => it == time)) {
+  if phase is :baking(time) and (bakery.plan.opens_door(time) or bakery.plan.is_propped(time)) {
     <path
       class="open-door"
       d="m190 142 24-8v68l-24-6z"

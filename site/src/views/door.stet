@@ -14,7 +14,7 @@ pub view DoorRow() {
         class="plain"
         id="door-{time}"
         aria-label="Prop the door open at {clock(time)}"
-        aria-pressed={planner.bakery.plan.propped.has(time)}
+        aria-pressed={planner.bakery.plan.is_propped(time)}
         data-tip="Prop the door open at {clock(time)}, to let heat out"
         tabindex={if time == @tab_stop { 0 } else { -1 }}
         disabled={planner.bakery.is_baked}

@@ -37,11 +37,13 @@ fn time_under(event: PointerEvent) -> Int {
   (event.x / event.width * F64(quarters_in_day)).to_int_clamped(0, quarters_in_day - 1)
 }
 
+// Clicking a shelf is a shortcut. From the keyboard, Add and the arrow keys reach the same places.
 view Lane(space: Space) {
   var aimed_at: Int? = none
 
   <div
     class="lane lane-{space.name}"
+    role="presentation"
     class.in-loft={space.is_in_loft}
     style.height="{row_pixels}px"
     on.pointermove={if not event.touch { @aimed_at = time_under(event) }}
