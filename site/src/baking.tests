@@ -107,3 +107,17 @@ test "the picture follows the day, from the woodpile to the counter" {
   expect tab.count(css(".inside")) == 2 and tab.count(css(".inside-loaves")) == 2
   expect tab.count(css(".on-sale")) == 1
 }
+
+test "the order says what's wanted, and by when" {
+  tab = open_saved(`{"day": 3}`)
+  expect tab.texts(css(".order p")) == [
+    "The choirmaster will tip 35 for 2 perfect trays of honey buns by 10:00. You’d need the recipe.",
+  ]
+}
+
+test "a good year's end says how the salamander has changed" {
+  tab = winter_evening("hatchling", 640)
+  tab.click("Close the year")
+  expect tab.is_visible("Year 1 took 640, and a good year needs 600.")
+  expect tab.texts(css(".year-end dd")) == ["330° → 390°", "30° → 55°", "4 → 6"]
+}

@@ -183,3 +183,33 @@ test "a baked tray can be inspected but not moved" {
   expect selected(tab) == "Loaves, 8:00–9:00"
   expect tab.is_visible("Today's baking is already done.")
 }
+
+// Reads a height in the window against the chart's scale, which is 376° tall for a hatchling.
+fn degrees_at(tab: BrowserTab, y: F64) -> F64 {
+  chart = tab.bounding_box(css(".chart"))
+  ((chart.y + chart.height - y) * 376.0 / chart.height).round()
+}
+
+test "the chart puts the recipe's band and a scorching reading where they belong" {
+  tab = open_saved(
+    `{"plan": {"propped": [], "trays": [{"recipe": "flatbread", "space": "low", "start": 1, "end": 3}]},`
+      + `"meal": {"fuel": "charcoal", "bundles": 4}}`
+  )
+  tab.click(css(".tray"))
+  tab.click("Later")
+  expect tab.texts(css(".readings span")) == ["324°", "312°"]
+
+  band = tab.bounding_box(css(".band"))
+  expect (degrees_at(tab, band.y + band.height), degrees_at(tab, band.y)) == (245.0, 315.0)
+  dot = tab.bounding_box(css(".dot.outside"))
+  expect degrees_at(tab, dot.y + dot.height / 2.0) == 324.0
+  expect ((dot.x + dot.width / 2.0 - band.x) * 48.0 / band.width).round() == 2.0
+}
+
+test "a tray that the village doesn't want is striped, and sells for less" {
+  tab = open_saved(`{"building": {"shelves": 1}}`)
+  for _ in 0..3 { tab.click("Add Loaves") }
+  expect tab.count(css(".tray.surplus")) == 1
+  expect tab.texts(css(".judgment .coins")) == ["5"]
+  expect tab.is_visible("The village has had enough of these, so it sells for 30%.")
+}
