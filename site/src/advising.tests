@@ -1,0 +1,92 @@
+import json
+import test_tabs { BrowserTab, css }
+import ./helpers { open_saved }
+import ./rules/building { Space }
+import ./rules/helpers as samples { plan_of, tray }
+import ./rules/plan { Tray }
+import ./rules/salamander { Age, Meal }
+
+with test_tabs
+
+// Opens a spring morning that has just this tray, and selects it. The meal is of oak, and is a full
+// one unless `bundles` is given.
+fn inspect(age: Age, only: Tray, loft: Int = 0, bundles: Int? = none) -> BrowserTab {
+  tab = open_saved(
+    json.fill(
+      `{"coins": 500, "age": ?, "meal": ?, "building": {"loft": ?}, "plan": ?}`,
+      age.name,
+      Meal { fuel: :oak, bundles: bundles else age.appetite },
+      loft,
+      plan_of([only]),
+    )
+  )
+  tab.focus(css(".tray"))
+  tab
+}
+
+fn at(hour: Int, minute: Int) -> Int { (hour - 6) * 4 + minute / 15 }
+
+fn advice(tab: BrowserTab) -> Text { tab.texts(css(".advice")).join("") }
+
+test "an outgrown tray is sent to the loft as soon as there is one" {
+  tab = inspect(:hearthling, tray(:dried_fruit, :low, at(13, 30), at(16, 30)))
+  expect advice(tab) == "The salamander has outgrown this. Build a loft for it."
+  tab.click("Builder")
+  tab.click("Build Drying loft for 200")
+  expect advice(tab) == "The salamander has outgrown this. Move it to the loft."
+  tab.click("Up a shelf")
+  expect advice(tab) == "It’s overbaked. Take it out sooner."
+  for _ in 0..2 { tab.click("Shorter") }
+  expect advice(tab) == "Just right."
+}
+
+test "an outgrown tray that's already in the loft is told to wait" {
+  tab = inspect(:hearthling, tray(:dried_fruit, :loft, at(11, 0), at(14, 0)), loft: 1)
+  expect advice(tab) == "It starts 17° too hot. Put it in later."
+}
+
+test "a tray that the loft is never hot enough for is sent to the oven" {
+  (space, loft) = each((Space.loft, 1), (Space.rafters, 2))
+  tab = inspect(:hearthling, tray(:flatbread, space, at(7, 0), at(7, 30)), loft: loft)
+  expect advice(tab) == "The loft is never hot enough for this today. Move it into the oven."
+}
+
+test "a tray that's too cool in the loft goes in earlier, unless the meal is too small for that" {
+  tab = inspect(:hearthling, tray(:custards, :loft, at(10, 0), at(11, 15)), loft: 1)
+  expect advice(tab) == "It ends 4° too cool. Put it in earlier, or steal less heat before it."
+  tab.type("Bundles", "0")
+  expect advice(tab) == "The loft is never hot enough for this today. Move it into the oven."
+}
+
+test "a tray in the loft isn't sent to an oven that's too cool as well" {
+  tab = inspect(:hearthling, tray(:flatbread, :loft, at(7, 0), at(7, 30)), loft: 1, bundles: 0)
+  expect advice(tab) == "Today’s oven is never hot enough for this."
+}
+
+test "a tray that's too hot isn't told to go in later once it comes out at dusk" {
+  tab = inspect(:kindler, tray(:dried_fruit, :hearth, at(15, 0), at(18, 0)))
+  expect advice(tab)
+    == "It starts 32° too hot. Prop the door before it, or feed the salamander less."
+  tab.press("left")
+  expect advice(tab) == "It starts 35° too hot. Put it in later."
+}
+
+test "a tray that's too cool isn't told to go in before dawn" {
+  tab = inspect(:hatchling, tray(:custards, :hearth, at(6, 0), at(7, 15)), bundles: 0)
+  expect advice(tab)
+    == "It ends 6° too cool. It needs a hotter dawn, or an oven that loses less heat."
+  tab.press("right")
+  expect advice(tab) == "It ends 9° too cool. Put it in earlier, or steal less heat before it."
+}
+
+test "an underbaked tray isn't told to stay in after dusk, and its advice follows a drag" {
+  tab = inspect(:hatchling, tray(:dried_fruit, :hearth, at(16, 30), at(18, 0)))
+  expect tab.texts(css(".readings b")) == ["53% baked"]
+  expect advice(tab) == "It’s underbaked. Put it in earlier, and leave it in longer."
+
+  quarter = tab.bounding_box(css("#shelves")).width / 48.0
+  tab.point_at(css("#shelves"), 44.0 * quarter, 66.0)
+  tab.pointer_down()
+  tab.point_at(css("#shelves"), 43.0 * quarter, 66.0)
+  expect advice(tab) == "It’s underbaked. Leave it in longer."
+}
