@@ -1,7 +1,8 @@
-// Proposes trays. The plan still decides whether they fit, and the forecast how they turn out.
+// Proposes trays, and remedies for flawed ones. The plan still decides whether they fit, and the
+// forecast how they turn out.
 import ./building { Space }
 import ./calendar { quarters_in_day }
-import ./heat { Oven }
+import ./heat { Oven, in_loft }
 import ./judging { Verdict, judge }
 import ./plan { Plan, Tray, tray_at }
 import ./recipes { Recipe }
@@ -56,4 +57,45 @@ pub type Obstacle = too_hot_to_reach | outgrown
 pub fn obstacle(oven: Oven, recipe: Recipe) -> Obstacle? {
   if oven.age.dawn_heat(oven.meal) < recipe.low { return :too_hot_to_reach }
   if oven.age.glow > recipe.high and not oven.building.has(:loft) { :outgrown } else { none }
+}
+
+// What to do about a flawed tray. The columns say which way it asks the tray's times to move.
+pub table Remedy | start: Int | end: Int {
+  build_loft     | 0          | 0
+  give_up        | 0          | 0
+  later          | 1          | 1
+  earlier        | -1         | -1
+  shorter        | 0          | -1
+  longer         | 0          | 1
+}
+
+pub fn remedy_for(oven: Oven, tray: Tray, verdict: Verdict) -> Remedy? {
+  claim (result is none) == (verdict.grade() == :perfect)
+
+  out_of_reach = obstacle(oven, tray.recipe)
+  match try verdict.flaw() {
+    _ if out_of_reach == :outgrown => :build_loft
+    _ if out_of_reach == :too_hot_to_reach => :give_up
+    :scorched => :later
+    :chilled => :earlier
+    :overbaked => :shorter
+    :underbaked => :longer
+  }
+}
+
+pub proof fn advice_can_be_followed(oven: Oven, plan: Plan, tray: Tray, remedy: Remedy) {
+  require remedy_for(oven, tray, judge(tray.recipe, oven.curve(plan).felt_by(tray))) == remedy
+
+  // No tray is asked to go in before dawn, or to come out after dusk.
+  claim tray.start + remedy.start >= 0
+  claim tray.end + remedy.end <= quarters_in_day
+
+  // Nor is it asked to change its time in a space where no time would do.
+  claim if not tray.space.is_in_loft and oven.age.glow > tray.recipe.high {
+    remedy.start == 0 and remedy.end == 0
+  }
+
+  claim if tray.space.is_in_loft and in_loft(oven.curve(plan).before(0)) < tray.recipe.low {
+    remedy.start == 0 and remedy.end == 0
+  }
 }

@@ -1,6 +1,6 @@
 // Explains the selected tray's grade, and has buttons that do what dragging it does.
 import icons { Icon }
-import ../rules/advice { obstacle }
+import ../rules/advice { remedy_for }
 import ../rules/calendar { clock }
 import ../rules/forecast { Sale }
 import ../rules/market { surplus_percent }
@@ -67,15 +67,14 @@ view Judgment(sale: Sale) {
 }
 
 fn advice(sale: Sale) -> Text {
-  out_of_reach = obstacle(planner.bakery.oven(), sale.tray.recipe)
-  match sale.verdict.flaw() {
-    some(_) if out_of_reach == :outgrown => "The salamander has outgrown this. Build a loft for it."
-    some(_) if out_of_reach == :too_hot_to_reach => "Today’s oven is never hot enough for this."
-    some(:scorched) => "It starts {sale.verdict.too_hot}° too hot. Put it in later."
-    some(:chilled) =>
+  match remedy_for(planner.bakery.oven(), sale.tray, sale.verdict) {
+    some(:build_loft) => "The salamander has outgrown this. Build a loft for it."
+    some(:give_up) => "Today’s oven is never hot enough for this."
+    some(:later) => "It starts {sale.verdict.too_hot}° too hot. Put it in later."
+    some(:earlier) =>
       "It ends {sale.verdict.too_cool}° too cool. Put it in earlier, or steal less heat before it."
-    some(:overbaked) => "It’s overbaked. Take it out sooner."
-    some(:underbaked) => "It’s underbaked. Leave it in longer."
+    some(:shorter) => "It’s overbaked. Take it out sooner."
+    some(:longer) => "It’s underbaked. Leave it in longer."
     none if sale.is_surplus =>
       "The village has had enough of these, so it sells for {surplus_percent}%."
     none => "Just right."
