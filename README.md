@@ -18,6 +18,19 @@ It's a web page of HTML and SVG, written in Stet. Stet's pages are experimental,
 
 The game is saved in the browser after every change.
 
+Select a tray that isn't perfect, and it gets the first advice here that applies.
+
+| When | It's told |
+|-|-|
+| The sleeping glow is above its range, and there's no loft | to build a loft |
+| The glow is above its range, and it's in the oven itself | to move to the loft |
+| The heat at dawn is below its range | that today's oven is never hot enough |
+| It's in the loft or the rafters, where the heat at dawn is below its range | to move into the oven |
+| It's too hot, and comes out at 18:00 | to prop the door, or feed the salamander less |
+| It's too cool, and goes in at 6:00 | that it needs a hotter dawn, or an oven that loses less heat |
+| It's underbaked, and comes out at 18:00 | to go in earlier, and stay longer |
+| It's too hot, too cool, overbaked or underbaked | to go in later, go in earlier, come out sooner or stay longer |
+
 ## The rules that it keeps
 
 These are proved, for every call that returns.
@@ -27,6 +40,7 @@ These are proved, for every call that returns.
 - **The preview is the bake.** Baking leaves the oven and the plan as they were, and changes the purse by exactly the previewed takings less the costs.
 - **Ingredients leave the pantry in whole measures, once.** A bake takes what every tray needs, ruined or not. A second bake that day is refused and changes nothing, and nothing else that a player does takes from the pantry.
 - **The heat only falls,** and the oven never goes below the salamander's sleeping glow. One more tray changes nothing before it goes in, and leaves no later moment warmer.
+- **Advice never asks for a tray to go in before dawn or to come out after dusk.** An outgrown tray in the oven, or one in a loft that's too cool for it even at dawn, is never told to change its time. A tray is sent to the loft only if there is one, and never to a loft or an oven that's too cool for it at dawn, or that the glow alone keeps too hot. Every tray that isn't perfect gets some advice.
 - **The salamander grows after each good year and at no other time,** until its fifth age, and is hotter and hungrier each time.
 - **Each new morning begins with enough for a full meal of oak,** and 20 coins more.
 
@@ -34,6 +48,7 @@ These are only tested.
 
 - How much heat the walls, the door and a tray take, the loft's share of it, which reading belongs to each quarter, and how the percentage baked is worked out.
 - The line between good and fair, prices and costs, surplus trays, orders, and deciding whether a year was good.
+- Which advice a tray gets within those limits, and its wording. Advice doesn't look for other trays in the way, or promise that the tray can be made perfect.
 - That every order can be filled, and that the game can be won, but not without growing the bakery.
 - All that the page draws, and its dragging, keys, Undo, saving and behavior in two tabs.
 

@@ -60,22 +60,33 @@ pub fn obstacle(oven: Oven, recipe: Recipe) -> Obstacle? {
 }
 
 // What to do about a flawed tray. The columns say which way it asks the tray's times to move.
-pub table Remedy | start: Int | end: Int {
-  build_loft     | 0          | 0
-  give_up        | 0          | 0
-  later          | 1          | 1
-  earlier        | -1         | -1
-  shorter        | 0          | -1
-  longer         | 0          | 1
+pub table Remedy     | start: Int | end: Int {
+  build_loft         | 0          | 0
+  move_to_loft       | 0          | 0
+  give_up            | 0          | 0
+  move_to_oven       | 0          | 0
+  less_heat          | 0          | 0
+  more_heat          | 0          | 0
+  earlier_and_longer | -1         | 0
+  later              | 1          | 1
+  earlier            | -1         | -1
+  shorter            | 0          | -1
+  longer             | 0          | 1
 }
 
 pub fn remedy_for(oven: Oven, tray: Tray, verdict: Verdict) -> Remedy? {
   claim (result is none) == (verdict.grade() == :perfect)
 
   out_of_reach = obstacle(oven, tray.recipe)
+  loft_at_dawn = in_loft(oven.age.dawn_heat(oven.meal))
   match try verdict.flaw() {
     _ if out_of_reach == :outgrown => :build_loft
+    _ if not tray.space.is_in_loft and oven.age.glow > tray.recipe.high => :move_to_loft
     _ if out_of_reach == :too_hot_to_reach => :give_up
+    _ if tray.space.is_in_loft and loft_at_dawn < tray.recipe.low => :move_to_oven
+    :scorched if tray.end == quarters_in_day => :less_heat
+    :chilled if tray.start == 0 => :more_heat
+    :underbaked if tray.end == quarters_in_day => :earlier_and_longer
     :scorched => :later
     :chilled => :earlier
     :overbaked => :shorter
@@ -97,5 +108,16 @@ pub proof fn advice_can_be_followed(oven: Oven, plan: Plan, tray: Tray, remedy: 
 
   claim if tray.space.is_in_loft and in_loft(oven.curve(plan).before(0)) < tray.recipe.low {
     remedy.start == 0 and remedy.end == 0
+  }
+
+  // It's sent only to a space that has been built, and whose heat isn't out of reach as well.
+  claim if remedy == :move_to_loft {
+    oven.building.has(:loft)
+      and in_loft(oven.age.glow) <= tray.recipe.high
+      and in_loft(oven.curve(plan).before(0)) >= tray.recipe.low
+  }
+
+  claim if remedy == :move_to_oven {
+    oven.age.glow <= tray.recipe.high and oven.curve(plan).before(0) >= tray.recipe.low
   }
 }

@@ -1,6 +1,7 @@
 import ./building { Building }
 import ./forecast { forecast }
 import ./helpers { first_oven, plan_of, tray }
+import ./salamander { Meal }
 
 test "a proposal's verdict is the one that the forecast then gives" (
   oven: Oven,
@@ -31,4 +32,25 @@ test "a hatchling can't reach dragon glass, and a hearthling outgrows dried frui
   grown = Oven { ..first_oven, age: :hearthling }
   expect obstacle(grown, :dried_fruit) == :outgrown
   expect obstacle(Oven { ..grown, building: Building { loft: 1 } }, :dried_fruit) is none
+}
+
+// Meringues want 85°. One bundle gives 184° at dawn, which is just that in the loft.
+test "a tray leaves the loft only if the dawn there is below its range" {
+  (bundles, expected) = each((1, Remedy.earlier), (0, Remedy.move_to_oven))
+  meal = Meal { fuel: :brushwood, bundles }
+  oven = Oven { building: Building { loft: 1 }, age: :kindler, meal, season: :spring }
+  sale = forecast(oven, plan_of([tray(:meringues, :loft, 4, 12)])).sales[0]
+  expect remedy_for(oven, sale.tray, sale.verdict) == expected
+}
+
+test "dawn and dusk change only the advice that would cross them" {
+  (flawed, expected) = each(
+    (tray(:loaves, :hearth, 0, 4), Remedy.later),
+    (tray(:flatbread, :hearth, 0, 1), Remedy.longer),
+    (tray(:loaves, :hearth, 44, 48), Remedy.earlier),
+    (tray(:custards, :hearth, 0, 48), Remedy.less_heat),
+    (tray(:flatbread, :hearth, 0, 48), Remedy.more_heat),
+  )
+  verdict = forecast(first_oven, plan_of([flawed])).sales[0].verdict
+  expect remedy_for(first_oven, flawed, verdict) == expected
 }
