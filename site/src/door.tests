@@ -1,4 +1,10 @@
-import test_tabs { BoundingBox, BrowserTab, css, open_tab }
+import json
+import test_tabs { BoundingBox, BrowserTab, css, open_tab, wait }
+import ./helpers { open_bakery }
+import ./rules/bakery { Bakery }
+import ./rules/building { Space }
+import ./rules/helpers as samples { plan_of, tray }
+import ./rules/plan { Tray }
 
 with test_tabs
 
@@ -32,4 +38,69 @@ test "the figures of a busy first day don't run together" {
     == ["−19", "−16", "−14", "−12", "−6", "−5", "−13", "−3", "−5", "−2"]
   expect tab.texts(css(".estimate dd")).first() == "155"
   expect touching_figures(tab) == []
+}
+
+// The hottest dawn, the slowest cooling and the leakiest door give the largest figures there are.
+fn hottest_bakery(trays: [Tray]) -> Bakery {
+  json.decode<Bakery>(
+    json.fill(
+      `{"day": 1, "age": "old_inferno", "meal": {"fuel": "charcoal", "bundles": 18}, "building": {"walls": 4, "shelves": 2, "loft": 2}, "plan": ?}`,
+      plan_of(trays),
+    )
+  )
+}
+
+// Each drop in the curve has a figure that's centered on its time, within the row's height, and
+// clear of the row's label and of every other figure.
+fn expect_readable_figures(tab: BrowserTab, bakery: Bakery) {
+  curve = bakery.preview().curve
+  times = List.filled_by(48, time => time).filter(time => curve.during(time) < curve.before(time))
+  expect tab.texts(css(".stolen"))
+    == times.map(time => "−{curve.before(time) - curve.during(time)}")
+  expect touching_figures(tab) == []
+
+  (row, label) = (tab.bounding_box(css(".door-row")), tab.bounding_box(css(".door-row .row-label")))
+  for i, box in tab.bounding_boxes(css(".stolen")) {
+    expect (box.x + box.width / 2.0 - row.x - row.width * F64(times[i]) / 48.0).abs() < 1.0
+    expect row.y <= box.y and box.y + box.height <= row.y + row.height
+    expect not box.overlaps(label)
+  }
+}
+
+// Just over 1020, the timeline shares the window with the bakery's picture and is narrow again.
+const widths = [1280, 1021, 390]
+
+test "every figure is readable when heat is stolen in every quarter" {
+  bakery = hottest_bakery(List.filled_by(24, i => tray(:meringues, :hearth, 2 * i, 2 * i + 1)))
+  tab = open_bakery(bakery)
+  tab.resize(each(widths), 800)
+  expect tab.count(css(".stolen")) == 48
+  expect_readable_figures(tab, bakery)
+}
+
+test "the widest figures are readable, with the coldest trays in every space at every quarter" {
+  trays =
+    Space.all.flat_map(space => List.filled_by(12, time => tray(:custards, space, time, time + 1)))
+  bakery = hottest_bakery(trays)
+  tab = open_bakery(bakery)
+  tab.resize(each(widths), 800)
+  expect tab.texts(css(".stolen")).first() == "−100"
+  expect_readable_figures(tab, bakery)
+}
+
+test "a click or a touch on a figure reaches the door beneath it" {
+  (figure, time) = each(("−100", "6:00"), ("−12", "6:15"))
+  tab = open_bakery(hottest_bakery(Space.all.map(space => tray(:custards, space, 0, 1))))
+  tab.resize(each(1280, 390), 800)
+  (row, box) = (tab.bounding_box(css(".door-row")), tab.bounding_box(css(".stolen", text: figure)))
+  (x, y) = (box.x + box.width * 0.75 - row.x, box.y + box.height / 2.0 - row.y)
+
+  tab.point_at(css(".door-row"), x, y)
+  tab.pointer_down()
+  tab.pointer_up()
+  expect tab.attribute("Prop the door open at {time}", "aria-pressed") == "true"
+  wait(1s)
+  tab.finger_down(css(".door-row"), x, y)
+  tab.finger_up()
+  expect tab.attribute("Prop the door open at {time}", "aria-pressed") == "false"
 }
