@@ -13,7 +13,7 @@ It's a web page of HTML and SVG, written in Stet. Stet's pages are experimental,
 
 1. Choose the salamander's breakfast, which sets the heat at dawn.
 2. Press **Add** on a recipe, or choose one and click a shelf. Drag a tray to move it, or its right edge to change its time. The arrow keys, Shift with Left or Right, and Delete work too.
-3. Watch the stars. Cold trays and the door steal heat from all that follows, and trays that move together share one opening. Click the door's row to let heat out on purpose.
+3. Watch the stars. Cold trays and the door steal heat from all that follows, and trays that move together share one opening. The door's row shows each loss at its time, with alternate quarters on two lines. Click it to let heat out on purpose.
 4. **Light the oven,** and spend the profit next morning on recipes, walls, shelves and a loft.
 
 The game is saved in the browser after every change.
@@ -50,6 +50,7 @@ These are only tested.
 - The line between good and fair, prices and costs, surplus trays, orders, and deciding whether a year was good.
 - Which advice a tray gets within those limits, and its wording. Advice doesn't look for other trays in the way, or promise that the tray can be made perfect.
 - That every order can be filled, and that the game can be won, but not without growing the bakery.
+- That no figure on the door's row touches another, even with one in every quarter. That's measured in Chromium, at 390, 1021 and 1280 wide.
 - All that the page draws, and its dragging, keys, Undo, saving and behavior in two tabs.
 
 ## Where the brief was silent
