@@ -27,7 +27,9 @@ pub view DoorRow() {
     for time in 0..quarters_in_day {
       stolen = planner.preview.curve.before(time) - planner.preview.curve.during(time)
       if stolen > 0 {
-        <span class="stolen" class.lower={time % 2 == 1} style.left="{across(time)}%">"−{stolen}"</span>
+        <span class="stolen" class.lower={time % 2 == 1} style.left="{across(time)}%">
+          "−{stolen}"
+        </span>
       }
     }
   </div>
