@@ -32,6 +32,14 @@ test "a damaged save is reported" {
   expect purse(tab) == "70"
 }
 
+test "a saved plan with a recipe that hasn't been learned is reported, and isn't forecast" {
+  tab = open_saved(
+    `{"plan": {"propped": [], "trays": [{"recipe": "pretzels", "space": "low", "start": 4, "end": 7}]}}`
+  )
+  expect tab.is_visible("Your saved bakery couldn’t be read, so this is a new one.")
+  expect tab.count(css(".tray")) == 0 and tab.texts(css(".estimate dd")).first() == "0"
+}
+
 test "random play never panics" {
   set_time_limit(120s)
   tab = open_saved(`{"coins": 5000}`)

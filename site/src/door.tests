@@ -44,7 +44,7 @@ test "the figures of a busy first day don't run together" {
 fn hottest_bakery(trays: [Tray]) -> Bakery {
   json.decode<Bakery>(
     json.fill(
-      `{"day": 1, "age": "old_inferno", "meal": {"fuel": "charcoal", "bundles": 18}, "building": {"walls": 4, "shelves": 2, "loft": 2}, "plan": ?}`,
+      `{"day": 1, "age": "old_inferno", "meal": {"fuel": "charcoal", "bundles": 18}, "building": {"walls": 4, "shelves": 2, "loft": 2}, "recipes": ["flatbread", "loaves", "custards", "dried_fruit", "meringues"], "plan": ?}`,
       plan_of(trays),
     )
   )

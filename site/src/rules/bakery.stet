@@ -33,6 +33,7 @@ pub type Bakery {
   pub readonly is_legend: Bool = false,
 }
   claim @plan.fits(@building)
+  claim every tray in @plan.trays { @recipes.has(tray.recipe) }
   claim @meal.bundles <= @age.appetite
 
 pub Bakery is Json

@@ -67,3 +67,9 @@ test "a saved game isn't read if its trays don't fit" {
   tampered = json.encode(bakery).replace(`"low"`, each(`"hearth"`, `"loft"`))
   expect json.try_decode<Bakery>(tampered) is none
 }
+
+test "a saved plan is read only if its recipes have been learned" {
+  plan = `"plan": {"propped": [], "trays": [{"recipe": "pretzels", "space": "low", "start": 4, "end": 7}]}`
+  expect json.try_decode<Bakery>(`{` + plan + "}") is none
+  expect json.try_decode<Bakery>(`{"recipes": ["pretzels"], ` + plan + "}") is not none
+}
