@@ -1,7 +1,7 @@
 // A plan says which trays go where and when, and when the door is propped open.
 import json { Json }
 import ./building { Building, Space }
-import ./calendar { Time }
+import ./calendar { Time, quarters_in_day }
 import ./ingredients { Ingredient }
 import ./recipes { Recipe }
 
@@ -10,6 +10,11 @@ pub data Tray { recipe: Recipe, space: Space, start: Time, end: Time } where sta
 
 // Returns none unless the tray would spend some time in the oven, all of it between dawn and dusk.
 pub fn tray_at(recipe: Recipe, space: Space, start: Int, end: Int) -> Tray? {
+  claim (result is not none) == (0 <= start < end <= quarters_in_day)
+  claim if result is some(tray) {
+    tray.recipe == recipe and tray.space == space and tray.start == start and tray.end == end
+  }
+
   if start >= end { return none }
   Tray { recipe, space, start: try Time.of(start), end: try Time.of(end) }
 }
@@ -17,6 +22,10 @@ pub fn tray_at(recipe: Recipe, space: Space, start: Int, end: Int) -> Tray? {
 pub fn Tray.is_inside(self, time: Int) -> Bool { @start <= time < @end }
 
 pub fn are_apart(a: Tray, b: Tray) -> Bool {
+  // Two trays clash just if they share a space, and both are in it once the later one has gone in.
+  spec later = max(a.start, b.start)
+  claim result != (a.space == b.space and a.is_inside(later) and b.is_inside(later))
+
   a.space != b.space or a.end <= b.start or b.end <= a.start
 }
 
@@ -34,6 +43,7 @@ pub fn Plan.new() -> Plan { Plan { trays: [], propped: [] } }
 pub fn Plan.add(edit self, tray: Tray) -> Bool {
   claim result == every other in old @trays { are_apart(other, tray) }
   claim if result { @trays == old @trays + [tray] } else { identical(self, old self) }
+  claim @propped == old @propped
 
   if not @trays.all(other => are_apart(other, tray)) { return false }
   @trays.push(tray)
@@ -43,7 +53,8 @@ pub fn Plan.add(edit self, tray: Tray) -> Bool {
 // Puts `tray` in place of the one at `index`. Returns false if another tray is in the way.
 pub fn Plan.move(edit self, index: Size, tray: Tray) -> Bool {
   require index < @trays.size
-  claim @trays.size == old @trays.size
+  claim result == every i, other in old @trays { i == index or are_apart(other, tray) }
+  claim @trays.size == old @trays.size and @propped == old @propped
   claim if result { @trays[index] == tray } else { identical(self, old self) }
   claim every i, other in old @trays { i == index or @trays[i] == other }
 
@@ -57,6 +68,8 @@ pub fn Plan.move(edit self, index: Size, tray: Tray) -> Bool {
 
 pub fn Plan.remove(edit self, index: Size) {
   require index < @trays.size
+  claim @trays == (old @trays)[..index] + (old @trays)[index + 1..]
+  claim @propped == old @propped
 
   _ = @trays.remove(index)
 }
@@ -65,6 +78,13 @@ pub fn Plan.is_propped(self, time: Int) -> Bool { @propped.any(it => it == time)
 
 // Props the door open for the quarter that begins at `time`, or shuts it again.
 pub fn Plan.toggle_door(edit self, time: Time) {
+  claim @is_propped(time) != old @is_propped(time)
+  claim every other: Time {
+    other == time or @is_propped(other) == old @is_propped(other)
+  }
+
+  claim @trays == old @trays
+
   if @propped.has(time) { @propped.retain(other => other != time) } else { @propped.push(time) }
 }
 

@@ -25,3 +25,11 @@ test "a tray has to be within the day" {
   (start, end) = each((-1, 3), (46, 49), (5, 5))
   expect tray_at(:loaves, :hearth, start, end) is none
 }
+
+test "removing a tray or shutting the door leaves the rest of the plan" {
+  var plan = plan_of([0, 4, 8].map(start => tray(:loaves, :hearth, start, start + 4)))
+  for time in 20..23 { plan.toggle_door(time) }
+  plan.remove(0)
+  plan.toggle_door(21)
+  expect plan.trays.map(it => it.start) == [4, 8] and plan.propped == [20, 22]
+}
