@@ -33,8 +33,21 @@ pub type Bakery {
   pub readonly is_legend: Bool = false,
 }
   claim @plan.fits(@building)
+  // allow(slow-guard): There are only twelve recipes.
   claim every tray in @plan.trays { @recipes.has(tray.recipe) }
   claim @meal.bundles <= @age.appetite
+  // Whatever is refused changes nothing.
+  claim every pub method {
+    if fails { identical(self, old self) }
+  }
+  // Nor does anything change between a bake and bedtime.
+  claim every pub method except [sleep] {
+    if old @is_baked { identical(self, old self) }
+  }
+  // Only a bake takes from the pantry.
+  claim every pub method except [bake] {
+    every item: Ingredient { @pantry.stock(item) >= old @pantry.stock(item) }
+  }
 
 pub Bakery is Json
 
@@ -53,6 +66,12 @@ pub fn Bakery.oven(self) -> Oven {
 pub fn Bakery.preview(self) -> Forecast { forecast(@oven(), @plan) }
 
 pub fn Bakery.costs(self) -> Int {
+  // A day pays for its bundles and for each measure that the pantry lacks, and for nothing else.
+  claim result
+    == @meal.bundles * @meal.fuel.price(@season()) + Ingredient.all.sum(
+      item => max(@plan.needs(item) - @pantry.stock(item), 0) * item.price(@season())
+    )
+
   @meal.cost(@season()) + @pantry.grocery_bill(@plan, @season())
 }
 
@@ -127,6 +146,10 @@ fn Bakery.grow(edit self) {
 }
 
 pub fn Bakery.set_plan(edit self, plan: Plan) {
+  claim succeeds
+    == (not old @is_baked
+      and every tray in plan.trays { @building.has(tray.space) and @recipes.has(tray.recipe) })
+  claim if succeeds { identical(@plan, plan) }
   claim identical(self, Bakery { ..old self, plan: @plan })
 
   @check_is_morning()
@@ -138,6 +161,8 @@ pub fn Bakery.set_plan(edit self, plan: Plan) {
 }
 
 pub fn Bakery.set_meal(edit self, meal: Meal) {
+  claim succeeds == (not old @is_baked and meal.bundles <= @age.appetite)
+  claim if succeeds { @meal == meal }
   claim identical(self, Bakery { ..old self, meal: @meal })
 
   @check_is_morning()
@@ -146,14 +171,28 @@ pub fn Bakery.set_meal(edit self, meal: Meal) {
 }
 
 pub fn Bakery.buy_sack(edit self, ingredient: Ingredient) {
+  spec price = ingredient.sack_price(old @season())
+  claim succeeds == (not old @is_baked and price <= old @coins)
+  claim if succeeds { @coins == old @coins - price }
+  claim if succeeds {
+    every item: Ingredient {
+      @pantry.stock(item) == old @pantry.stock(item) + if item == ingredient { 8 } else { 0 }
+    }
+  }
+
   claim identical(self, Bakery { ..old self, coins: @coins, pantry: @pantry })
-  claim every item: Ingredient { @pantry.stock(item) >= old @pantry.stock(item) }
 
   @pay(ingredient.sack_price(@season()))
   @pantry.add(ingredient, measures_in_sack)
 }
 
 pub fn Bakery.learn(edit self, recipe: Recipe) {
+  claim succeeds
+    == (not old @is_baked and not old @recipes.has(recipe) and recipe.fee <= old @coins)
+  claim if succeeds {
+    @coins == old @coins - recipe.fee and @recipes == old @recipes + [recipe]
+  }
+
   claim identical(self, Bakery { ..old self, coins: @coins, recipes: @recipes })
 
   if @recipes.has(recipe) { fail Refusal.not_available }
@@ -162,6 +201,12 @@ pub fn Bakery.learn(edit self, recipe: Recipe) {
 }
 
 pub fn Bakery.improve(edit self, part: Part) {
+  spec offer = old @building.next_stage(part)
+  claim succeeds == (not old @is_baked and offer is some(next) and next.price <= old @coins)
+  claim if succeeds and offer is some(next) {
+    @coins == old @coins - next.price and (old @building).improved(part) == @building
+  }
+
   claim identical(self, Bakery { ..old self, coins: @coins, building: @building })
 
   stage = @building.next_stage(part) else fail Refusal.not_available

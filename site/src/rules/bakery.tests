@@ -73,3 +73,11 @@ test "a saved plan is read only if its recipes have been learned" {
   expect json.try_decode<Bakery>(`{` + plan + "}") is none
   expect json.try_decode<Bakery>(`{"recipes": ["pretzels"], ` + plan + "}") is not none
 }
+
+test "a part at its last stage and a meal beyond the appetite are refused, at no cost" {
+  before = Bakery { coins: 5000, building: Building { cupboard: 1 } }
+  var bakery = copy before
+  expect bakery.improve(:cupboard) fails Refusal.not_available
+  expect bakery.set_meal(Meal { fuel: :oak, bundles: 5 }) fails Refusal.not_available
+  expect bakery == before
+}

@@ -1,4 +1,5 @@
 import json { Json }
+import ./recipes { Recipe }
 
 // A space holds one tray at a time. These are listed from the top of the building down.
 pub table Space | label: Str  | is_in_loft: Bool {
@@ -50,6 +51,27 @@ pub fn Building.next_stage(self, part: Part) -> Stage? { stages(part).get(@level
 
 // Returns none if the part is at its last stage.
 pub fn Building.improved(self, part: Part) -> Building? {
+  claim (result is none) == (@level(part) == stages(part).size - 1)
+  claim if result is some(better) {
+    every other: Part {
+      better.level(other) == @level(other) + if other == part { 1 } else { 0 }
+    }
+  }
+
+  // Every stage does some good, and none takes a space away.
+  claim if result is some(better) {
+    match part {
+      :walls => better.wall_loss() < @wall_loss()
+      :door => better.door_loss() < @door_loss()
+      :cupboard => every recipe: Recipe {
+        better.tray_loss(recipe.chill) < @tray_loss(recipe.chill)
+      }
+      :shelves | :loft => any space: Space {
+        better.has(space) and not @has(space) and space.is_in_loft == (part == :loft)
+      }
+    }
+  }
+
   claim if result is some(better) {
     every space: Space {
       if @has(space) { better.has(space) }
