@@ -36,6 +36,9 @@ pub type Bakery {
   // allow(slow-guard): There are only twelve recipes.
   claim every tray in @plan.trays { @recipes.has(tray.recipe) }
   claim @meal.bundles <= @age.appetite
+  // The ledger has no day twice, and none that's still to be baked.
+  claim every i in 1..@ledger.size { @ledger[i - 1].day < @ledger[i].day }
+  claim every entry in @ledger { entry.day < @day or (entry.day == @day and @is_baked) }
   // Whatever is refused changes nothing.
   claim every pub method {
     if fails { identical(self, old self) }
@@ -44,7 +47,13 @@ pub type Bakery {
   claim every pub method except [sleep] {
     if old @is_baked { identical(self, old self) }
   }
-  // Only a bake takes from the pantry.
+  // Only a night's sleep brings a new day, or makes the salamander grow.
+  claim every pub method except [sleep] {
+    @day == old @day and @age == old @age and @is_legend == old @is_legend
+  }
+
+  // Only a bake writes in the ledger, or takes from the pantry.
+  claim every pub method except [bake] { @ledger == old @ledger }
   claim every pub method except [bake] {
     every item: Ingredient { @pantry.stock(item) >= old @pantry.stock(item) }
   }
@@ -52,6 +61,8 @@ pub type Bakery {
 pub Bakery is Json
 
 pub fn Bakery.new() -> Bakery {
+  claim result.coins >= Meal { fuel: :oak, bundles: result.age.appetite }.cost(result.season()) + 20
+
   var pantry = Pantry()
   pantry.add(:flour, measures_in_sack)
   Bakery { pantry }
@@ -63,7 +74,14 @@ pub fn Bakery.oven(self) -> Oven {
   Oven { building: @building, age: @age, meal: @meal, season: @season() }
 }
 
-pub fn Bakery.preview(self) -> Forecast { forecast(@oven(), @plan) }
+pub fn Bakery.preview(self) -> Forecast {
+  claim result == forecast(
+    Oven { building: @building, age: @age, meal: @meal, season: season_of(@day) },
+    @plan,
+  )
+
+  forecast(@oven(), @plan)
+}
 
 pub fn Bakery.costs(self) -> Int {
   // A day pays for its bundles and for each measure that the pantry lacks, and for nothing else.
@@ -81,9 +99,15 @@ pub fn Bakery.bake(edit self) {
   claim if fails { identical(self, old self) } else { @is_baked and @day == old @day }
 
   // The evening's results are the morning's preview, and so is the pay.
-  claim @oven() == old @oven() and identical(@plan, old @plan)
+  claim @oven() == old @oven() and identical(@plan, old @plan) and @recipes == old @recipes
   claim if succeeds {
     @coins == old @coins - old @costs() + old @preview().takings()
+  }
+
+  // The ledger gains one line, with those same figures.
+  claim if succeeds {
+    @ledger
+      == old @ledger + [Entry { day: @day, takings: old @preview().takings(), costs: old @costs() }]
   }
 
   // Every tray's ingredients go, whatever becomes of it.
@@ -107,6 +131,11 @@ pub fn Bakery.year_takings(self) -> Int {
 }
 
 pub fn Bakery.ends_good_year(self) -> Bool {
+  // A year ends with every fourth bake, and is good if those four days' takings reach the goal.
+  spec last_four_days = @ledger.filter(entry => entry.day > @day - 4)
+  claim result
+    == (@is_baked and @day % 4 == 3 and last_four_days.sum(entry => entry.takings) >= @age.goal)
+
   @is_baked and @season() == :winter and @year_takings() >= @age.goal
 }
 
@@ -119,7 +148,21 @@ pub fn Bakery.sleep(edit self) {
   }
 
   claim @age == if old @ends_good_year() { (old @age).next() else old @age } else { old @age }
-  claim identical(@pantry, old @pantry)
+  claim @is_legend == (old @is_legend or (old @ends_good_year() and old @age == :old_inferno))
+  claim identical(@pantry, old @pantry) and identical(@plan, old @plan)
+  claim @building == old @building and @recipes == old @recipes
+
+  // Once it has grown, it eats more of the same fuel, and the oven starts hotter than yesterday's.
+  claim if @age == old @age {
+    @meal == old @meal
+  } else {
+    @meal == Meal { fuel: old @meal.fuel, bundles: @age.appetite }
+      and @meal.bundles > old @meal.bundles
+      and @age.dawn_heat(@meal) > old @age.dawn_heat(@meal)
+  }
+
+  // The neighbors only make up a small purse.
+  claim if old @is_baked { @coins == max(old @coins, 10 * @age.appetite) }
 
   // Nobody wakes up too poor to light the oven.
   claim if old @is_baked {

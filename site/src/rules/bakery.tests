@@ -81,3 +81,12 @@ test "a part at its last stage and a meal beyond the appetite are refused, at no
   expect bakery.set_meal(Meal { fuel: :oak, bundles: 5 }) fails Refusal.not_available
   expect bakery == before
 }
+
+test "a saved ledger isn't read if it counts a day twice, or one that's still to be baked" {
+  (second_day, is_read) = each((1, true), (0, false), (2, false), (3, false))
+  saved = json.fill(
+    `{"day": 2, "ledger": [{"day": 0, "takings": 9, "costs": 0}, {"day": ?, "takings": 9, "costs": 0}]}`,
+    second_day,
+  )
+  expect (json.try_decode<Bakery>(saved) is not none) == is_read
+}

@@ -64,6 +64,7 @@ pub fn Oven.curve(self, plan: Plan) -> Curve {
     degrees == @age.glow + warmth_after(self, plan, step) / warmth_per_degree
   }
 
+  claim result.before(0) == @age.dawn_heat(@meal)
   claim every degrees in result.readings { degrees >= @age.glow }
 
   var readings: List<Int> = [@age.dawn_heat(@meal)]

@@ -27,10 +27,15 @@ pub Meal is Json
 // Even on an empty stomach, it breathes this many degrees into the bricks above its glow.
 const hungry_breath = 100
 
-pub fn Age.next(self) -> Age? { Age.all.get(Int(self) + 1) }
+pub fn Age.next(self) -> Age? {
+  claim if result is some(grown) { Int(grown) == Int(self) + 1 } else { self == :old_inferno }
+
+  Age.all.get(Int(self) + 1)
+}
 
 pub fn Age.dawn_heat(self, meal: Meal) -> Int {
   claim result > @glow
+  claim if meal.fuel == :oak and meal.bundles == @appetite { result == @blaze }
 
   from_oak = @blaze - @glow - hungry_breath
   @glow + hungry_breath + from_oak * meal.fuel.heat * meal.bundles / (100 * @appetite)
@@ -49,6 +54,20 @@ claim every age: Age {
   }
 }
 
+// A full meal of any fuel heats the oven more than any meal of that fuel did before it grew.
+pub proof fn growing_heats_the_dawn(age: Age, grown: Age, meal: Meal) {
+  require age.next() == grown and meal.bundles <= age.appetite
+  claim grown.dawn_heat(Meal { ..meal, bundles: grown.appetite }) > age.dawn_heat(meal)
+}
+
+// No bundle is paid for in vain.
+pub proof fn each_bundle_heats_the_dawn(age: Age, meal: Meal, larger: Meal) {
+  require larger.fuel == meal.fuel and larger.bundles > meal.bundles
+  claim age.dawn_heat(larger) > age.dawn_heat(meal)
+}
+
+// A kindler that's kept on a hatchling's breakfast is cooler than the hatchling was.
+expect Age.kindler.dawn_heat(Meal { fuel: :oak, bundles: 4 }) == 311
 expect Age.all.all(age => age.dawn_heat(Meal { fuel: :oak, bundles: age.appetite }) == age.blaze)
 expect Age.hatchling.dawn_heat(Meal { fuel: :oak, bundles: 0 }) == 130
 expect Age.hatchling.dawn_heat(Meal { fuel: :brushwood, bundles: 2 }) == 205
