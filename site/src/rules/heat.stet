@@ -1,6 +1,6 @@
 // The day's one falling curve of heat.
 import ./building { Building, Space }
-import ./calendar { Season, quarters_in_day }
+import ./calendar { Season, Time, quarters_in_day }
 import ./plan { Plan, Tray }
 import ./salamander { Age, Meal }
 
@@ -107,4 +107,117 @@ proof fn warmth_with_one_more(oven: Oven, plan: Plan, tray: Tray, fuller: Plan, 
   }
 
   if step > 0 { warmth_with_one_more(oven, plan, tray, fuller, step - 1) }
+}
+
+// Whether a fall in the reading is that many thousandths of the heat above the glow. Readings are
+// rounded down, so it's right to within a degree, and is never less than its whole degrees.
+spec fn is_share(glow: Int, from: Int, to: Int, thousandths: Int) -> Bool {
+  due = (from - glow) * thousandths / 1000
+  due <= from - to <= due + 1
+}
+
+proof fn step_takes_its_loss(oven: Oven, plan: Plan, step: Size) {
+  require step < steps_in_day
+
+  spec readings = oven.curve(plan).readings
+  claim is_share(oven.age.glow, readings[step], readings[step + 1], oven.loss(plan, step))
+
+  rounding_keeps_a_share(oven.age.glow, warmth_after(oven, plan, step), oven.loss(plan, step))
+}
+
+proof fn rounding_keeps_a_share(glow: Int, warmth: Int, loss: Int) {
+  require warmth >= 0 and 0 <= loss <= 1000
+
+  spec left = warmth * (1000 - loss) / 1000
+  claim is_share(glow, glow + warmth / warmth_per_degree, glow + left / warmth_per_degree, loss)
+
+  prove warmth * loss == warmth / 100 * loss * 100 + warmth % 100 * loss
+  prove 0 <= warmth % 100 * loss <= warmth % 100 * 1000
+}
+
+spec fn chill_at(trays: [Tray], time: Int) -> Int {
+  trays.filter(tray => tray.start == time).sum(tray => tray.recipe.chill)
+}
+
+// As a quarter begins, each tray that goes in takes its share, and the door takes one share however
+// many of the oven's trays pass through it. Nothing else is lost then.
+pub proof fn trays_and_door_take_their_shares(oven: Oven, plan: Plan, time: Time) {
+  require time < quarters_in_day
+
+  spec curve = oven.curve(plan)
+  spec is_opened = any tray in plan.trays {
+    not tray.space.is_in_loft and (tray.start == time or tray.end == time)
+  }
+
+  spec door = if is_opened { oven.building.door_loss() } else { 0 }
+  spec trays = chill_at(plan.trays, time) / if oven.building.cupboard > 0 { 2 } else { 1 }
+  claim is_share(oven.age.glow, curve.before(time), curve.during(time), min(door + trays, 1000))
+
+  step_takes_its_loss(oven, plan, 2 * time)
+  prove oven.loss(plan, 2 * time) == min(door + trays, 1000)
+}
+
+// For the rest of the quarter the walls leak, and a propped door lets out 12% more.
+pub proof fn walls_and_propped_door_take_their_shares(oven: Oven, plan: Plan, time: Time) {
+  require time < quarters_in_day
+
+  spec curve = oven.curve(plan)
+  spec walls = oven.building.wall_loss() * oven.season.draft / 100
+  spec door = if plan.propped.has(time) { 120 } else { 0 }
+  claim is_share(oven.age.glow, curve.during(time), curve.before(time + 1), walls + door)
+
+  step_takes_its_loss(oven, plan, 2 * time + 1)
+  prove oven.loss(plan, 2 * time + 1) == walls + door
+}
+
+// Whatever the tables say, and however good the building is, a theft from a hot oven shows on the
+// thermometer.
+pub proof fn no_theft_is_free(oven: Oven, plan: Plan, tray: Tray) {
+  require plan.trays.has(tray)
+
+  spec curve = oven.curve(plan)
+  claim if curve.before(tray.start) >= oven.age.glow + 200 {
+    curve.during(tray.start) < curve.before(tray.start)
+  }
+
+  claim if not tray.space.is_in_loft
+      and tray.end < quarters_in_day
+      and curve.before(tray.end) >= oven.age.glow + 100 {
+    curve.during(tray.end) < curve.before(tray.end)
+  }
+
+  step_takes_its_loss(oven, plan, 2 * tray.start)
+  prove oven.loss(plan, 2 * tray.start) >= 5
+  if not tray.space.is_in_loft and tray.end < quarters_in_day {
+    step_takes_its_loss(oven, plan, 2 * tray.end)
+    prove oven.loss(plan, 2 * tray.end) >= 10
+  }
+}
+
+// Propping the door changes nothing before that quarter's end, and leaves no later moment warmer.
+pub proof fn a_propped_door_only_steals(
+  oven: Oven,
+  plan: Plan,
+  time: Time,
+  airier: Plan,
+  step: Size,
+) {
+  require airier.trays == plan.trays and airier.propped == plan.propped + [time]
+  require step <= steps_in_day
+  claim oven.curve(airier).readings[step] <= oven.curve(plan).readings[step]
+  claim if step <= 2 * time + 1 {
+    oven.curve(airier).readings[step] == oven.curve(plan).readings[step]
+  }
+
+  warmth_with_door_propped(oven, plan, time, airier, step)
+}
+
+proof fn warmth_with_door_propped(oven: Oven, plan: Plan, time: Time, airier: Plan, step: Size) {
+  require airier.trays == plan.trays and airier.propped == plan.propped + [time]
+  claim warmth_after(oven, airier, step) <= warmth_after(oven, plan, step)
+  claim if step <= 2 * time + 1 {
+    warmth_after(oven, airier, step) == warmth_after(oven, plan, step)
+  }
+
+  if step > 0 { warmth_with_door_propped(oven, plan, time, airier, step - 1) }
 }
