@@ -17,6 +17,7 @@ pub table Refusal | reason: Str {
   already_baked   | "Today's baking is already done."
   too_poor        | "There isn't enough in the purse."
   not_available   | "The bakery can't do that."
+  out_of_date     | "The bakery has changed in another tab. Have another look."
 }
 
 pub type Bakery {

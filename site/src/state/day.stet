@@ -31,7 +31,10 @@ pub live unsold = match @phase {
 pub action light_oven() {
   skip if running
 
-  if game.bakery.plan.trays.is_empty() {
+  // A finger may still be holding a tray, which is baked where the preview shows it.
+  seen = copy planner.bakery
+  planner.drop()
+  if seen.plan.trays.is_empty() {
     detail = "The day will pass, and you’ll have nothing to sell."
     if not await dialog.confirm(
       "The shelves are empty.",
@@ -42,7 +45,7 @@ pub action light_oven() {
     }
   }
 
-  if not game.change(it => it.bake()) { return }
+  if not game.change_as_seen(seen, it => it.bake()) { return }
   planner.forget()
   Window.scroll_into_view("scene")
   play()
@@ -68,7 +71,7 @@ pub fn skip_to_dusk() {
 
 pub fn go_to_bed() {
   purse = game.bakery.coins
-  game.change(it => it.sleep())
+  if not game.change(it => it.sleep()) { return }
   if game.bakery.coins > purse {
     toasts.show("The neighbors miss your bread. They’ve made your purse up to {game.bakery.coins}.")
   }

@@ -13,7 +13,19 @@ pub live is_unreadable = @saved.is_unreadable
 
 // Returns false, and says why, if the bakery refuses.
 pub fn change(make_change: pure fn(edit Bakery) fails Refusal) -> ignorable Bool {
-  @saved.change(make_change) catch refusal {
+  change_as_seen(copy @bakery, make_change)
+}
+
+// A player decides by the bakery that they saw, so this refuses if another tab has changed it
+// since. A tab that was frozen may not have heard of that yet.
+pub fn change_as_seen(
+  seen: Bakery,
+  make_change: pure fn(edit Bakery) fails Refusal,
+) -> ignorable Bool {
+  @saved.change(newest => {
+    if newest != seen { fail Refusal.out_of_date }
+    make_change(edit newest)
+  }) catch refusal {
     toasts.show(refusal.reason)
     return false
   }
