@@ -1,6 +1,8 @@
 import widgets/dialog
 import widgets/toasts
 import widgets/tooltips
+import ./rules/bakery { Bakery }
+import ./rules/turn { is_fair_turn }
 import ./state/day
 import ./state/game
 import ./views/evening { Receipt }
@@ -10,6 +12,12 @@ import ./views/morning { Estimate, Feeding, OrderNote }
 import ./views/scene { Scene }
 import ./views/shops { Shops }
 import ./views/timeline { Timeline }
+
+// These cover every handler, action and task, including those that are added later.
+claim before game.save(was, now) { is_fair_turn(was, now) }
+claim before game.start_over() { dialog.confirm returned true }
+claim never uses Storage.set except [game.save, game.start_over]
+claim never uses Bakery.bake except [day.light_oven]
 
 view Page() {
   <div class="game light">

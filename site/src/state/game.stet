@@ -2,6 +2,7 @@
 import storage
 import widgets/toasts
 import ../rules/bakery { Bakery, Refusal }
+import ../rules/turn { replace_if_unchanged }
 
 // This counts the times that another tab has changed the game.
 pub var outside_changes = 0
@@ -22,15 +23,20 @@ pub fn change_as_seen(
   seen: Bakery,
   make_change: pure fn(edit Bakery) fails Refusal,
 ) -> ignorable Bool {
-  @saved.change(newest => {
-    if newest != seen { fail Refusal.out_of_date }
-    make_change(edit newest)
-  }) catch refusal {
+  var changed = copy seen
+  {
+    make_change(edit changed)
+    save(seen, changed)
+  } catch refusal {
     toasts.show(refusal.reason)
     return false
   }
 
   true
+}
+
+fn save(seen: Bakery, changed: Bakery) {
+  @saved.change(newest => replace_if_unchanged(edit newest, seen, changed))
 }
 
 pub fn start_over() { @saved.set(Bakery()) }
