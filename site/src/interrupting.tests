@@ -1,7 +1,8 @@
 // Undo, reloads and other tabs, where they meet a bake.
 import json
+import random
 import test_tabs { BrowserTab, css, open_tab, wait }
-import ./helpers { open_saved, purse }
+import ./helpers { open_bakery, open_saved, purse }
 import ./rules/bakery { Bakery }
 import ./rules/helpers as samples { plan_of, tray }
 
@@ -111,4 +112,105 @@ test "a bake that can't be saved still takes its flour once" {
   tab.click("Charcoal")
   expect saved(tab).day == 1 and saved(tab).ledger.size == 1
   expect saved(tab).pantry.stock(:flour) == 6 and purse(tab) == "73"
+}
+
+test "a tray, a recipe and a show are all let go when another tab starts over" {
+  tab = open_saved(`{"coins": 500}`)
+  for button in [
+    "New recipes",
+    "Learn Honey buns for 90",
+    "Menu",
+    "Add Honey buns",
+    "Light the oven",
+  ] {
+    tab.click(button)
+  }
+
+  tab.focus(css(".tray"))
+  other = open_tab("/")
+  for button in ["How to play", "New bakery…", "Start over"] { other.click(button) }
+  wait(100ms)
+  expect purse(tab) == "70" and tab.is_visible("Light the oven") and tab.is_disabled("Undo")
+  expect tab.attribute("Choose Flatbread", "aria-pressed") == "true"
+}
+
+type Deed = add_loaves | undo | next_step | reload
+data Turn { in_second_tab: Bool, deed: Deed }
+
+// All that a player needs to count. `undos` has an item for each tab.
+data Tally {
+  flour: Int = 8,
+  trays: Int = 0,
+  bakes: Int = 0,
+  is_baked: Bool = false,
+  undos: [Int; 2] = [0, 0],
+}
+
+// Takes a turn both on the page and in the tally. The oven has the right heat for two trays.
+fn take_turn(tab: BrowserTab, which: Int, deed: Deed, edit tally: Tally) {
+  match deed {
+    :add_loaves => if not tally.is_baked and tally.trays < 2 {
+      tab.click("Add Loaves")
+      tally.trays += 1
+      tally.undos[which] += 1
+      tally.undos[1 - which] = 0
+    }
+    :undo => if tally.undos[which] > 0 {
+      tab.click("Undo")
+      tally.trays -= 1
+      tally.undos[which] -= 1
+    }
+    :next_step if tally.is_baked => {
+      if tab.is_visible("Skip to dusk") { tab.click("Skip to dusk") }
+      tab.click(css(".next-step"))
+      if tally.bakes % 4 == 0 { tab.click("Begin year {tally.bakes / 4 + 1}") }
+      tally.is_baked = false
+    }
+    :next_step => {
+      tab.click("Light the oven")
+      if tally.trays == 0 { tab.click("Light it anyway") }
+      tally.flour = max(tally.flour - 2 * tally.trays, 0)
+      tally.bakes += 1
+      tally.is_baked = true
+      tally.undos = [0, 0]
+    }
+    :reload => {
+      tab.reload()
+      tally.undos[which] = 0
+    }
+  }
+}
+
+fn play_in_two_tabs(turns: [Turn]) {
+  tabs = [open_bakery(Bakery()), open_tab("/")]
+  var tally = Tally {}
+  for turn in turns {
+    which = if turn.in_second_tab { 1 } else { 0 }
+    take_turn(tabs[which], which, turn.deed, edit tally)
+    wait(100ms)
+
+    bakery = saved(tabs[which])
+    expect bakery.pantry.stock(:flour) == tally.flour and bakery.ledger.size == tally.bakes
+    for i, tab in tabs {
+      expect tab.count(css(".tray")) == tally.trays
+      expect tab.is_visible("Light the oven") != tally.is_baked
+      expect tab.is_enabled("Undo") == (tally.undos[i] > 0)
+    }
+  }
+}
+
+// Opening the tabs is the slow part, so this plays a few long games and not many short ones.
+test "two tabs that plan, undo, bake and reload at random use each day's flour once" {
+  set_time_limit(120s)
+  var dice = random.new(each(1..=12))
+  play_in_two_tabs(List.filled_by(30, _ => Turn {
+    in_second_tab: dice.below(2) == 1,
+    deed: Deed.all[dice.below(Deed.all.size)],
+  }))
+}
+
+test "two tabs take turns through a whole year, until the flour has run out" {
+  set_time_limit(120s)
+  deeds = [Deed.add_loaves, :add_loaves, :undo, :next_step, :reload, :next_step]
+  play_in_two_tabs(List.filled_by(30, i => Turn { in_second_tab: i % 7 >= 3, deed: deeds[i % 6] }))
 }

@@ -28,6 +28,9 @@ pub live unsold = match @phase {
     + planner.preview.sales.sum(sale => if sale.tray.end > @time { sale.coins } else { 0 })
 }
 
+// The show never holds back more than the bake has paid.
+tested claim 0 <= @unsold <= (game.bakery.ledger.last()?.takings else 0)
+
 pub action light_oven() {
   skip if running
 

@@ -25,6 +25,10 @@ pub live can_undo = @history.can_undo() and not game.bakery.is_baked
 pub live preview = @bakery.preview()
 pub live selected_sale = if @selected is some(index) { @preview.sales.get(index) } else { none }
 
+// Once the oven is lit, by this tab or another, there's nothing left to undo or to drop.
+tested claim if game.bakery.is_baked { not @history.can_undo() and @draft is none }
+tested claim if @selected is some(index) { index < game.bakery.plan.trays.size }
+
 fn with_draft(take bakery: Bakery, draft: Plan?) -> Bakery {
   // A draft can be refused only if another tab has just changed the game, and is then ignored.
   if draft is some(plan) {
