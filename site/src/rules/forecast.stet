@@ -29,6 +29,21 @@ pub fn forecast(oven: Oven, plan: Plan) -> Forecast {
     sale.coins <= sale.tray.recipe.price and (sale.coins == 0) == (sale.verdict.grade() == :ruined)
   }
 
+  // A tray gets its grade's share of the price, and 30% of that if it's surplus.
+  claim every sale in result.sales {
+    hundredths = sale.tray.recipe.price * sale.verdict.grade().pay
+    sale.coins == if sale.is_surplus { hundredths * 3 / 1000 } else { hundredths / 100 }
+  }
+
+  // The tip is paid just if enough perfect trays of the right recipe are out in time.
+  spec wanted = order_for(oven.age, oven.season)
+  spec in_time = result.sales.count(
+    sale => sale.tray.recipe == wanted.recipe
+      and sale.tray.end <= wanted.due
+      and sale.verdict.grade() == :perfect
+  )
+  claim result.tip == if in_time >= wanted.trays { wanted.tip } else { 0 }
+
   curve = oven.curve(plan)
   verdicts = plan.trays.map(tray => judge(tray.recipe, curve.felt_by(tray)))
   sales = List.filled_by(plan.trays.size, i => {

@@ -1,4 +1,5 @@
 import ./building { Building, Space }
+import ./calendar { Season }
 import ./helpers { first_oven, plan_of, tray }
 
 test "earlier trays steal the heat that a later one needed" {
@@ -36,3 +37,31 @@ test "the last tray out is the surplus one, and a ruined tray uses up no demand"
 
 expect sell(tray(:loaves, :low, 0, 4), Verdict { baked: 100, too_hot: 0, too_cool: 0 }, true).coins
   == 5
+
+// With few recipes and times, trays often tie, and often outnumber what the village wants.
+type Early = Int where 5 <= it <= 12
+data Batch { is_loaves: Bool, space: Space, start: Early }
+
+test "the surplus is what a shopkeeper would find, serving trays as they come out" (
+  batches: [Batch; 8],
+  season: Season,
+) {
+  oven = Oven { ..first_oven, building: Building { shelves: 2, loft: 2 }, season }
+  trays = batches.map(
+    it => tray(if it.is_loaves { :loaves } else { :pretzels }, it.space, it.start, it.start + 4)
+  )
+  sales = forecast(oven, plan_of(trays)).sales
+  var served = List<Recipe>()
+  for time in 0..=48 {
+    for sale in sales.filter(it => it.tray.end == time and it.verdict.grade() != :ruined) {
+      recipe = sale.tray.recipe
+      if served.count(it => it == recipe) < demand(recipe, season) {
+        expect not sale.is_surplus
+      } else {
+        expect sale.is_surplus
+      }
+
+      served.push(recipe)
+    }
+  }
+}

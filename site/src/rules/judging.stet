@@ -25,6 +25,9 @@ pub fn judge(recipe: Recipe, temperatures: [Int]) -> Verdict {
   claim (result.grade() == :perfect)
     == (88 <= result.baked <= 112
       and every degrees in temperatures { recipe.low <= degrees <= recipe.high })
+  claim (result.grade() is :perfect | :good)
+    == (75 <= result.baked <= 125
+      and every degrees in temperatures { recipe.low - 12 <= degrees <= recipe.high + 12 })
   claim (result.grade() != :ruined)
     == (60 <= result.baked <= 140
       and every degrees in temperatures { recipe.low - 28 <= degrees <= recipe.high + 28 })

@@ -23,3 +23,9 @@ test "a tray can be left in for too little time or too much" {
   expect verdicts.map(it => it.grade()) == [:ruined, :good, :good, :ruined]
   expect verdicts.filter_map(it => it.flaw()) == [:underbaked, :underbaked, :overbaked, :overbaked]
 }
+
+test "every recipe is 100% baked after its time in the middle of its range" {
+  recipe = each(Recipe.all)
+  verdict = judge(recipe, List.filled(recipe.quarters, (recipe.low + recipe.high) / 2))
+  expect verdict == Verdict { baked: 100, too_hot: 0, too_cool: 0 }
+}

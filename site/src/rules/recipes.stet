@@ -40,6 +40,9 @@ pub fn Recipe.measures(self, ingredient: Ingredient) -> Size {
   contents(self).count(item => item == ingredient)
 }
 
+// No tray is made of nothing.
+claim every recipe: Recipe { any item: Ingredient { recipe.measures(item) > 0 } }
+
 pub const first_recipes: List<Recipe> = [:flatbread, :loaves, :custards, :dried_fruit]
 
 expect Ingredient.all.map(item => Recipe.custards.measures(item)) == [0, 1, 2, 0, 0, 0, 0]
