@@ -130,9 +130,6 @@ proof fn rounding_keeps_a_share(glow: Int, warmth: Int, loss: Int) {
 
   spec left = warmth * (1000 - loss) / 1000
   claim is_share(glow, glow + warmth / warmth_per_degree, glow + left / warmth_per_degree, loss)
-
-  prove warmth * loss == warmth / 100 * loss * 100 + warmth % 100 * loss
-  prove 0 <= warmth % 100 * loss <= warmth % 100 * 1000
 }
 
 spec fn chill_at(trays: [Tray], time: Int) -> Int {
@@ -167,7 +164,6 @@ pub proof fn walls_and_propped_door_take_their_shares(oven: Oven, plan: Plan, ti
   claim is_share(oven.age.glow, curve.during(time), curve.before(time + 1), walls + door)
 
   step_takes_its_loss(oven, plan, 2 * time + 1)
-  prove oven.loss(plan, 2 * time + 1) == walls + door
 }
 
 // Whatever the tables say, and however good the building is, a theft from a hot oven shows on the
@@ -187,7 +183,6 @@ pub proof fn no_theft_is_free(oven: Oven, plan: Plan, tray: Tray) {
   }
 
   step_takes_its_loss(oven, plan, 2 * tray.start)
-  prove oven.loss(plan, 2 * tray.start) >= 5
   if not tray.space.is_in_loft and tray.end < quarters_in_day {
     step_takes_its_loss(oven, plan, 2 * tray.end)
     prove oven.loss(plan, 2 * tray.end) >= 10
