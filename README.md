@@ -16,7 +16,7 @@ It's a web page of HTML and SVG, written in Stet. Stet's pages are experimental,
 3. Watch the stars. Cold trays and the door steal heat from all that follows, and trays that move together share one opening. The door's row shows each loss at its time, with alternate quarters on two lines. Click it to let heat out on purpose.
 4. **Light the oven,** and spend the profit next morning on recipes, walls, shelves and a loft.
 
-The game is saved in the browser after every change.
+The game is saved in the browser after every change. If another tab has changed it since you last saw it, your change is refused, and the page says so and catches up.
 
 Select a tray that isn't perfect, and it gets the first advice here that applies.
 
@@ -36,22 +36,38 @@ Select a tray that isn't perfect, and it gets the first advice here that applies
 These are proved, for every call that returns.
 
 - **Trays never exceed the oven's spaces.** Every tray is in a space that has been built, no two share a space at once, and so there are never more trays inside than spaces.
-- **A tray is judged by the temperatures that it passed through,** which are one reading for each quarter hour that it was inside. It's perfect just if every reading was in its range and it's 88% to 112% baked. It's ruined just if a reading was over 28° outside that range, or it's not 60% to 140% baked. A tray earns nothing just if it's ruined, and never more than its price.
-- **The preview is the bake.** Baking leaves the oven and the plan as they were, and changes the purse by exactly the previewed takings less the costs.
-- **Ingredients leave the pantry in whole measures, once.** A bake takes what every tray needs, ruined or not. A second bake that day is refused and changes nothing, and nothing else that a player does takes from the pantry.
-- **The heat only falls,** and the oven never goes below the salamander's sleeping glow. One more tray changes nothing before it goes in, and leaves no later moment warmer.
+- **A tray is judged by the temperatures that it passed through,** which are one reading for each quarter hour that it was inside. It's perfect just if every reading was in its range and it's 88% to 112% baked, and at least good just if every reading was within 12° of that range and it's 75% to 125% baked. It's ruined just if a reading was over 28° outside that range, or it's not 60% to 140% baked. A tray earns nothing just if it's ruined, and otherwise its grade's share of the price, or 30% of that if it's surplus. The tip is paid just if enough perfect trays of the ordered recipe are out in time.
+- **The preview is the bake.** Baking leaves the oven and the plan as they were, and changes the purse by exactly the previewed takings less the costs, which are the fuel and whatever the pantry lacks. It adds one line to the ledger, with that day and those figures. Nothing else writes there, and no day is there twice.
+- **Ingredients leave the pantry in whole measures, once.** A bake takes what every tray needs, ruined or not. A second bake that day is refused and changes nothing, and nothing else takes from the pantry.
+- **The heat only falls,** and the oven never goes below the salamander's sleeping glow. One more tray, or one more propped quarter, changes nothing before it and leaves no later moment warmer.
+- **Cold trays and opened doors steal warmth.** As a quarter begins, each tray that goes in takes its share of the heat above the glow, and the door takes one share if any of the oven's own trays go in or come out. Then the walls take theirs, and a propped door takes 12% more. Each drop is those shares and no others, to within a degree. A tray always costs at least a degree while the oven is 200° or more above the glow, and an opening does at 100°. Nearer the glow, a small theft may not show.
+- **A purchase costs its price and gives what was bought,** and changes nothing else. It's accepted just if it's morning, the thing is still for sale and the purse covers it. Every stage of building adds a space or cuts a loss.
+- **A valid plan, move or meal is accepted.** In the morning, a plan is accepted just if its spaces are built and its recipes are learned, and a meal just if it's within the appetite. A tray can be added or moved just if no other is in the way. Adding, moving or removing one, or toggling the door, leaves the rest of the plan alone. No bakery, even a saved one, has a plan with a recipe that it hasn't learned.
+- **Whatever the bakery refuses changes nothing,** and nothing changes between a bake and bedtime.
 - **Advice never asks for a tray to go in before dawn or to come out after dusk.** An outgrown tray in the oven, or one in a loft that's too cool for it even at dawn, is never told to change its time. A tray is sent to the loft only if there is one, and never to a loft or an oven that's too cool for it at dawn, or that the glow alone keeps too hot. Every tray that isn't perfect gets some advice.
-- **The salamander grows after each good year and at no other time,** until its fifth age, and is hotter and hungrier each time.
+- **The salamander grows after each good year and at no other time,** until its fifth age, when a good year makes it a legend. A year is good just if the ledger's takings for its four days reach the goal. Each time that it grows, its glow is warmer, its breakfast is larger, and on that breakfast the oven starts hotter than it did the day before.
 - **Each new morning begins with enough for a full meal of oak,** and 20 coins more.
+
+These are proved of every handler on the page, including Undo and any that's added later.
+
+- **Each save is either one whole bake, or leaves the ledger alone and takes nothing from the pantry.** A bake turns a morning into its evening, pays by that morning's preview, and comes only from lighting the oven. An evening can only become the next morning, and the salamander grows only then, after a good year.
+- **Starting over is the one exception,** and comes only after a yes to a question.
+
+Those proofs rest on Stet's experimental model of a page, and stop at the browser's storage. The function that refuses to replace a newer save is proved, but that each save goes through it is only tested. A browser has no lock on its storage, so if two tabs save within a few milliseconds, one's whole change may be lost.
+
+A save is checked as it's read. If its trays overlap, or use a space or a recipe that it hasn't got, or its meal is too large, or its ledger has a day twice or one that's still to be baked, the page says that it couldn't be read and starts a new bakery.
 
 These are only tested.
 
-- How much heat the walls, the door and a tray take, the loft's share of it, which reading belongs to each quarter, and how the percentage baked is worked out.
-- The line between good and fair, prices and costs, surplus trays, orders, and deciding whether a year was good.
+- The loft's share of the heat, and how the percentage baked is worked out.
+- Which trays are surplus, and adding up the day's sales and tip.
+- The figures in the tables, such as prices, orders and the size of each share of heat. The proofs take these as given, and the tests try only some of them.
 - Which advice a tray gets within those limits, and its wording. Advice doesn't look for other trays in the way, or promise that the tray can be made perfect.
 - That every order can be filled, and that the game can be won, but not without growing the bakery.
 - That no figure on the door's row touches another, even with one in every quarter. That's measured in Chromium, at 390, 1021 and 1280 wide.
-- All that the page draws, and its dragging, keys, Undo, saving and behavior in two tabs.
+- All that the page draws, which change each button asks for, and its dragging, keys, Undo and saving.
+- That the bake is the one on the screen, and happens once, through reloads, a drag that's under way, full storage, a second tab, or a tab that has missed another's saves.
+- That a lit oven leaves nothing to undo or drop, that the selected tray exists, and that the day's show holds back no more than was paid. Every page test checks these after each event.
 
 ## Where the brief was silent
 
@@ -59,11 +75,12 @@ These are only tested.
 - Nothing forces the order of the recipes except the heat that they need.
 - Trays sell in the order that they come out, so a poor early tray can push a perfect later one into the surplus.
 - Whatever the pantry lacks is bought as the oven is lit, and has to be affordable then. The whole day is settled at that moment, so skipping it or reloading changes nothing.
-- The plan is kept for the next day. When the salamander grows, its breakfast grows to fill it.
+- The plan is kept for the next day. When the salamander grows, its breakfast grows to fill it. Cut back to the old number of bundles, it can give a cooler dawn than before.
+- A tray that's still being dragged as the oven is lit is baked where it's shown.
 - Overnight, the neighbors make a small purse up to ten coins for each bundle of its appetite.
 
 ## The code
 
-In site/src, rules/ has the plain functions and their claims, state/ has the page's vars, and views/ draws them. Start at rules/bakery.stet.
+In site/src, rules/ has the plain functions and their claims, state/ has the page's vars, and views/ draws them. Start at rules/bakery.stet. The claims on every handler are at the top of app.stet, and rules/turn.stet says what a save may do.
 
 The page uses Stet's look, icons, dialogs, toasts, tabs, tooltips, undo and data table. It leaves out extra/sortable, since a tray is placed at a time and isn't a row in an order, and widgets/shortcuts, since its only keys belong to the tray or the door that has the focus.
