@@ -36,7 +36,7 @@ Select a tray that isn't perfect, and it gets the first advice here that applies
 These are proved, for every call that returns.
 
 - **Trays never exceed the oven's spaces.** Every tray is in a space that has been built, no two share a space at once, and so there are never more trays inside than spaces.
-- **A tray is judged by the temperatures that it passed through,** which are one reading for each quarter hour that it was inside. It's perfect just if every reading was in its range and it's 88% to 112% baked, and at least good just if every reading was within 12° of that range and it's 75% to 125% baked. It's ruined just if a reading was over 28° outside that range, or it's not 60% to 140% baked. A tray earns nothing just if it's ruined, and otherwise its grade's share of the price, or 30% of that if it's surplus. The tip is paid just if enough perfect trays of the ordered recipe are out in time.
+- **A tray is judged by the temperatures that it passed through,** which are one reading for each quarter hour that it was inside. It's perfect just if every reading was in its range and it's 88% to 112% baked, and at least good just if every reading was within 12° of that range and it's 75% to 125% baked. It's ruined just if a reading was over 28° outside that range, or it's not 60% to 140% baked. A tray earns nothing just if it's ruined, and otherwise its grade's share of the price, or 30% of that if it's surplus, and never more than its price. The tip is paid just if enough perfect trays of the ordered recipe are out in time.
 - **The preview is the bake.** Baking leaves the oven and the plan as they were, and changes the purse by exactly the previewed takings less the costs, which are the fuel and whatever the pantry lacks. It adds one line to the ledger, with that day and those figures. Nothing else writes there, and no day is there twice.
 - **Ingredients leave the pantry in whole measures, once.** A bake takes what every tray needs, ruined or not. A second bake that day is refused and changes nothing, and nothing else takes from the pantry.
 - **The heat only falls,** and the oven never goes below the salamander's sleeping glow. One more tray, or one more propped quarter, changes nothing before it and leaves no later moment warmer.
