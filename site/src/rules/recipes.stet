@@ -41,7 +41,9 @@ pub fn Recipe.measures(self, ingredient: Ingredient) -> Size {
 }
 
 // No tray is made of nothing.
-claim every recipe: Recipe { any item: Ingredient { recipe.measures(item) > 0 } }
+claim every recipe: Recipe {
+  any item: Ingredient { recipe.measures(item) > 0 }
+}
 
 pub const first_recipes: List<Recipe> = [:flatbread, :loaves, :custards, :dried_fruit]
 
