@@ -64,6 +64,33 @@ test "agreeing to light empty shelves doesn't bake what another tab has put ther
   expect saved(tab).is_baked and saved(tab).pantry.stock(:flour) == 6
 }
 
+fn ask_to_start_over(tab: BrowserTab) {
+  tab.click("How to play")
+  tab.click("New bakery…")
+}
+
+test "starting over doesn't erase what another tab has done unseen" {
+  tab = open_saved(`{"coins": 500}`)
+  ask_to_start_over(tab)
+  var newest = saved(tab)
+  newest.improve(:walls)
+  tab.store(:local, "bakery", json.encode(newest), is_heard: each(false, true))
+  tab.click("Start over")
+  expect saved(tab) == newest and purse(tab) == "390"
+  expect tab.is_visible("The bakery has changed in another tab. Have another look.")
+  ask_to_start_over(tab)
+  tab.click("Start over")
+  expect saved(tab) == Bakery()
+}
+
+test "the text of a save that couldn't be read outlasts starting over and playing on" {
+  tab = open_saved("damaged")
+  ask_to_start_over(tab)
+  tab.click("Start over")
+  tab.click("Add Loaves")
+  expect saved(tab).plan.trays.size == 1 and tab.stored(:local, "bakery.unread") == "damaged"
+}
+
 // The loaves would be ruined where they were, and are perfect where the finger holds them.
 fn holding_loaves() -> BrowserTab {
   tab = open_saved(json.fill(`{"plan": ?}`, plan_of([tray(:loaves, :hearth, 0, 4)])))
