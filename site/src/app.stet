@@ -15,7 +15,7 @@ import ./views/timeline { Timeline }
 
 // These cover every handler, action and task, including those that are added later.
 claim before game.save(was, now) { is_fair_turn(was, now) }
-claim before game.start_over() { dialog.confirm returned true }
+claim before game.start_over(_) { dialog.confirm returned true }
 claim before Storage.set { replace_if_unchanged returned _ }
 claim never uses Storage.set except [game.save, game.start_over]
 claim never uses Bakery.bake except [day.light_oven]

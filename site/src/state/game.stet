@@ -39,4 +39,9 @@ fn save(seen: Bakery, changed: Bakery) {
   @saved.change(newest => replace_if_unchanged(edit newest, seen, changed))
 }
 
-pub fn start_over() { @saved.set(Bakery()) }
+// Like any other change, this is refused unless the bakery is still the one that was seen.
+pub fn start_over(seen: Bakery) {
+  @saved.change(newest => replace_if_unchanged(edit newest, seen, Bakery())) catch refusal {
+    toasts.show(refusal.reason)
+  }
+}

@@ -11,6 +11,7 @@ action start_over() {
   skip if running
 
   @is_open = false
+  seen = copy game.bakery
   detail = "This bakery and its salamander will be gone for good."
   if await dialog.confirm(
     "Start a new bakery?",
@@ -18,7 +19,7 @@ action start_over() {
     accept: "Start over",
     is_destructive: true,
   ) {
-    game.start_over()
+    game.start_over(seen)
     planner.forget()
   }
 }
