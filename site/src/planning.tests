@@ -173,6 +173,31 @@ test "a finger drags a tray, which stops at dawn" {
   expect selected(tab) == "Loaves, 6:00–7:00" and not tab.is_disabled("Undo")
 }
 
+fn slide_finger(tab: BrowserTab, time: F64) {
+  tab.finger_move(css("#shelves"), tab.bounding_box(css("#shelves")).width * time / 48.0, 66.0)
+}
+
+test "a finger that held a removed tray doesn't put it back in place of another" {
+  tab = with_loaves()
+  tab.finger_down(css(".tray.recipe-loaves"), 5.0, 20.0)
+  tab.click("Remove")
+  tab.focus(css(".tray"))
+  slide_finger(tab, 4.0)
+  tab.finger_up()
+  expect selected(tab) == "Custards, 10:00–11:15"
+}
+
+test "a mouse whose tray was taken away by another tab doesn't drag the next that it passes over" {
+  tab = with_loaves()
+  begin_drag(tab, 9.0, 10.0, 1)
+  open_tab("/").click("Clear")
+  expect becomes_true(1s, () => tab.count(css(".tray")) == 0)
+  tab.pointer_up()
+  tab.click("Add Dried fruit")
+  tab.hover(css(".tray"))
+  expect selected(tab) == "Dried fruit, 15:00–17:30"
+}
+
 test "a baked tray can be inspected but not moved" {
   tab = with_loaves()
   tab.click("Light the oven")
