@@ -198,6 +198,33 @@ test "a mouse whose tray was taken away by another tab doesn't drag the next tha
   expect selected(tab) == "Dried fruit, 15:00–17:30"
 }
 
+test "any other change to the plan ends a drag, and the rest of the drag changes nothing" {
+  set_time_limit(120s)
+  tab = with_loaves()
+  tab.click("Add Flatbread")
+  tab.finger_down(css(".tray.recipe-loaves"), 5.0, 20.0)
+  slide_finger(tab, 10.0)
+  tab.press_in(
+    each(
+      "Remove",
+      "Longer",
+      "Up a shelf",
+      "Undo",
+      "Add Custards",
+      "Prop the door open at 6:00",
+      "Light the oven",
+    ),
+    "enter",
+  )
+  changed = tab.stored(:local, "bakery")
+  tab.focus(css(".lane + .tray"))
+  shown = selected(tab)
+  slide_finger(tab, 30.0)
+  expect selected(tab) == shown
+  tab.finger_up()
+  expect tab.stored(:local, "bakery") == changed
+}
+
 test "a baked tray can be inspected but not moved" {
   tab = with_loaves()
   tab.click("Light the oven")

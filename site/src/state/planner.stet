@@ -29,6 +29,11 @@ pub live selected_sale = if @selected is some(index) { @preview.sales.get(index)
 tested claim if game.bakery.is_baked { not @history.can_undo() and @draft is none }
 tested claim if @selected is some(index) { index < game.bakery.plan.trays.size }
 
+// A drag only moves a tray, and never adds one, loses one or turns it into another.
+tested claim if @draft is some(plan) {
+  plan.trays.map(it => it.recipe) == game.bakery.plan.trays.map(it => it.recipe)
+}
+
 fn with_draft(take bakery: Bakery, draft: Plan?) -> Bakery {
   // A draft can be refused only if another tab has just changed the game, and is then ignored.
   if draft is some(plan) {
