@@ -17,7 +17,8 @@ pub var selected: Size? = none
 
 var history = undo.History<Plan>.new()
 
-// While a tray is dragged, this is the plan that dropping it would make.
+// While a tray is held, this is the plan that dropping it would make. Any other change to the plan
+// clears this, and so ends the drag.
 var draft: Plan? = none
 
 pub live bakery = with_draft(game.bakery, @draft)
@@ -157,9 +158,11 @@ pub fn nudge_selected(nudge: Nudge) {
   if nudged(nudge) is some(plan) { commit(plan) }
 }
 
+pub fn begin_drag() { @draft = game.bakery.plan }
+
 // Where another tray is in the way, the dragged one waits in the last place that it fitted.
 pub fn drag_to(tray: Tray) {
-  if with_selected_at(tray) is some(plan) { @draft = plan }
+  if @draft is not none and with_selected_at(tray) is some(plan) { @draft = plan }
 }
 
 pub fn drop() {

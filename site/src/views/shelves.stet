@@ -116,6 +116,7 @@ fn take_hold(index: Size, tray: Tray, event: PointerEvent) {
   if event.button != 0 or planner.bakery.is_baked { return }
   is_by_end = event.x > event.width - min(10.0, event.width / 3.0)
   @grip = Grip { index, tray, pointer: event.id, x: event.client_x, is_by_end }
+  planner.begin_drag()
 }
 
 fn follow(event: PointerEvent) {
