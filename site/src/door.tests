@@ -40,6 +40,14 @@ test "the figures of a busy first day don't run together" {
   expect touching_figures(tab) == []
 }
 
+test "a propped door has a figure, like any other opening" {
+  tab = open_tab("/")
+  tab.click("Prop the door open at 6:00")
+
+  // That's 12% of the 300° above the glow.
+  expect tab.texts(css(".stolen")) == ["−36"]
+}
+
 // The hottest dawn, the slowest cooling and the leakiest door give the largest figures there are.
 fn hottest_bakery(trays: [Tray]) -> Bakery {
   json.decode<Bakery>(

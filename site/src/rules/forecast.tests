@@ -13,6 +13,17 @@ test "earlier trays steal the heat that a later one needed" {
   expect robbed.takings() == 4
 }
 
+test "a door that's propped in a tray's last quarter spoils it" {
+  var plan = plan_of([tray(:flatbread, :hearth, 4, 6)])
+  expect forecast(first_oven, plan).sales[0].verdict.grade() == :perfect
+
+  // Flatbread wants 245°, and the oven falls well below that before the tray comes out.
+  plan.toggle_door(5)
+  propped = forecast(first_oven, plan)
+  expect propped.curve.before(6) < 230
+  expect propped.sales[0].verdict.flaw() == :chilled
+}
+
 test "the miller tips for two perfect trays of loaves, and not for one" {
   loaves = [tray(:loaves, :hearth, 8, 12), tray(:loaves, :low, 8, 12)]
   expect forecast(first_oven, plan_of(loaves)).takings() == 19 + 19 + 15
