@@ -166,6 +166,22 @@ pub proof fn walls_and_propped_door_take_their_shares(oven: Oven, plan: Plan, ti
   step_takes_its_loss(oven, plan, 2 * time + 1)
 }
 
+// In each quarter that a tray is inside, the oven goes from one reading to the next. The tray is
+// judged by the first, so all that it can miss is the walls' slow leak, which is under 5% of the
+// heat above the glow. Nothing that a player does can cool it unnoticed.
+pub proof fn a_tray_feels_every_theft(oven: Oven, plan: Plan, tray: Tray, time: Time) {
+  require tray.start <= time < tray.end
+
+  spec curve = oven.curve(plan)
+  spec hottest = curve.readings[2 * time + 1]
+  spec coolest = curve.readings[2 * time + 2]
+  claim curve.felt_by(tray)[time - tray.start]
+    == if tray.space is :loft | :rafters { 20 + (hottest - 20) * 2 / 5 } else { hottest }
+  claim hottest - coolest <= (hottest - oven.age.glow) / 20 + 1
+
+  step_takes_its_loss(oven, plan, 2 * time + 1)
+}
+
 // Whatever the tables say, and however good the building is, a theft from a hot oven shows on the
 // thermometer.
 pub proof fn no_theft_is_free(oven: Oven, plan: Plan, tray: Tray) {
