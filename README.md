@@ -40,7 +40,7 @@ These are proved, for every call that returns.
 - **The preview is the bake.** Baking leaves the oven and the plan as they were, and changes the purse by exactly the previewed takings less the costs, which are the fuel and whatever the pantry lacks. It adds one line to the ledger, with that day and those figures. Nothing else writes there, and no day is there twice.
 - **Ingredients leave the pantry in whole measures, once.** A bake takes what every tray needs, ruined or not. A second bake that day is refused and changes nothing, and nothing else takes from the pantry.
 - **The heat only falls,** and the oven never goes below the salamander's sleeping glow. One more tray, or one more propped quarter, changes nothing before it and leaves no later moment warmer.
-- **Cold trays and opened doors steal warmth.** As a quarter begins, each tray that goes in takes its share of the heat above the glow, and the door takes one share if any of the oven's own trays go in or come out. Then the walls take theirs, and a propped door takes 12% more. Each drop is those shares and no others, to within a degree. A tray always costs at least a degree while the oven is 200° or more above the glow, and an opening does at 100°. Nearer the glow, a small theft may not show.
+- **Cold trays and opened doors steal warmth.** As a quarter begins, each tray that goes in takes its share of the heat above the glow, and the door takes one share if any of the oven's own trays go in or come out. A propped door takes 12% more. Then the walls take theirs. Each drop is those shares and no others, to within a degree. A tray always costs at least a degree while the oven is 200° or more above the glow, and an opening does at 100°. Nearer the glow, a small theft may not show.
 - **A purchase costs its price and gives what was bought,** and changes nothing else. It's accepted just if it's morning, the thing is still for sale and the purse covers it. Every stage of building adds a space or cuts a loss.
 - **A valid plan, move or meal is accepted.** In the morning, a plan is accepted just if its spaces are built and its recipes are learned, and a meal just if it's within the appetite. A tray can be added or moved just if no other is in the way. Adding, moving or removing one, or toggling the door, leaves the rest of the plan alone. No bakery, even a saved one, has a plan with a recipe that it hasn't learned.
 - **Whatever the bakery refuses changes nothing,** and nothing changes between a bake and bedtime.

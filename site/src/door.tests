@@ -86,13 +86,26 @@ test "every figure is readable when heat is stolen in every quarter" {
   expect_readable_figures(tab, bakery)
 }
 
-test "the widest figures are readable, with the coldest trays in every space at every quarter" {
+test "wide figures are readable, with the coldest trays in every space at every quarter" {
   trays =
     Space.all.flat_map(space => List.filled_by(12, time => tray(:custards, space, time, time + 1)))
   bakery = hottest_bakery(trays)
   tab = open_bakery(bakery)
   tab.resize(each(widths), 800)
   expect tab.texts(css(".stolen")).first() == "−100"
+  expect_readable_figures(tab, bakery)
+}
+
+test "the figures are still readable with the door propped all day as well" {
+  var plan = plan_of(
+    Space.all.flat_map(space => List.filled_by(12, time => tray(:custards, space, time, time + 1)))
+  )
+  for time in 0..48 { plan.toggle_door(time) }
+  var bakery = hottest_bakery([])
+  bakery.set_plan(plan)
+  tab = open_bakery(bakery)
+  tab.resize(each(widths), 800)
+  expect tab.texts(css(".stolen")).first() == "−155"
   expect_readable_figures(tab, bakery)
 }
 

@@ -44,7 +44,7 @@ test "the door can be propped and shut again from the keyboard" {
   tab = open_tab("/")
   tab.press_in("Prop the door open at 6:00", "right")
   tab.press("enter")
-  expect (tab.attribute(css(".curve"), "points") else "").contains("1,318 2,271")
+  expect (tab.attribute(css(".curve"), "points") else "").contains("1,318 1,283 2,273")
   tab.press("enter")
   expect (tab.attribute(css(".curve"), "points") else "").contains("1,318 2,306")
 }

@@ -27,7 +27,8 @@ pub type Curve { pub readonly readings: List<Int> }
 // The reading just before the door opens at this time.
 pub fn Curve.before(self, time: Int) -> Int { @readings[2 * time] }
 
-// The reading once the door has shut again, which is what the trays bake at for that quarter.
+// The reading once the door and the cold trays have taken their shares, which is what the trays
+// bake at for that quarter.
 pub fn Curve.during(self, time: Int) -> Int { @readings[2 * time + 1] }
 
 pub fn in_loft(degrees: Int) -> Int { room_degrees + (degrees - room_degrees) * loft_percent / 100 }
@@ -48,15 +49,13 @@ pub fn Curve.felt_by(self, tray: Tray) -> List<Int> {
 fn Oven.loss(self, plan: Plan, step: Size) -> Int {
   claim 0 <= result <= 1000
 
-  time = step / 2
-  if step % 2 == 1 {
-    draft = if plan.is_propped(time) { propped_door_loss } else { 0 }
-    return @building.wall_loss() * @season.draft / 100 + draft
-  }
+  if step % 2 == 1 { return @building.wall_loss() * @season.draft / 100 }
 
+  time = step / 2
   door = if plan.opens_door(time) { @building.door_loss() } else { 0 }
+  draft = if plan.is_propped(time) { propped_door_loss } else { 0 }
   chill = plan.trays.sum(tray => if tray.start == time { tray.recipe.chill } else { 0 })
-  min(door + @building.tray_loss(chill), 1000)
+  min(door + draft + @building.tray_loss(chill), 1000)
 }
 
 pub fn Oven.curve(self, plan: Plan) -> Curve {
@@ -137,7 +136,7 @@ spec fn chill_at(trays: [Tray], time: Int) -> Int {
 }
 
 // As a quarter begins, each tray that goes in takes its share, and the door takes one share however
-// many of the oven's trays pass through it. Nothing else is lost then.
+// many of the oven's trays pass through it. Propped, it takes 12% more. Nothing else is lost then.
 pub proof fn trays_and_door_take_their_shares(oven: Oven, plan: Plan, time: Time) {
   require time < quarters_in_day
 
@@ -147,21 +146,22 @@ pub proof fn trays_and_door_take_their_shares(oven: Oven, plan: Plan, time: Time
   }
 
   spec door = if is_opened { oven.building.door_loss() } else { 0 }
+  spec draft = if plan.propped.has(time) { 120 } else { 0 }
   spec trays = chill_at(plan.trays, time) / if oven.building.cupboard > 0 { 2 } else { 1 }
-  claim is_share(oven.age.glow, curve.before(time), curve.during(time), min(door + trays, 1000))
+  spec stolen = min(door + draft + trays, 1000)
+  claim is_share(oven.age.glow, curve.before(time), curve.during(time), stolen)
 
   step_takes_its_loss(oven, plan, 2 * time)
-  prove oven.loss(plan, 2 * time) == min(door + trays, 1000)
+  prove oven.loss(plan, 2 * time) == stolen
 }
 
-// For the rest of the quarter the walls leak, and a propped door lets out 12% more.
-pub proof fn walls_and_propped_door_take_their_shares(oven: Oven, plan: Plan, time: Time) {
+// For the rest of the quarter the walls leak, and nothing else is lost.
+pub proof fn walls_take_their_share(oven: Oven, plan: Plan, time: Time) {
   require time < quarters_in_day
 
   spec curve = oven.curve(plan)
   spec walls = oven.building.wall_loss() * oven.season.draft / 100
-  spec door = if plan.propped.has(time) { 120 } else { 0 }
-  claim is_share(oven.age.glow, curve.during(time), curve.before(time + 1), walls + door)
+  claim is_share(oven.age.glow, curve.during(time), curve.before(time + 1), walls)
 
   step_takes_its_loss(oven, plan, 2 * time + 1)
 }
@@ -205,7 +205,7 @@ pub proof fn no_theft_is_free(oven: Oven, plan: Plan, tray: Tray) {
   }
 }
 
-// Propping the door changes nothing before that quarter's end, and leaves no later moment warmer.
+// Propping the door changes nothing before that quarter, and leaves no later moment warmer.
 pub proof fn a_propped_door_only_steals(
   oven: Oven,
   plan: Plan,
@@ -216,7 +216,7 @@ pub proof fn a_propped_door_only_steals(
   require airier.trays == plan.trays and airier.propped == plan.propped + [time]
   require step <= steps_in_day
   claim oven.curve(airier).readings[step] <= oven.curve(plan).readings[step]
-  claim if step <= 2 * time + 1 {
+  claim if step <= 2 * time {
     oven.curve(airier).readings[step] == oven.curve(plan).readings[step]
   }
 
@@ -226,7 +226,7 @@ pub proof fn a_propped_door_only_steals(
 proof fn warmth_with_door_propped(oven: Oven, plan: Plan, time: Time, airier: Plan, step: Size) {
   require airier.trays == plan.trays and airier.propped == plan.propped + [time]
   claim warmth_after(oven, airier, step) <= warmth_after(oven, plan, step)
-  claim if step <= 2 * time + 1 {
+  claim if step <= 2 * time {
     warmth_after(oven, airier, step) == warmth_after(oven, plan, step)
   }
 

@@ -20,7 +20,7 @@ test "a better door and a cupboard cut what a tray steals" {
 test "a propped door and a frost each cool the oven faster" {
   var plan = Plan()
   plan.toggle_door(0)
-  expect first_oven.curve(plan).before(1) == 282
+  expect first_oven.curve(plan).before(1) == 283
   plan.toggle_door(0)
   expect Oven { ..first_oven, season: :winter }.curve(plan).before(1) == 315
 }
