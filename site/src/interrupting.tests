@@ -161,6 +161,26 @@ test "a tray, a recipe and a show are all let go when another tab starts over" {
   expect tab.attribute("Choose Flatbread", "aria-pressed") == "true"
 }
 
+fn lit_in_winter() -> BrowserTab {
+  tab = open_saved(`{"day": 3, "coins": 500}`)
+  tab.click("Add Loaves")
+  tab.click("Light the oven")
+  tab
+}
+
+test "a tab that missed the new year doesn't call it lean after one day" {
+  tab = lit_in_winter()
+  tab.click("Skip to dusk")
+  tab.click("Close the year")
+  expect tab.is_visible("A lean year")
+  var newest = saved(tab)
+  newest.sleep()
+  newest.bake()
+  save_unheard(tab, newest)
+  tab.click("Begin year 2")
+  expect not tab.is_visible("A lean year") and tab.is_visible("On to summer")
+}
+
 type Deed = add_loaves | undo | next_step | reload
 data Turn { in_second_tab: Bool, deed: Deed }
 
