@@ -181,6 +181,23 @@ test "a tab that missed the new year doesn't call it lean after one day" {
   expect not tab.is_visible("A lean year") and tab.is_visible("On to summer")
 }
 
+test "a tab that catches up with a later day shows just what a new tab does" {
+  set_time_limit(120s)
+  tab = lit_in_winter()
+
+  // Each tab keeps its own chosen recipe, and this is a new tab's.
+  tab.click("Choose Flatbread")
+  for button in ["Skip to dusk", "Close the year"][..each(0..=2)] { tab.click(button) }
+  var newest = saved(tab)
+  for _ in 0..each(1, 2, 8) {
+    if newest.is_baked { newest.sleep() } else { newest.bake() }
+  }
+
+  tab.store(:local, "bakery", json.encode(newest))
+  wait(100ms)
+  expect tab.screen() == open_tab("/").screen()
+}
+
 type Deed = add_loaves | undo | next_step | reload
 data Turn { in_second_tab: Bool, deed: Deed }
 
