@@ -67,6 +67,13 @@ action play() {
   @showing = :evening
 }
 
+// The show is of this tab's own bake, and mustn't go on with one from another tab.
+task end_the_show_when_the_game_moves_on {
+  restart on game.outside_changes
+
+  skip_to_dusk()
+}
+
 pub fn skip_to_dusk() {
   play.stop()
   @showing = :evening

@@ -24,7 +24,7 @@ pub view Receipt() {
       }
     </ul>
     if day.phase == :evening {
-      <Closing/>
+      <Closing key={game.bakery.day}/>
     } else {
       <button class="next-step" on.click={day.skip_to_dusk()}>"Skip to dusk"</button>
     }
