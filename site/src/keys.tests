@@ -1,6 +1,8 @@
 // Playing with only a keyboard.
 import test_tabs { css }
 import ./helpers { open_saved }
+import ./rules/building { Space }
+import ./rules/recipes { first_recipes }
 
 with test_tabs
 
@@ -15,4 +17,15 @@ test "the keys can put in a tray that Add refuses, as a click on a shelf can" {
   expect tab.count(css(".tray.recipe-dried_fruit")) == 1
   tab.press_in("Hearth: put in dried fruit", "enter")
   expect tab.count(css(".tray.recipe-dried_fruit")) == 2
+}
+
+test "the keys put each recipe in each space, whether it suits or not" {
+  space = each(Space.all)
+  tab = open_saved(`{"age": "old_inferno", "building": {"shelves": 2, "loft": 2}}`)
+  for recipe in first_recipes {
+    tab.press_in("Choose {recipe.label}", "enter")
+    tab.press_in("{space.label}: put in {recipe.label.lower_ascii()}", "enter")
+    added = tab.name_of(css(".tray.recipe-{recipe.name}"))
+    expect added.starts_with("{recipe.label}, {space.label},")
+  }
 }
