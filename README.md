@@ -12,7 +12,7 @@ It's a web page of HTML and SVG, written in Stet. Stet's pages are experimental,
 ## Playing
 
 1. Choose the salamander's breakfast, which sets the heat at dawn.
-2. Press **Add** on a recipe, or choose one and click a shelf. Drag a tray to move it, or its right edge to change its time. The arrow keys, Shift with Left or Right, and Delete work too.
+2. Press **Add** on a recipe, or choose one and click a shelf. A shelf's name is a button, which puts it in at its best time there, even if that ruins it. Drag a tray to move it, or its right edge to change its time. The arrow keys, Shift with Left or Right, and Delete work too.
 3. Watch the stars. Cold trays and the door steal heat from all that follows, and trays that move together share one opening. The door's row shows each loss at its time, with alternate quarters on two lines. Click it to let heat out on purpose.
 4. **Light the oven,** and spend the profit next morning on recipes, walls, shelves and a loft.
 

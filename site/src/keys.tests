@@ -1,7 +1,9 @@
 // Playing with only a keyboard.
+import json
 import test_tabs { css }
 import ./helpers { open_saved }
 import ./rules/building { Space }
+import ./rules/helpers as samples { plan_of, tray }
 import ./rules/recipes { first_recipes }
 
 with test_tabs
@@ -28,4 +30,11 @@ test "the keys put each recipe in each space, whether it suits or not" {
     added = tab.name_of(css(".tray.recipe-{recipe.name}"))
     expect added.starts_with("{recipe.label}, {space.label},")
   }
+}
+
+test "a shelf's label finds its last free quarter, and then says that it's full" {
+  tab = open_saved(json.fill(`{"plan": ?}`, plan_of([tray(:custards, :hearth, 0, 47)])))
+  for _ in 0..2 { tab.press_in("Hearth: put in flatbread", "enter") }
+  expect tab.is_visible("Flatbread, Hearth, 17:45 to 18:00, Ruined")
+  expect tab.is_visible("There’s no room left there.") and tab.count(css(".tray")) == 2
 }

@@ -31,17 +31,23 @@ pub fn timed(oven: Oven, plan: Plan, recipe: Recipe, space: Space, start: Int) -
 
 // Finds the earliest of the places where a tray would bake best, preferring a time when the door is
 // open anyway. It doesn't weigh what the tray steals from later ones, since that's the player's
-// puzzle. Returns none if the tray would be ruined everywhere.
-pub fn find_place(oven: Oven, plan: Plan, recipe: Recipe) -> Tray? {
+// puzzle. Returns none if these spaces are full all day.
+pub fn best_in(oven: Oven, plan: Plan, recipe: Recipe, spaces: [Space]) -> Proposal? {
   var proposals = List<Proposal>()
   for start in 0..quarters_in_day {
-    for space in oven.building.spaces().reversed() {
+    for space in spaces {
       proposal = timed(oven, plan, recipe, space, start) else continue
-      if proposal.verdict.grade() != :ruined { proposals.push(proposal) }
+      proposals.push(proposal)
     }
   }
 
-  proposals.min_by(it => (it.lost_stars(), not plan.opens_door(it.tray.start)))?.tray
+  proposals.min_by(it => (it.lost_stars(), not plan.opens_door(it.tray.start)))
+}
+
+// Returns none if the tray would be ruined everywhere.
+pub fn find_place(oven: Oven, plan: Plan, recipe: Recipe) -> Tray? {
+  best = try best_in(oven, plan, recipe, oven.building.spaces().reversed())
+  if best.verdict.grade() == :ruined { none } else { best.tray }
 }
 
 fn Proposal.lost_stars(self) -> Int { 3 - @verdict.grade().stars }

@@ -1,7 +1,7 @@
 // What the player is doing to the plan.
 import extra/undo
 import widgets/toasts
-import ../rules/advice { find_place, timed }
+import ../rules/advice { best_in, find_place, timed }
 import ../rules/bakery { Bakery }
 import ../rules/building { Space }
 import ../rules/calendar { Time, quarters_in_day }
@@ -94,6 +94,14 @@ fn add(tray: Tray) {
 pub fn add_at(space: Space, start: Int) {
   proposal = timed(game.bakery.oven(), game.bakery.plan, @chosen, space, start) else return
   add(proposal.tray)
+}
+
+pub fn add_in(space: Space) {
+  if best_in(game.bakery.oven(), game.bakery.plan, @chosen, [space]) is some(proposal) {
+    add(proposal.tray)
+  } else {
+    toasts.show("There’s no room left there.")
+  }
 }
 
 pub fn add_anywhere(recipe: Recipe) {

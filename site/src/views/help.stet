@@ -64,6 +64,7 @@ view Instructions() {
   </p>
   <p>
     <b>"With a keyboard, "</b>
+    "press Add, or a shelf’s name to put the chosen recipe there. "
     "Tab to a tray. The arrows move it, Shift with Left or Right changes its time, and Delete removes it."
   </p>
 }

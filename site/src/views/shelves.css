@@ -8,6 +8,8 @@
 }
 
 .lane > * { pointer-events: none }
+.lane > .row-label { min-height: 24px; padding: 0; border: 0; border-radius: 4px; background: none; font-weight: 400; opacity: 1; pointer-events: auto }
+.row-label:focus-visible { outline: 3px solid #8fd3ff }
 .lane.in-loft { border-color: #55707d; background-color: #1a1b20 }
 .locked .lane { pointer-events: none }
 .right-heat { position: absolute; inset-block: 0 -3px; border-bottom: 3px solid var(--food); background: color-mix(in srgb, var(--food) 16%, transparent) }

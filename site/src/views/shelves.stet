@@ -37,7 +37,7 @@ fn time_under(event: PointerEvent) -> Int {
   (event.x / event.width * F64(quarters_in_day)).to_int_clamped(0, quarters_in_day - 1)
 }
 
-// Clicking a shelf is a shortcut. From the keyboard, Add and the arrow keys reach the same places.
+// Clicking a shelf is a shortcut. Its label and the arrow keys reach the same places.
 view Lane(space: Space) {
   var aimed_at: Int? = none
 
@@ -46,16 +46,30 @@ view Lane(space: Space) {
     role="presentation"
     class.in-loft={space.is_in_loft}
     style.height="{row_pixels}px"
-    on.pointermove={if not event.touch { @aimed_at = time_under(event) }}
+    on.pointermove={@aimed_at = if event.target_is_self and not event.touch { time_under(event) } else { none }}
     on.pointerleave={@aimed_at = none}
     on.click={planner.add_at(space, time_under(event))}
   >
-    <span class="row-label">{space.label}</span>
+    <LaneLabel space={space}/>
     if not planner.bakery.is_baked {
       <RightHeat space={space}/>
       if @aimed_at is some(start) { <Ghost space={space} start={start}/> }
     }
   </div>
+}
+
+view LaneLabel(space: Space) {
+  <button
+    class="plain row-label"
+    aria-label="{space.label}: put in {planner.chosen.label.lower_ascii()}"
+    disabled={planner.bakery.is_baked}
+    on.click={
+      event.stop_propagation()
+      planner.add_in(space)
+    }
+  >
+    {space.label}
+  </button>
 }
 
 // Lights the stretch of a shelf that's within the chosen recipe's range. The curve only falls, so
