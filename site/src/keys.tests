@@ -1,6 +1,6 @@
 // Playing with only a keyboard.
 import json
-import test_tabs { css }
+import test_tabs { BrowserTab, css }
 import ./helpers { open_saved }
 import ./rules/building { Space }
 import ./rules/helpers as samples { plan_of, tray }
@@ -37,4 +37,20 @@ test "a shelf's label finds its last free quarter, and then says that it's full"
   for _ in 0..2 { tab.press_in("Hearth: put in flatbread", "enter") }
   expect tab.is_visible("Flatbread, Hearth, 17:45 to 18:00, Ruined")
   expect tab.is_visible("There’s no room left there.") and tab.count(css(".tray")) == 2
+}
+
+fn with_loaves_in_focus() -> BrowserTab {
+  tab = open_saved(json.fill(`{"plan": ?}`, plan_of([tray(:loaves, :hearth, 8, 12)])))
+  tab.focus(css(".tray"))
+  tab
+}
+
+test "a tray that the keys move stays in sight in a narrow window" {
+  tab = with_loaves_in_focus()
+  tab.resize(390, 800)
+  for key in ["right", "left"] {
+    for _ in 0..36 { tab.press(key) }
+    (box, sight) = (tab.bounding_box(css(".tray")), tab.bounding_box(css(".timeline-scroller")))
+    expect sight.x <= box.x.round() and (box.x + box.width).floor() <= sight.x + sight.width
+  }
 }
