@@ -106,6 +106,7 @@ view TrayButton(index: Size, sale: Sale, row: Int) {
 
   <button
     class="plain tray recipe-{tray.recipe.name} grade-{grade.name}"
+    id="tray-{index}"
     class.surplus={sale.is_surplus}
     aria-label="{tray.recipe.label}, {tray.space.label}, {clock(tray.start)} to {clock(tray.end)}, {grade.label}"
     aria-pressed={planner.selected == index}
@@ -186,6 +187,7 @@ fn press_key(index: Size, event: KeyEvent) {
   if nudge_for(event.key, event.shift) is some(nudge) {
     event.prevent_default()
     planner.nudge_selected(nudge)
+    Window.scroll_into_view("tray-{index}")
   } else if event.key is "Delete" | "Backspace" {
     planner.remove_selected()
     Window.focus("shelves")
