@@ -54,3 +54,9 @@ test "a tray that the keys move stays in sight in a narrow window" {
     expect sight.x <= box.x.round() and (box.x + box.width).floor() <= sight.x + sight.width
   }
 }
+
+test "the browser's key for Back doesn't move a tray" {
+  tab = with_loaves_in_focus()
+  tab.press("alt+left")
+  expect tab.is_visible("Loaves, Hearth, 8:00 to 9:00, Perfect")
+}
