@@ -55,8 +55,18 @@ test "a tray that the keys move stays in sight in a narrow window" {
   }
 }
 
-test "the browser's key for Back doesn't move a tray" {
+test "no shortcut of the browser's changes a tray" {
   tab = with_loaves_in_focus()
-  tab.press("alt+left")
+  held = each("alt", "ctrl", "meta")
+  key = each("left", "right", "up", "shift+left", "shift+delete", "backspace")
+  tab.press("{held}+{key}")
   expect tab.is_visible("Loaves, Hearth, 8:00 to 9:00, Perfect")
+}
+
+test "the door's row leaves the browser's shortcuts alone too" {
+  tab = with_loaves_in_focus()
+  tab.press_in("Prop the door open at 7:00", each("alt+left", "meta+right"))
+  expect tab.is_focused("Prop the door open at 7:00")
+  tab.press("left")
+  expect tab.is_focused("Prop the door open at 6:45")
 }
