@@ -2,6 +2,7 @@
 import ../rules/calendar { clock, quarters_in_day }
 import ../state/planner
 import ./axis { across }
+import ./keys { is_for_browser }
 
 pub view DoorRow() {
   // The Tab key stops at only one of the row's buttons, and the arrow keys reach the others.
@@ -19,8 +20,8 @@ pub view DoorRow() {
         tabindex={if time == @tab_stop { 0 } else { -1 }}
         disabled={planner.bakery.is_baked}
         on.focus={@tab_stop = time}
-        on.keydown.left.prevent={Window.focus("door-{max(time - 1, 0)}")}
-        on.keydown.right.prevent={Window.focus("door-{min(time + 1, quarters_in_day - 1)}")}
+        on.keydown.left={move_focus(time - 1, event)}
+        on.keydown.right={move_focus(time + 1, event)}
         on.click={planner.toggle_door(time)}
       ></button>
     }
@@ -33,4 +34,10 @@ pub view DoorRow() {
       }
     }
   </div>
+}
+
+fn move_focus(time: Int, event: KeyEvent) {
+  if is_for_browser(event) { return }
+  event.prevent_default()
+  Window.focus("door-{time.clamp(0, quarters_in_day - 1)}")
 }

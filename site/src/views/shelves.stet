@@ -9,6 +9,7 @@ import ../rules/plan { Tray }
 import ../state/planner
 import ./axis { across }
 import ./food { FoodIcon }
+import ./keys { is_for_browser }
 import ./stars { Stars }
 
 const row_pixels = 44
@@ -183,6 +184,7 @@ table nudge_for(key: Str, shift: Bool) -> planner.Nudge? {
 // Any key, such as Escape, ends a drag.
 fn press_key(index: Size, event: KeyEvent) {
   cancel_drag()
+  if is_for_browser(event) { return }
   planner.select(index)
   if nudge_for(event.key, event.shift) is some(nudge) {
     event.prevent_default()
