@@ -47,7 +47,9 @@ view Lane(space: Space) {
     role="presentation"
     class.in-loft={space.is_in_loft}
     style.height="{row_pixels}px"
-    on.pointermove={@aimed_at = if event.target_is_self and not event.touch { time_under(event) } else { none }}
+    on.pointermove={
+      @aimed_at = if event.target_is_self and not event.touch { time_under(event) } else { none }
+    }
     on.pointerleave={@aimed_at = none}
     on.click={planner.add_at(space, time_under(event))}
   >
