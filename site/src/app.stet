@@ -2,7 +2,7 @@ import widgets/dialog
 import widgets/toasts
 import widgets/tooltips
 import ./rules/bakery { Bakery }
-import ./rules/turn { is_fair_turn, replace_if_unchanged }
+import ./rules/turn { is_fair_turn, keeps_what_was_won, mints_nothing, replace_if_unchanged }
 import ./state/day
 import ./state/game
 import ./views/evening { Receipt }
@@ -15,6 +15,8 @@ import ./views/timeline { Timeline }
 
 // These cover every handler, action and task, including those that are added later.
 claim before game.save(was, now) { is_fair_turn(was, now) }
+claim before game.save(was, now) { keeps_what_was_won(was, now) }
+claim before game.save(was, now) { mints_nothing(was, now) }
 claim before game.start_over(_) { dialog.confirm returned true }
 claim before Storage.set { replace_if_unchanged returned _ }
 claim never uses Storage.set except [game.save, game.start_over]

@@ -1,6 +1,8 @@
 // What one save may do to the bakery, whichever handler makes it. app.stet claims this of the page.
 import ./bakery { Bakery, Refusal }
+import ./building { Part }
 import ./ingredients { Ingredient }
+import ./recipes { Recipe }
 
 pub spec fn is_fair_turn(was: Bakery, now: Bakery) -> Bool {
   match (was.is_baked, now.is_baked) {
@@ -35,6 +37,22 @@ spec fn bakes_once(was: Bakery, now: Bakery) -> Bool {
     and every item: Ingredient {
       now.pantry.stock(item) == max(was.pantry.stock(item) - was.plan.needs(item), 0)
     }
+}
+
+// No recipe, stage of building or legend is ever lost.
+pub spec fn keeps_what_was_won(was: Bakery, now: Bakery) -> Bool {
+  (now.is_legend or not was.is_legend)
+    and every recipe: Recipe { now.recipes.has(recipe) or not was.recipes.has(recipe) }
+    and every part: Part { now.building.level(part) >= was.building.level(part) }
+}
+
+// Coins come only from a bake, or overnight from the neighbors.
+pub spec fn mints_nothing(was: Bakery, now: Bakery) -> Bool {
+  match (was.is_baked, now.is_baked) {
+    (false, true) => now.coins <= was.coins + was.preview().takings()
+    (true, false) => now.coins <= max(was.coins, 10 * now.age.appetite)
+    else => now.coins <= was.coins
+  }
 }
 
 pub fn replace_if_unchanged(edit newest: Bakery, seen: Bakery, changed: Bakery) {
