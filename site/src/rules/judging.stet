@@ -40,6 +40,18 @@ pub fn judge(recipe: Recipe, temperatures: [Int]) -> Verdict {
   }
 }
 
+// The recipe's card is true: its time in the middle of its range makes a perfect tray, and half or
+// twice that time ruins it.
+pub proof fn the_card_is_true(recipe: Recipe, temperatures: [Int]) {
+  require every degrees in temperatures { degrees == (recipe.low + recipe.high) / 2 }
+
+  spec grade = judge(recipe, temperatures).grade()
+  claim if temperatures.size == recipe.quarters { grade == :perfect }
+  claim if 2 * temperatures.size <= recipe.quarters or temperatures.size >= 2 * recipe.quarters {
+    grade == :ruined
+  }
+}
+
 // A tray bakes faster the hotter it is, and not at all below half of its lowest temperature.
 fn baking_rate(recipe: Recipe, degrees: Int) -> Int { max(degrees - recipe.low / 2, 0) }
 
