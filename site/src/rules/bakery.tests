@@ -90,3 +90,21 @@ test "a saved ledger isn't read if it counts a day twice, or one that's still to
   )
   expect (json.try_decode<Bakery>(saved) is not none) == is_read
 }
+
+test "a save with any one figure damaged is refused, or else plays on and reads back" {
+  sample = `{"day": 7 , "coins": 500 , "age": "kindler", "meal": {"fuel": "oak", "bundles": 6 },`
+    + `"building": {"walls": 1 , "shelves": 1 , "door": 1 , "loft": 1 , "cupboard": 1 },`
+    + `"pantry": {"measures": [["flour", 3 ]]}, "ledger": [{"day": 6 , "takings": 90 , "costs": 9 }],`
+    + `"plan": {"propped": [ 3 ], "trays": [{"recipe": "loaves", "space": "loft", "start": 2 , "end": 6 }]}}`
+  expect json.try_decode<Bakery>(sample) is not none
+
+  var words: List<Text> = sample.split(' ').list().map(word => "{word}")
+  figures = List.filled_by(words.size, i => i).filter(i => words[i].to_int() is not none)
+  damaged = each(figures)
+  words[damaged] = each("-1", "0", "1.5", "5", "19", "48", "49", "999999999999", "null")
+  var bakery = json.try_decode<Bakery>(words.join(" ")) else return
+  if bakery.costs() > bakery.coins { bakery.set_meal(Meal { fuel: :oak, bundles: 0 }) }
+  bakery.bake()
+  bakery.sleep()
+  expect json.decode<Bakery>(json.encode(bakery)) == bakery
+}
