@@ -9,6 +9,17 @@ It's a web page of HTML and SVG, written in Stet. Stet's pages are experimental,
     stet prove          # proves the claims
     stet release        # writes the site to site/dist
 
+## Open questions
+
+These are for the owner. Each says what the game does today, and then the alternative.
+
+1. **Should a tray also be judged as it comes out?** It has a reading as each quarter begins, so it misses what the walls leak in its last one. In winter, a perfect tray can come out 11° below its range. One more reading would close that, but would lower some grades and change the figures in the advice.
+2. **Should the best trays sell first?** They sell as they come out, so a good tray can push a perfect one into the surplus. Trays that come out together sell in the order that they were added, so the same three trays of loaves can take 40 coins or 32. The best could go first, always or just in a tie.
+3. **Should the salamander grow after every good year?** It grows four times, and a fifth good year makes it a legend. More would need more ages. It grows by the takings, however little it was fed.
+4. **Should it be hotter on the same breakfast?** On four bundles of oak, a kindler gives 311° and a hatchling 330°. Its breakfast grows with it, so only a player who cuts back sees that. The alternative is a fixed heat for each bundle.
+5. **Should a tray that's in far too long be told so first?** Loaves that stay 2½ hours on the first day are told "later" at 7:30 and "earlier" at 7:45, and not "sooner". That follows the order of the table below.
+6. **Should saves be harder to lose?** A browser that's killed can lose the last minute, and two tabs that save within milliseconds can lose one change. Stet's `:unsent` area would mend the first, but saved games would have to be moved there.
+
 ## Playing
 
 1. Choose the salamander's breakfast, which sets the heat at dawn.
@@ -36,7 +47,7 @@ Select a tray that isn't perfect, and it gets the first advice here that applies
 These are proved, for every call that returns.
 
 - **Trays never exceed the oven's spaces.** Every tray is in a space that has been built, no two share a space at once, and so there are never more trays inside than spaces.
-- **A tray is judged by the temperatures that it passed through,** which are one reading for each quarter hour that it was inside. It's perfect just if every reading was in its range and it's 88% to 112% baked, and at least good just if every reading was within 12° of that range and it's 75% to 125% baked. It's ruined just if a reading was over 28° outside that range, or it's not 60% to 140% baked. A tray earns nothing just if it's ruined, and otherwise its grade's share of the price, or 30% of that if it's surplus, and never more than its price. The tip is paid just if enough perfect trays of the ordered recipe are out in time.
+- **A tray is judged by the temperatures that it passed through,** which are one reading for each quarter hour that it was inside. Each is the oven's heat once that quarter's trays and door have taken their shares, or in the loft 20° plus two fifths of the rest. All that a reading misses is the walls' leak in that quarter, which is at most a degree more than 5% of the heat above the glow. A recipe's time in the middle of its range makes a perfect tray, and half or twice that time ruins it. A tray is perfect just if every reading was in its range and it's 88% to 112% baked, and at least good just if every reading was within 12° of that range and it's 75% to 125% baked. It's ruined just if a reading was over 28° outside that range, or it's not 60% to 140% baked. A tray earns nothing just if it's ruined, and otherwise its grade's share of the price, or 30% of that if it's surplus, and never more than its price. The tip is paid just if enough perfect trays of the ordered recipe are out in time.
 - **The preview is the bake.** Baking leaves the oven and the plan as they were, and changes the purse by exactly the previewed takings less the costs, which are the fuel and whatever the pantry lacks. It adds one line to the ledger, with that day and those figures. Nothing else writes there, and no day is there twice.
 - **Ingredients leave the pantry in whole measures, once.** A bake takes what every tray needs, ruined or not. A second bake that day is refused and changes nothing, and nothing else takes from the pantry.
 - **The heat only falls,** and the oven never goes below the salamander's sleeping glow. One more tray, or one more propped quarter, changes nothing before it and leaves no later moment warmer.
@@ -51,15 +62,17 @@ These are proved, for every call that returns.
 These are proved of every handler on the page, including Undo and any that's added later.
 
 - **Each save is either one whole bake, or leaves the ledger alone and takes nothing from the pantry.** A bake turns a morning into its evening, pays by that morning's preview, and comes only from lighting the oven. An evening can only become the next morning, and the salamander grows only then, after a good year.
-- **Starting over is the one exception,** and comes only after a yes to a question.
+- **No save loses a recipe, a stage of building or the legend.** The purse grows only by a bake's takings, or by the neighbors' gift overnight.
+- **Starting over is the one exception to those,** and comes only after a yes to a question. Which question is only tested.
+- **Nothing is saved, even by starting over, until a check for a newer save has passed.**
 
-Those proofs rest on Stet's experimental model of a page, and stop at the browser's storage. The function that refuses to replace a newer save is proved, but that each save goes through it is only tested. A browser has no lock on its storage, so if two tabs save within a few milliseconds, one's whole change may be lost.
+Those proofs rest on Stet's experimental model of a page, and stop at the browser's storage. The check for a newer save is proved, but that it's given the newest save and the bakery that the player saw is only tested.
 
-A save is checked as it's read. If its trays overlap, or use a space or a recipe that it hasn't got, or its meal is too large, or its ledger has a day twice or one that's still to be baked, the page says that it couldn't be read and starts a new bakery.
+A save is checked as it's read. If its trays overlap, or use a space or a recipe that it hasn't got, or its meal is too large, or its ledger has a day twice or one that's still to be baked, the page says that it couldn't be read and starts a new bakery. The old text stays in the browser, under `bakery.unread`. A save whose purse or day has been edited to about 2⁵⁶ is read, but the next bake can panic.
 
 These are only tested.
 
-- The loft's share of the heat, and how the percentage baked is worked out.
+- How the percentage baked is worked out, apart from those times in the middle of a recipe's range.
 - Which trays are surplus, and adding up the day's sales and tip.
 - The figures in the tables, such as prices, orders and the size of each share of heat. The proofs take these as given, and the tests try only some of them.
 - Which advice a tray gets within those limits, and its wording. Advice doesn't look for other trays in the way, or promise that the tray can be made perfect.
@@ -67,7 +80,7 @@ These are only tested.
 - That no figure on the door's row touches another, even with one in every quarter. That's measured in Chromium, at 390, 1021 and 1280 wide.
 - All that the page draws, which change each button asks for, and its dragging, keys, Undo and saving.
 - That the bake is the one on the screen, and happens once, through reloads, a drag that's under way, full storage, a second tab, or a tab that has missed another's saves.
-- That a lit oven leaves nothing to undo or drop, that the selected tray exists, and that the day's show holds back no more than was paid. Every page test checks these after each event.
+- That a lit oven leaves nothing to undo or drop, that the selected tray exists, that a drag never adds, loses or replaces a tray, and that the day's show holds back no more than was paid. Every page test checks these after each event.
 
 ## Where the brief was silent
 
@@ -76,7 +89,7 @@ These are only tested.
 - Trays sell in the order that they come out, so a poor early tray can push a perfect later one into the surplus.
 - Whatever the pantry lacks is bought as the oven is lit, and has to be affordable then. The whole day is settled at that moment, so skipping it or reloading changes nothing.
 - The plan is kept for the next day. When the salamander grows, its breakfast grows to fill it. Cut back to the old number of bundles, it can give a cooler dawn than before.
-- A tray that's still being dragged as the oven is lit is baked where it's shown.
+- A tray that's still being dragged as the oven is lit is baked where it's shown. Any other change to the plan calls off the drag.
 - Overnight, the neighbors make a small purse up to ten coins for each bundle of its appetite.
 
 ## The code
