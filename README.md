@@ -9,17 +9,6 @@ It's a web page of HTML and SVG, written in Stet. Stet's pages are experimental,
     stet prove          # proves the claims
     stet release        # writes the site to site/dist
 
-## Open questions
-
-These are for the owner. Each says what the game does today, and then the alternative.
-
-1. **Should a tray also be judged as it comes out?** It has a reading as each quarter begins, so it misses what the walls leak in its last one. In winter, a perfect tray can come out 11° below its range. One more reading would close that, but would lower some grades and change the figures in the advice.
-2. **Should the best trays sell first?** They sell as they come out, so a good tray can push a perfect one into the surplus. Trays that come out together sell in the order that they were added, so the same three trays of loaves can take 40 coins or 32. The best could go first, always or just in a tie.
-3. **Should the salamander grow after every good year?** It grows four times, and a fifth good year makes it a legend. More would need more ages. It grows by the takings, however little it was fed.
-4. **Should it be hotter on the same breakfast?** On four bundles of oak, a kindler gives 311° and a hatchling 330°. Its breakfast grows with it, so only a player who cuts back sees that. The alternative is a fixed heat for each bundle.
-5. **Should a tray that's in far too long be told so first?** Loaves that stay 2½ hours on the first day are told "later" at 7:30 and "earlier" at 7:45, and not "sooner". That follows the order of the table below.
-6. **Should saves be harder to lose?** A browser that's killed can lose the last minute, and two tabs that save within milliseconds can lose one change. Stet's `:unsent` area would mend the first, but saved games would have to be moved there.
-
 ## Playing
 
 1. Choose the salamander's breakfast, which sets the heat at dawn.
@@ -27,7 +16,7 @@ These are for the owner. Each says what the game does today, and then the altern
 3. Watch the stars. Cold trays and the door steal heat from all that follows, and trays that move together share one opening. The door's row shows each loss at its time, with alternate quarters on two lines. Click it to let heat out on purpose.
 4. **Light the oven,** and spend the profit next morning on recipes, walls, shelves and a loft.
 
-The game is saved in the browser after every change. If another tab has changed it since you last saw it, your change is refused, and the page says so and catches up.
+The game is saved in the browser after every change. If another tab has changed it since you last saw it, your change is refused, and the page says so and catches up. Saving has two limits: a browser that's killed can lose the last minute, and two tabs that save within milliseconds can lose one change.
 
 Select a tray that isn't perfect, and it gets the first advice here that applies.
 
@@ -85,10 +74,12 @@ These are only tested.
 ## Where the brief was silent
 
 - A year is four market days, one in each season. It's good if its takings, before costs, reach the goal. A lean year can be tried again, and the game goes on after the legend.
+- The salamander grows four times, and a fifth good year makes it a legend. It grows by the takings, however little it was fed.
+- A tray has one reading as each quarter begins, and none as it comes out. So it misses what the walls leak in its last quarter, and in winter a perfect tray can come out 11° below its range.
 - Nothing forces the order of the recipes except the heat that they need.
 - Trays sell in the order that they come out, so a poor early tray can push a perfect later one into the surplus.
 - Whatever the pantry lacks is bought as the oven is lit, and has to be affordable then. The whole day is settled at that moment, so skipping it or reloading changes nothing.
-- The plan is kept for the next day. When the salamander grows, its breakfast grows to fill it. Cut back to the old number of bundles, it can give a cooler dawn than before.
+- The plan is kept for the next day. When the salamander grows, its breakfast grows to fill it. It's hungrier, so its old breakfast may give a cooler dawn: on four bundles of oak, a kindler gives 311° and a hatchling 330°.
 - A tray that's still being dragged as the oven is lit is baked where it's shown. Any other change to the plan calls off the drag.
 - Overnight, the neighbors make a small purse up to ten coins for each bundle of its appetite.
 
