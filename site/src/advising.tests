@@ -2,7 +2,7 @@ import json
 import test_tabs { BrowserTab, css }
 import ./helpers { open_saved }
 import ./rules/building { Space }
-import ./rules/helpers as samples { plan_of, tray }
+import ./rules/helpers as samples { at, plan_of, tray }
 import ./rules/plan { Tray }
 import ./rules/salamander { Age, Meal }
 
@@ -23,8 +23,6 @@ fn inspect(age: Age, only: Tray, loft: Int = 0, bundles: Int? = none) -> Browser
   tab.focus(css(".tray"))
   tab
 }
-
-fn at(hour: Int, minute: Int) -> Int { (hour - 6) * 4 + minute / 15 }
 
 fn advice(tab: BrowserTab) -> Text { tab.texts(css(".advice")).join("") }
 

@@ -11,6 +11,8 @@ pub const first_oven = Oven {
   season: :spring,
 }
 
+pub fn at(hour: Int, minute: Int) -> Int { (hour - 6) * 4 + minute / 15 }
+
 pub fn tray(recipe: Recipe, space: Space, start: Int, end: Int) -> Tray {
   tray_at(recipe, space, start, end) else panic("the tray isn't within the day")
 }
