@@ -88,3 +88,33 @@ fn suits(sale: Sale, order: Order) -> Bool {
     and sale.tray.end <= order.due
     and sale.verdict.grade() == :perfect
 }
+
+// The same trays earn the same, one by one and in all, whatever order they were added in.
+pub proof fn the_order_of_adding_never_matters(oven: Oven, plan: Plan, shuffled: Plan) {
+  require is_permutation(plan.trays, shuffled.trays) and plan.propped == shuffled.propped
+
+  spec day = forecast(oven, plan)
+  spec shuffled_day = forecast(oven, shuffled)
+  claim every sale in day.sales {
+    every other in shuffled_day.sales {
+      if sale.tray == other.tray { sale == other }
+    }
+  }
+
+  claim day.takings() == shuffled_day.takings()
+}
+
+// Of a recipe's unruined trays, exactly those beyond its demand are surplus, and none of them is
+// better than one that isn't.
+pub proof fn only_the_worst_are_surplus(oven: Oven, plan: Plan, recipe: Recipe) {
+  spec offered = forecast(oven, plan).sales
+    .filter(sale => sale.tray.recipe == recipe and sale.verdict.grade() != :ruined)
+  claim offered.count(sale => sale.is_surplus) == max(offered.size - demand(recipe, oven.season), 0)
+  claim every spare in offered {
+    every bought in offered {
+      if spare.is_surplus and not bought.is_surplus {
+        spare.verdict.grade().pay <= bought.verdict.grade().pay
+      }
+    }
+  }
+}
