@@ -1,5 +1,5 @@
-import test_tabs { BrowserTab, css }
-import ./helpers { open_bakery }
+import test_tabs { BrowserTab, css, wait }
+import ./helpers { open_bakery, purse }
 import ./rules/bakery { Bakery }
 import ./rules/helpers as samples { at, plan_of, tray }
 import ./rules/plan { Tray }
@@ -35,4 +35,48 @@ test "the same three trays earn the same in all six orders of adding" {
   tab = first_morning(order.map(i => trays[i]))
   expect shown_sales(tab) == order.map(i => sales[i])
   expect estimated_takings(tab) == "29"
+}
+
+test "a fair tray is surplus though it's first out, in the preview, the show and the receipt" {
+  tab = first_morning([
+    tray(:loaves, :hearth, at(7, 15), at(8, 0)),
+    tray(:loaves, :hearth, at(8, 0), at(9, 0)),
+    tray(:loaves, :low, at(8, 0), at(9, 0)),
+  ])
+  expect shown_sales(tab) == ["★☆☆ Fair 2 striped", "★★★ Perfect 19", "★★★ Perfect 19"]
+  expect estimated_takings(tab) == "55"
+
+  tab.click("Light the oven")
+  wait(3400ms)
+  expect tab.texts(css(".receipt li .coins")) == ["2"] and purse(tab) == "56"
+  tab.click("Skip to dusk")
+  expect tab.texts(css(".receipt li .coins")) == ["40", "15"]
+  expect tab.texts(css(".receipt dd")) == ["55", "-16", "39"] and purse(tab) == "109"
+  tab.click("Pantry")
+  expect tab.texts(css(".stock-flour small")) == ["Have 2, need 0"]
+}
+
+test "within a grade, the sooner tray sells first, and then the one on the hearth" {
+  tab = first_morning([
+    tray(:loaves, :hearth, at(7, 30), at(8, 15)),
+    tray(:loaves, :low, at(8, 15), at(9, 15)),
+    tray(:loaves, :hearth, at(8, 15), at(9, 15)),
+  ])
+  expect shown_sales(tab) == ["★★☆ Good 14", "★★☆ Good 4 striped", "★★☆ Good 14"]
+}
+
+test "a ruined tray earns nothing, uses up no demand and isn't surplus" {
+  tab = first_morning([
+    tray(:loaves, :hearth, at(7, 0), at(7, 45)),
+    tray(:loaves, :hearth, at(7, 45), at(8, 45)),
+    tray(:loaves, :low, at(7, 45), at(8, 45)),
+  ])
+  expect shown_sales(tab) == ["✕ Ruined 0", "★★★ Perfect 19", "★★★ Perfect 19"]
+  expect estimated_takings(tab) == "53"
+}
+
+test "How to play says which trays sell first" {
+  tab = first_morning([])
+  tab.click("How to play")
+  expect tab.has_text(css(".help"), "The village buys a recipe’s best trays first")
 }

@@ -1,9 +1,13 @@
 // Works out a whole day's baking and selling. The preview shows this, and the bake pays by it.
+import ./calendar { Season }
 import ./heat { Curve, Oven }
 import ./judging { Verdict, judge }
 import ./market { Order, demand, order_for, surplus_percent }
 import ./plan { Plan, Tray }
 import ./recipes { Recipe }
+
+// A tray as it comes out of the oven.
+data Baked { tray: Tray, verdict: Verdict }
 
 pub data Sale { tray: Tray, verdict: Verdict, is_surplus: Bool, coins: Size }
 
@@ -45,33 +49,24 @@ pub fn forecast(oven: Oven, plan: Plan) -> Forecast {
   claim result.tip == if in_time >= wanted.trays { wanted.tip } else { 0 }
 
   curve = oven.curve(plan)
-  verdicts = plan.trays.map(tray => judge(tray.recipe, curve.felt_by(tray)))
-  sales = List.filled_by(plan.trays.size, i => {
-    tray = plan.trays[i]
-    sell(
-      tray,
-      verdicts[i],
-      sold_before(plan.trays, verdicts, i) >= demand(tray.recipe, oven.season),
-    )
-  })
+  baked = plan.trays.map(tray => Baked { tray, verdict: judge(tray.recipe, curve.felt_by(tray)) })
+  sales = baked.map(it => sell(it.tray, it.verdict, it.is_beyond_demand(baked, oven.season)))
 
   order = order_for(oven.age, oven.season)
   delivered = sales.count(sale => suits(sale, order))
   Forecast { curve, sales, delivered, tip: if delivered >= order.trays { order.tip } else { 0 } }
 }
 
-// Counts the trays of the same recipe that reach the counter first. Ruined ones never get there.
-fn sold_before(trays: [Tray], verdicts: [Verdict], index: Int) -> Int {
-  var count = 0
-  for i, other in trays {
-    is_earlier = (other.end, i) < (trays[index].end, index)
-    if is_earlier and other.recipe == trays[index].recipe and verdicts[i].grade() != :ruined {
-      count += 1
-    }
-  }
-
-  count
+// A ruined tray isn't for sale, and ranks behind every tray that is, so it uses up no demand.
+fn Baked.is_beyond_demand(self, all: [Baked], season: Season) -> Bool {
+  @verdict.grade() != :ruined
+    and all.count(other => other.tray.recipe == @tray.recipe and other.rank() < @rank())
+      >= demand(@tray.recipe, season)
 }
+
+// The village buys the best trays first, then the sooner out, and then from the hearth upward. Two
+// trays can't leave one space together, so there are no ties.
+fn Baked.rank(self) -> (Int, Int, Int) { (-@verdict.grade().stars, @tray.end, -Int(@tray.space)) }
 
 fn sell(tray: Tray, verdict: Verdict, is_surplus: Bool) -> Sale {
   percent = if is_surplus { surplus_percent } else { 100 }

@@ -1,6 +1,6 @@
 import ./building { Building, Space }
-import ./calendar { Season }
 import ./helpers { first_oven, plan_of, tray }
+import ./judging { Grade }
 
 test "earlier trays steal the heat that a later one needed" {
   flatbread = tray(:flatbread, :hearth, 3, 5)
@@ -49,30 +49,44 @@ test "the last tray out is the surplus one, and a ruined tray uses up no demand"
 expect sell(tray(:loaves, :low, 0, 4), Verdict { baked: 100, too_hot: 0, too_cool: 0 }, true).coins
   == 5
 
+const from_hearth_upward: List<Space> = [:hearth, :low, :middle, :top, :loft, :rafters]
+
+// Serves the trays one at a time, and returns those that nobody wanted.
+fn left_on_the_counter(sales: [Sale], season: Season) -> List<Tray> {
+  var served = List<Recipe>(), left = List<Tray>()
+  for grade in [Grade.perfect, :good, :fair] {
+    for time in 0..=48 {
+      for space in from_hearth_upward {
+        sale = sales.first_where(it => it.tray.end == time and it.tray.space == space) else continue
+        if sale.verdict.grade() != grade { continue }
+        recipe = sale.tray.recipe
+        if served.count(it => it == recipe) < demand(recipe, season) {
+          served.push(recipe)
+        } else {
+          left.push(sale.tray)
+        }
+      }
+    }
+  }
+
+  left
+}
+
 // With few recipes and times, trays often tie, and often outnumber what the village wants.
 type Early = Int where 5 <= it <= 12
-data Batch { is_loaves: Bool, space: Space, start: Early }
+data Batch { is_loaves: Bool, space: Space, start: Early, is_short: Bool }
 
-test "the surplus is what a shopkeeper would find, serving trays as they come out" (
-  batches: [Batch; 8],
+test "the surplus is what a shopkeeper would find, serving the best trays first" (
+  batches: [Batch; 12],
   season: Season,
 ) {
   oven = Oven { ..first_oven, building: Building { shelves: 2, loft: 2 }, season }
-  trays = batches.map(
-    it => tray(if it.is_loaves { :loaves } else { :pretzels }, it.space, it.start, it.start + 4)
-  )
-  sales = forecast(oven, plan_of(trays)).sales
-  var served = List<Recipe>()
-  for time in 0..=48 {
-    for sale in sales.filter(it => it.tray.end == time and it.verdict.grade() != :ruined) {
-      recipe = sale.tray.recipe
-      if served.count(it => it == recipe) < demand(recipe, season) {
-        expect not sale.is_surplus
-      } else {
-        expect sale.is_surplus
-      }
+  trays = batches.map(it => {
+    recipe: Recipe = if it.is_loaves { :loaves } else { :pretzels }
+    tray(recipe, it.space, it.start, it.start + if it.is_short { 3 } else { 4 })
+  })
 
-      served.push(recipe)
-    }
-  }
+  sales = forecast(oven, plan_of(trays)).sales
+  left = left_on_the_counter(sales, season)
+  expect sales.map(sale => sale.is_surplus) == sales.map(sale => left.has(sale.tray))
 }

@@ -55,6 +55,8 @@ view Instructions() {
     "A perfect tray stays in its range, and ends within {Grade.perfect.slack} points of 100% baked. "
     "Two stars earn {Grade.good.pay}% of the price, and one earns {Grade.fair.pay}%. "
     "A ruined tray earns nothing, and still uses its ingredients. "
+    "The village buys a recipe’s best trays first, whenever they come out. "
+    "Within a grade, the one that’s out sooner goes first, and then the one in the lower space. "
     "Striped trays are more than the village wants, and get {surplus_percent}% of what they would have."
   </p>
   <p>
