@@ -37,6 +37,8 @@ These are proved, for every call that returns.
 
 - **Trays never exceed the oven's spaces.** Every tray is in a space that has been built, no two share a space at once, and so there are never more trays inside than spaces.
 - **A tray is judged by the temperatures that it passed through,** which are one reading for each quarter hour that it was inside. Each is the oven's heat once that quarter's trays and door have taken their shares, or in the loft 20° plus two fifths of the rest. All that a reading misses is the walls' leak in that quarter, which is at most a degree more than 5% of the heat above the glow. A recipe's time in the middle of its range makes a perfect tray, and half or twice that time ruins it. A tray is perfect just if every reading was in its range and it's 88% to 112% baked, and at least good just if every reading was within 12° of that range and it's 75% to 125% baked. It's ruined just if a reading was over 28° outside that range, or it's not 60% to 140% baked. A tray earns nothing just if it's ruined, and otherwise its grade's share of the price, or 30% of that if it's surplus, and never more than its price. The tip is paid just if enough perfect trays of the ordered recipe are out in time.
+- **The best trays sell first.** Of a recipe's unruined trays, exactly those beyond its demand are surplus, and none of them has a better grade than one that isn't. Within a grade, the sooner out sells first, and then the one in the lower space. A ruined tray uses up no demand.
+- **The order of adding never matters.** With the same trays and the same propped door, each tray earns the same, and so does the day. Its takings are exactly what its trays earn, plus the tip.
 - **The preview is the bake.** Baking leaves the oven and the plan as they were, and changes the purse by exactly the previewed takings less the costs, which are the fuel and whatever the pantry lacks. It adds one line to the ledger, with that day and those figures. Nothing else writes there, and no day is there twice.
 - **Ingredients leave the pantry in whole measures, once.** A bake takes what every tray needs, ruined or not. A second bake that day is refused and changes nothing, and nothing else takes from the pantry.
 - **The heat only falls,** and the oven never goes below the salamander's sleeping glow. One more tray, or one more propped quarter, changes nothing before it and leaves no later moment warmer.
@@ -62,7 +64,6 @@ A save is checked as it's read. If its trays overlap, or use a space or a recipe
 These are only tested.
 
 - How the percentage baked is worked out, apart from those times in the middle of a recipe's range.
-- Which trays are surplus, and adding up the day's sales and tip.
 - The figures in the tables, such as prices, orders and the size of each share of heat. The proofs take these as given, and the tests try only some of them.
 - Which advice a tray gets within those limits, and its wording. Advice doesn't look for other trays in the way, or promise that the tray can be made perfect.
 - That every order can be filled, and that the game can be won, but not without growing the bakery.

@@ -1,10 +1,11 @@
 // Works out a whole day's baking and selling. The preview shows this, and the bake pays by it.
 import ./calendar { Season }
-import ./heat { Curve, Oven }
+import ./heat { Curve, Oven, same_trays_same_curve }
 import ./judging { Verdict, judge }
 import ./market { Order, demand, order_for, surplus_percent }
 import ./plan { Plan, Tray }
 import ./recipes { Recipe }
+import ./surplus { sells_best_first }
 
 // A tray as it comes out of the oven.
 data Baked { tray: Tray, verdict: Verdict }
@@ -15,7 +16,12 @@ pub data Sale { tray: Tray, verdict: Verdict, is_surplus: Bool, coins: Size }
 // that suit the day's order.
 pub data Forecast { curve: Curve, sales: List<Sale>, delivered: Int, tip: Size }
 
-pub fn Forecast.takings(self) -> Int { @sales.sum(sale => sale.coins) + @tip }
+pub fn Forecast.takings(self) -> Int {
+  // The day takes what its trays earn and the tip, and nothing else.
+  claim result == @sales.map(sale => sale.coins).sum() + @tip
+
+  @sales.sum(sale => sale.coins) + @tip
+}
 
 pub fn Forecast.trays_sold(self, recipe: Recipe) -> Int {
   @sales.count(sale => sale.tray.recipe == recipe and sale.coins > 0)
@@ -33,6 +39,8 @@ pub fn forecast(oven: Oven, plan: Plan) -> Forecast {
     sale.coins <= sale.tray.recipe.price and (sale.coins == 0) == (sale.verdict.grade() == :ruined)
   }
 
+  claim sells_best_first(result.sales, oven.season)
+
   // A tray gets its grade's share of the price, and 30% of that if it's surplus.
   claim every sale in result.sales {
     hundredths = sale.tray.recipe.price * sale.verdict.grade().pay
@@ -49,12 +57,21 @@ pub fn forecast(oven: Oven, plan: Plan) -> Forecast {
   claim result.tip == if in_time >= wanted.trays { wanted.tip } else { 0 }
 
   curve = oven.curve(plan)
-  baked = plan.trays.map(tray => Baked { tray, verdict: judge(tray.recipe, curve.felt_by(tray)) })
-  sales = baked.map(it => sell(it.tray, it.verdict, it.is_beyond_demand(baked, oven.season)))
+  sales = sell_all(judge_all(plan.trays, curve), oven.season)
 
   order = order_for(oven.age, oven.season)
   delivered = sales.count(sale => suits(sale, order))
   Forecast { curve, sales, delivered, tip: if delivered >= order.trays { order.tip } else { 0 } }
+}
+
+fn judge_all(trays: [Tray], curve: Curve) -> List<Baked> {
+  trays.map(tray => Baked { tray, verdict: judge(tray.recipe, curve.felt_by(tray)) })
+}
+
+fn sell_all(baked: [Baked], season: Season) -> List<Sale> {
+  claim sells_best_first(result, season)
+
+  baked.map(it => sell(it.tray, it.verdict, it.is_beyond_demand(baked, season)))
 }
 
 // A ruined tray isn't for sale, and ranks behind every tray that is, so it uses up no demand.
@@ -97,19 +114,32 @@ pub proof fn the_order_of_adding_never_matters(oven: Oven, plan: Plan, shuffled:
   }
 
   claim day.takings() == shuffled_day.takings()
+
+  same_trays_same_curve(oven, plan, shuffled)
+  same_trays_same_sales(
+    judge_all(plan.trays, day.curve),
+    judge_all(shuffled.trays, day.curve),
+    oven.season,
+  )
+  prove is_permutation(day.sales, shuffled_day.sales)
 }
 
-// Of a recipe's unruined trays, exactly those beyond its demand are surplus, and none of them is
-// better than one that isn't.
-pub proof fn only_the_worst_are_surplus(oven: Oven, plan: Plan, recipe: Recipe) {
-  spec offered = forecast(oven, plan).sales
-    .filter(sale => sale.tray.recipe == recipe and sale.verdict.grade() != :ruined)
-  claim offered.count(sale => sale.is_surplus) == max(offered.size - demand(recipe, oven.season), 0)
-  claim every spare in offered {
-    every bought in offered {
-      if spare.is_surplus and not bought.is_surplus {
-        spare.verdict.grade().pay <= bought.verdict.grade().pay
-      }
-    }
+proof fn same_trays_same_sales(baked: [Baked], shuffled: [Baked], season: Season) {
+  require is_permutation(baked, shuffled)
+  claim is_permutation(sell_all(baked, season), sell_all(shuffled, season))
+
+  prove every it in shuffled {
+    it.is_beyond_demand(baked, season) == it.is_beyond_demand(shuffled, season)
   }
+
+  map_same(
+    shuffled,
+    it => sell(it.tray, it.verdict, it.is_beyond_demand(baked, season)),
+    it => sell(it.tray, it.verdict, it.is_beyond_demand(shuffled, season)),
+  )
+  permutation_map(
+    baked,
+    shuffled,
+    it => sell(it.tray, it.verdict, it.is_beyond_demand(baked, season)),
+  )
 }

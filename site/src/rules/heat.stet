@@ -232,3 +232,25 @@ proof fn warmth_with_door_propped(oven: Oven, plan: Plan, time: Time, airier: Pl
 
   if step > 0 { warmth_with_door_propped(oven, plan, time, airier, step - 1) }
 }
+
+// The heat doesn't depend on the order that the trays were added in.
+pub proof fn same_trays_same_curve(oven: Oven, plan: Plan, shuffled: Plan) {
+  require is_permutation(plan.trays, shuffled.trays) and plan.propped == shuffled.propped
+  claim oven.curve(plan) == oven.curve(shuffled)
+
+  prove every step in 0..=steps_in_day {
+    warmth_after(oven, plan, step) == warmth_after(oven, shuffled, step)
+  } by {
+    warmth_when_shuffled(oven, plan, shuffled, step)
+  }
+}
+
+proof fn warmth_when_shuffled(oven: Oven, plan: Plan, shuffled: Plan, step: Size) {
+  require is_permutation(plan.trays, shuffled.trays) and plan.propped == shuffled.propped
+  claim warmth_after(oven, plan, step) == warmth_after(oven, shuffled, step)
+
+  if step > 0 {
+    warmth_when_shuffled(oven, plan, shuffled, step - 1)
+    prove oven.loss(plan, step - 1) == oven.loss(shuffled, step - 1)
+  }
+}

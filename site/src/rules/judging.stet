@@ -56,7 +56,7 @@ pub proof fn the_card_is_true(recipe: Recipe, temperatures: [Int]) {
 fn baking_rate(recipe: Recipe, degrees: Int) -> Int { max(degrees - recipe.low / 2, 0) }
 
 fn Verdict.earns(self, grade: Grade) -> Bool {
-  max(@too_hot, @too_cool) <= grade.leeway and (@baked - 100).abs() <= grade.slack
+  max(@too_hot, @too_cool) <= grade.leeway and 100 - grade.slack <= @baked <= 100 + grade.slack
 }
 
 pub fn Verdict.grade(self) -> Grade {
