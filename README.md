@@ -79,6 +79,7 @@ These are only tested.
 - A tray has one reading as each quarter begins, and none as it comes out. So it misses what the walls leak in its last quarter, and in winter a perfect tray can come out 11° below its range.
 - Nothing forces the order of the recipes except the heat that they need.
 - The village buys a recipe's best trays first, whenever they come out: perfect, then good, then fair. Within a grade, the one that comes out sooner goes first. If they come out together, the order is hearth, low shelf, mid shelf, top shelf, loft, rafters. Those beyond the day's demand are surplus. A ruined tray earns nothing, uses up no demand and isn't surplus.
+- An evening that was saved under older rules keeps its pay. Its trays and the receipt's lines show what they'd earn now, and the receipt says so if they add up to something else.
 - Whatever the pantry lacks is bought as the oven is lit, and has to be affordable then. The whole day is settled at that moment, so skipping it or reloading changes nothing.
 - The plan is kept for the next day. When the salamander grows, its breakfast grows to fill it. It's hungrier, so its old breakfast may give a cooler dawn: on four bundles of oak, a kindler gives 311° and a hatchling 330°.
 - A tray that's still being dragged as the oven is lit is baked where it's shown. Any other change to the plan calls off the drag.

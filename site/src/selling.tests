@@ -1,5 +1,5 @@
 import test_tabs { BrowserTab, css, wait }
-import ./helpers { open_bakery, purse }
+import ./helpers { open_bakery, open_saved, purse }
 import ./rules/bakery { Bakery }
 import ./rules/helpers as samples { at, plan_of, tray }
 import ./rules/plan { Tray }
@@ -52,6 +52,7 @@ test "a fair tray is surplus though it's first out, in the preview, the show and
   tab.click("Skip to dusk")
   expect tab.texts(css(".receipt li .coins")) == ["40", "15"]
   expect tab.texts(css(".receipt dd")) == ["55", "-16", "39"] and purse(tab) == "109"
+  expect not tab.has_text(css(".receipt"), "older rules")
   tab.click("Pantry")
   expect tab.texts(css(".stock-flour small")) == ["Have 2, need 0"]
 }
@@ -79,4 +80,23 @@ test "How to play says which trays sell first" {
   tab = first_morning([])
   tab.click("How to play")
   expect tab.has_text(css(".help"), "The village buys a recipe’s best trays first")
+}
+
+// The game saved this when trays still sold as they came out. The same trays now take 55.
+const older_evening =
+  `{"day":0,"is_baked":true,"coins":101,"age":"hatchling","meal":{"fuel":"oak","bundles":4},`
+    + `"building":{"walls":0,"shelves":0,"door":0,"loft":0,"cupboard":0},`
+    + `"recipes":["flatbread","loaves","custards","dried_fruit"],"pantry":{"measures":[`
+    + `["flour",2],["milk",0],["eggs",0],["fruit",0],["butter",0],["honey",0],["cheese",0]]},`
+    + `"plan":{"trays":[{"recipe":"loaves","space":"hearth","start":5,"end":8},`
+    + `{"recipe":"loaves","space":"hearth","start":8,"end":12},`
+    + `{"recipe":"loaves","space":"low","start":8,"end":12}],"propped":[]},`
+    + `"ledger":[{"day":0,"takings":47,"costs":16}],"is_legend":false}`
+
+test "an evening that was saved under the old order of selling keeps its pay, and says so" {
+  tab = open_saved(older_evening)
+  expect tab.texts(css(".receipt dd")) == ["47", "-16", "31"] and purse(tab) == "101"
+  expect tab.has_text(css(".receipt"), "This day keeps what it was paid under older rules.")
+  tab.click("On to summer")
+  expect purse(tab) == "101" and tab.texts(css(".goal strong")) == ["47 of 600"]
 }

@@ -57,6 +57,11 @@ view Closing() {
       <div><dt>"Costs"</dt><dd>"{-entry.costs}"</dd></div>
       <div><dt>"Profit"</dt><dd><Coins amount={entry.takings - entry.costs}/></dd></div>
     </dl>
+    if entry.takings != planner.preview.takings() {
+      <small>
+        "This day keeps what it was paid under older rules. Its trays show what they’d earn now."
+      </small>
+    }
   }
   if game.bakery.season() == :winter {
     <button class="primary next-step" on.click={@is_ending_year = true}>"Close the year"</button>
