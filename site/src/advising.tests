@@ -88,3 +88,37 @@ test "an underbaked tray isn't told to stay in after dusk, and its advice follow
   tab.point_at(css("#shelves"), 43.0 * quarter, 66.0)
   expect advice(tab) == "It’s underbaked. Leave it in longer."
 }
+
+test "loaves that stay far too long aren't sent later and then back" {
+  tab = inspect(:hatchling, tray(:loaves, :hearth, at(7, 30), at(10, 0)))
+  expect advice(tab) == "It starts 10° too hot. Put it in later."
+  tab.press("right")
+  expect advice(tab) == "It’s overbaked. Take it out sooner."
+}
+
+test "an overbaked tray that goes in at dawn isn't told that it needs more heat" {
+  tab = inspect(:hatchling, tray(:flatbread, :hearth, at(6, 0), at(9, 0)))
+  expect advice(tab) == "It’s overbaked. Take it out sooner."
+}
+
+test "a tray that ends too cool is told to come out sooner once it's over 112% baked" {
+  (flawed, baked, expected) = each(
+    (tray(:custards, :hearth, at(12, 30), at(14, 30)), 113, "It’s overbaked. Take it out sooner."),
+    (
+      tray(:flatbread, :hearth, at(9, 15), at(10, 45)),
+      112,
+      "It ends 79° too cool. Put it in earlier, or steal less heat before it.",
+    ),
+  )
+  tab = inspect(:hatchling, flawed)
+  expect tab.texts(css(".readings b")) == ["{baked}% baked"]
+  expect advice(tab) == expected
+}
+
+test "a tray that's too hot isn't told to prop the door before dawn" {
+  (start, expected) = each(
+    (at(6, 0), "It starts 218° too hot. Feed the salamander less."),
+    (at(6, 15), "It starts 206° too hot. Prop the door before it, or feed the salamander less."),
+  )
+  expect advice(inspect(:hatchling, tray(:dried_fruit, :hearth, start, at(18, 0)))) == expected
+}
