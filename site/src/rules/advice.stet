@@ -83,6 +83,19 @@ pub table Remedy     | start: Int | end: Int {
 pub fn remedy_for(oven: Oven, tray: Tray, verdict: Verdict) -> Remedy? {
   claim (result is none) == (verdict.grade() == :perfect)
 
+  // An overbaked tray is never told to go in earlier, stay longer or have a hotter dawn, which
+  // would all bake it more. No other tray is told to come out sooner.
+  claim if result is some(remedy) {
+    if verdict.baked > 112 {
+      remedy.start >= 0 and remedy.end <= remedy.start and remedy != :more_heat
+    } else {
+      remedy != :shorter
+    }
+  }
+
+  // Advice speaks of what comes before a tray only if something can.
+  claim if result is some(:less_heat | :earlier) { tray.start > 0 }
+
   out_of_reach = obstacle(oven, tray.recipe)
   loft_at_dawn = in_loft(oven.age.dawn_heat(oven.meal))
   match try verdict.flaw() {
