@@ -18,7 +18,7 @@ It's a web page of HTML and SVG, written in Stet. Stet's pages are experimental,
 
 The game is saved in the browser after every change. If another tab has changed it since you last saw it, your change is refused, and the page says so and catches up. Saving has two limits: a browser that's killed can lose the last minute, and two tabs that save within milliseconds can lose one change.
 
-Select a tray that isn't perfect, and it gets the first advice here that applies.
+Select a tray that isn't perfect, and it gets the first advice here that applies. One that's both too hot and too cool counts as whichever it misses by more, or as too hot in a tie.
 
 | When | It's told |
 |-|-|
@@ -26,7 +26,9 @@ Select a tray that isn't perfect, and it gets the first advice here that applies
 | The glow is above its range, and it's in the oven itself | to move to the loft |
 | The heat at dawn is below its range | that today's oven is never hot enough |
 | It's in the loft or the rafters, where the heat at dawn is below its range | to move into the oven |
+| It's too hot, and is in from 6:00 to 18:00 | to feed the salamander less |
 | It's too hot, and comes out at 18:00 | to prop the door, or feed the salamander less |
+| It's too cool, and more than 112% baked | to come out sooner |
 | It's too cool, and goes in at 6:00 | that it needs a hotter dawn, or an oven that loses less heat |
 | It's underbaked, and comes out at 18:00 | to go in earlier, and stay longer |
 | It's too hot, too cool, overbaked or underbaked | to go in later, go in earlier, come out sooner or stay longer |
@@ -46,7 +48,7 @@ These are proved, for every call that returns.
 - **A purchase costs its price and gives what was bought,** and changes nothing else. It's accepted just if it's morning, the thing is still for sale and the purse covers it. Every stage of building adds a space or cuts a loss.
 - **A valid plan, move or meal is accepted.** In the morning, a plan is accepted just if its spaces are built and its recipes are learned, and a meal just if it's within the appetite. A tray can be added or moved just if no other is in the way. Adding, moving or removing one, or toggling the door, leaves the rest of the plan alone. No bakery, even a saved one, has a plan with a recipe that it hasn't learned.
 - **Whatever the bakery refuses changes nothing,** and nothing changes between a bake and bedtime.
-- **Advice never asks for a tray to go in before dawn or to come out after dusk.** An outgrown tray in the oven, or one in a loft that's too cool for it even at dawn, is never told to change its time. A tray is sent to the loft only if there is one, and never to a loft or an oven that's too cool for it at dawn, or that the glow alone keeps too hot. Every tray that isn't perfect gets some advice.
+- **Advice never asks for a tray to go in before dawn or to come out after dusk.** Nor does it ask for a propped door before dawn. A tray that's more than 112% baked is never told to go in earlier, stay longer or have a hotter dawn, and no other is told to come out sooner. An outgrown tray in the oven, or one in a loft that's too cool for it even at dawn, is never told to change its time. A tray is sent to the loft only if there is one, and never to a loft or an oven that's too cool for it at dawn, or that the glow alone keeps too hot. Every tray that isn't perfect gets some advice.
 - **The salamander grows after each good year and at no other time,** until its fifth age, when a good year makes it a legend. A year is good just if the ledger's takings for its four days reach the goal. Each time that it grows, its glow is warmer, its breakfast is larger, and on that breakfast the oven starts hotter than it did the day before.
 - **Each new morning begins with enough for a full meal of oak,** and 20 coins more.
 

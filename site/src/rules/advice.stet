@@ -3,7 +3,7 @@
 import ./building { Space }
 import ./calendar { quarters_in_day }
 import ./heat { Oven, in_loft }
-import ./judging { Verdict, judge }
+import ./judging { Grade, Verdict, judge }
 import ./plan { Plan, Tray, tray_at }
 import ./recipes { Recipe }
 
@@ -71,6 +71,7 @@ pub table Remedy     | start: Int | end: Int {
   move_to_loft       | 0          | 0
   give_up            | 0          | 0
   move_to_oven       | 0          | 0
+  smaller_meal       | 0          | 0
   less_heat          | 0          | 0
   more_heat          | 0          | 0
   earlier_and_longer | -1         | 0
@@ -103,7 +104,9 @@ pub fn remedy_for(oven: Oven, tray: Tray, verdict: Verdict) -> Remedy? {
     _ if not tray.space.is_in_loft and oven.age.glow > tray.recipe.high => :move_to_loft
     _ if out_of_reach == :too_hot_to_reach => :give_up
     _ if tray.space.is_in_loft and loft_at_dawn < tray.recipe.low => :move_to_oven
+    :scorched if tray.start == 0 and tray.end == quarters_in_day => :smaller_meal
     :scorched if tray.end == quarters_in_day => :less_heat
+    :chilled if verdict.baked > 100 + Grade.perfect.slack => :shorter
     :chilled if tray.start == 0 => :more_heat
     :underbaked if tray.end == quarters_in_day => :earlier_and_longer
     :scorched => :later

@@ -48,8 +48,10 @@ test "dawn and dusk change only the advice that would cross them" {
     (tray(:loaves, :hearth, 0, 4), Remedy.later),
     (tray(:flatbread, :hearth, 0, 1), Remedy.longer),
     (tray(:loaves, :hearth, 44, 48), Remedy.earlier),
-    (tray(:custards, :hearth, 0, 48), Remedy.less_heat),
-    (tray(:flatbread, :hearth, 0, 48), Remedy.more_heat),
+    (tray(:custards, :hearth, 0, 48), Remedy.smaller_meal),
+    (tray(:custards, :hearth, 1, 48), Remedy.less_heat),
+    (tray(:custards, :hearth, 0, 47), Remedy.later),
+    (tray(:flatbread, :hearth, 0, 48), Remedy.shorter),
   )
   verdict = forecast(first_oven, plan_of([flawed])).sales[0].verdict
   expect remedy_for(first_oven, flawed, verdict) == expected

@@ -72,6 +72,7 @@ fn advice(sale: Sale) -> Text {
     some(:move_to_loft) => "The salamander has outgrown this. Move it to the loft."
     some(:give_up) => "Today’s oven is never hot enough for this."
     some(:move_to_oven) => "The loft is never hot enough for this today. Move it into the oven."
+    some(:smaller_meal) => "It starts {sale.verdict.too_hot}° too hot. Feed the salamander less."
     some(:less_heat) => "It starts {sale.verdict.too_hot}° too hot. Prop the door before it, or feed the salamander less."
     some(:more_heat) => "It ends {sale.verdict.too_cool}° too cool. It needs a hotter dawn, or an oven that loses less heat."
     some(:earlier_and_longer) => "It’s underbaked. Put it in earlier, and leave it in longer."
