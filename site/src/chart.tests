@@ -1,10 +1,12 @@
 import json
 import test_tabs { BoundingBox, BrowserTab, css, wait }
 import ./helpers { open_saved }
+import ./rules/building { Building }
 import ./rules/heat { Oven }
 import ./rules/helpers as samples { at, first_oven, plan_of, tray }
 import ./rules/plan { Tray }
 import ./rules/recipes { Recipe }
+import ./rules/salamander { Age, Meal }
 
 with test_tabs
 
@@ -39,4 +41,50 @@ test "the label of a late tray of dried fruit touches none of its twelve dots" {
   wait(1s)
   expect tab.is_visible("Dried fruit 50–95°") and tab.count(css(".dot")) == 12
   expect covered_dots(tab) == 0
+}
+
+// Selects each tray in turn. Its label is within the chart, and clear of its dots and of the notes.
+fn expect_clear_labels(tab: BrowserTab, trays: [Tray]) {
+  for index, selected in trays {
+    tab.focus(css("#tray-{index}"))
+    wait(1s)
+    recipe = selected.recipe
+    expect tab.is_visible("{recipe.label} {recipe.low}–{recipe.high}°")
+    expect (selected, covered_dots(tab)) == (selected, 0)
+
+    (chart, label) = (tab.bounding_box(css(".chart")), tab.bounding_box(css(".band span")))
+    expect chart.y <= label.y and label.y + label.height <= chart.y + chart.height
+    expect not tab.bounding_boxes(css(".note")).any(note => note.overlaps(label))
+  }
+}
+
+// The hottest dawn and the slowest cooling leave the least room above the curve.
+fn hottest_oven(age: Age) -> Oven {
+  Oven {
+    building: Building { walls: 4, shelves: 2, door: 2, loft: 2, cupboard: 1 },
+    age,
+    meal: Meal { fuel: :charcoal, bundles: age.appetite },
+    season: :summer,
+  }
+}
+
+// A tray that's in all day has a dot at every time. The window is so low that the chart is at its
+// least height.
+test "no recipe's label covers a dot, at any time, in the oven or the loft" {
+  set_time_limit(120s)
+  oven = each(
+    Oven { ..first_oven, building: Building { loft: 1 } },
+    hottest_oven(:hatchling),
+    hottest_oven(:old_inferno),
+  )
+  width = each(1280, 390)
+
+  // Dragon glass is off the top of a hatchling's chart, and has no band there.
+  for recipe in Recipe.all.filter(it => it != :dragon_glass or oven.age != :hatchling) {
+    trays = [tray(recipe, :hearth, 0, 48), tray(recipe, :loft, 0, 48)]
+    tab = open_oven(oven, trays)
+    tab.resize(width, 600)
+    expect_clear_labels(tab, trays)
+    tab.close()
+  }
 }
