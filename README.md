@@ -16,6 +16,8 @@ It's a web page of HTML and SVG, written in Stet. Stet's pages are experimental,
 3. Watch the stars. Cold trays and the door steal heat from all that follows, and trays that move together share one opening. The door's row shows each loss at its time, with alternate quarters on two lines. Click it to let heat out on purpose.
 4. **Light the oven,** and spend the profit next morning on recipes, walls, shelves and a loft.
 
+The chart has a band for the chosen recipe's range, unless that's off its top, and a dot for each of the selected tray's readings. The band's label moves up when the dots are in its way.
+
 The game is saved in the browser after every change. If another tab has changed it since you last saw it, your change is refused, and the page says so and catches up. Saving has two limits: a browser that's killed can lose the last minute, and two tabs that save within milliseconds can lose one change.
 
 Select a tray that isn't perfect, and it gets the first advice here that applies. One that's both too hot and too cool counts as whichever it misses by more, or as too hot in a tie.
@@ -70,6 +72,7 @@ These are only tested.
 - Which advice a tray gets within those limits, and its wording. Advice doesn't look for other trays in the way, or promise that the tray can be made perfect.
 - That every order can be filled, and that the game can be won, but not without growing the bakery.
 - That no figure on the door's row touches another, even with one in every quarter. That's measured in Chromium, at 390, 1021 and 1280 wide.
+- That the chart's label stays on the chart, and covers none of the selected tray's dots. It's proved to keep 9% of the chart's height from every dot at 13:00 or later. That this is room enough is measured in Chromium, for every recipe in three ovens, at 390 and 1280 wide.
 - All that the page draws, which change each button asks for, and its dragging, keys, Undo and saving.
 - That the bake is the one on the screen, and happens once, through reloads, a drag that's under way, full storage, a second tab, or a tab that has missed another's saves.
 - That a lit oven leaves nothing to undo or drop, that the selected tray exists, that a drag never adds, loses or replaces a tray, and that the day's show holds back no more than was paid. Every page test checks these after each event.

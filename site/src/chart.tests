@@ -10,17 +10,16 @@ import ./rules/salamander { Age, Meal }
 
 with test_tabs
 
-fn open_oven(oven: Oven, trays: [Tray]) -> BrowserTab {
-  open_saved(
-    json.fill(
-      `{"day": ?, "age": ?, "meal": ?, "building": ?, "recipes": ?, "plan": ?}`,
-      Int(oven.season),
-      oven.age.name,
-      oven.meal,
-      oven.building,
-      Recipe.all.map(it => it.name),
-      plan_of(trays),
-    )
+// The save of a bakery that knows every recipe.
+fn save_of(oven: Oven, trays: [Tray]) -> Text {
+  json.fill(
+    `{"day": ?, "age": ?, "meal": ?, "building": ?, "recipes": ?, "plan": ?}`,
+    Int(oven.season),
+    oven.age.name,
+    oven.meal,
+    oven.building,
+    Recipe.all.map(it => it.name),
+    plan_of(trays),
   )
 }
 
@@ -35,7 +34,7 @@ fn covered_dots(tab: BrowserTab) -> Int {
 }
 
 test "the label of a late tray of dried fruit touches none of its twelve dots" {
-  tab = open_oven(first_oven, [tray(:dried_fruit, :hearth, at(14, 45), at(17, 45))])
+  tab = open_saved(save_of(first_oven, [tray(:dried_fruit, :hearth, at(14, 45), at(17, 45))]))
   tab.resize(each(1280, 390), 800)
   tab.click(css(".tray"))
   wait(1s)
@@ -47,7 +46,7 @@ test "the label of a late tray of dried fruit touches none of its twelve dots" {
 fn expect_clear_labels(tab: BrowserTab, trays: [Tray]) {
   for index, selected in trays {
     tab.focus(css("#tray-{index}"))
-    wait(1s)
+    wait(250ms)
     recipe = selected.recipe
     expect tab.is_visible("{recipe.label} {recipe.low}–{recipe.high}°")
     expect (selected, covered_dots(tab)) == (selected, 0)
@@ -77,14 +76,14 @@ test "no recipe's label covers a dot, at any time, in the oven or the loft" {
     hottest_oven(:hatchling),
     hottest_oven(:old_inferno),
   )
-  width = each(1280, 390)
+  tab = open_saved(save_of(oven, []))
+  tab.resize(each(1280, 390), 600)
 
   // Dragon glass is off the top of a hatchling's chart, and has no band there.
   for recipe in Recipe.all.filter(it => it != :dragon_glass or oven.age != :hatchling) {
     trays = [tray(recipe, :hearth, 0, 48), tray(recipe, :loft, 0, 48)]
-    tab = open_oven(oven, trays)
-    tab.resize(width, 600)
+    tab.store(:local, "bakery", save_of(oven, trays))
+    wait(50ms)
     expect_clear_labels(tab, trays)
-    tab.close()
   }
 }

@@ -16,14 +16,17 @@
 .band {
   position: absolute;
   inset-inline: 0;
-  border-block: 1px solid color-mix(in srgb, var(--food) 55%, transparent);
+  /* Its edges aren't borders, since the label is placed by shares of its whole height. */
+  --edge: color-mix(in srgb, var(--food) 55%, transparent);
+  box-shadow: inset 0 1px var(--edge), inset 0 -1px var(--edge);
   background: color-mix(in srgb, var(--food) 13%, transparent);
   color: var(--food);
   font-size: 12px;
   transition: bottom 0.2s, height 0.2s;
 }
 
-.band span { position: absolute; z-index: 1; top: 50%; right: 36px; padding: 0 8px; border-radius: 9px; translate: 0 -50%; background: #271612e0 }
+/* label.stet keeps this clear of the dots, and relies on the sizes of both. */
+.band span { position: absolute; z-index: 1; right: 36px; padding: 0 8px; border-radius: 9px; translate: 0 50%; background: #271612e0; line-height: 18px }
 
 .dot { width: 9px; height: 9px; border: 2px solid var(--soot); border-radius: 50%; translate: -50% 50%; background: #fff; box-shadow: 0 0 0 1px #fff }
 .dot.outside { background: #ff5333; box-shadow: 0 0 0 1px #ff5333 }

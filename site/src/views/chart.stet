@@ -6,10 +6,12 @@ import ../rules/recipes { Recipe }
 import ../rules/salamander { Meal }
 import ./axis { across }
 import ./food { FoodIcon }
+import ./label { Dot, label_height }
 
 pub view Chart(oven: Oven, curve: Curve, menu: [Recipe], chosen: Recipe, selected: Tray?) {
   // The scale suits the hottest meal, so that changing the fuel visibly moves the curve.
   live top = oven.age.dawn_heat(Meal { fuel: :charcoal, bundles: oven.age.appetite }) + 10
+  live dots: List<Dot> = if selected is some(tray) { dots_of(tray, curve) } else { [] }
 
   <div class="chart">
     <svg
@@ -36,21 +38,25 @@ pub view Chart(oven: Oven, curve: Curve, menu: [Recipe], chosen: Recipe, selecte
         <polyline class="curve" points={points(curve.readings)}/>
       </g>
     </svg>
-    <Band recipe={chosen} top={@top}/>
+    <Band recipe={chosen} dots={@dots} top={@top}/>
     <Labels oven={oven} curve={curve} top={@top}/>
     for recipe in menu { <Landmark recipe={recipe} curve={curve} top={@top}/> }
-    if selected is some(tray) { <Readings tray={tray} curve={curve} top={@top}/> }
+    if selected is some(tray) { <Readings recipe={tray.recipe} dots={@dots} top={@top}/> }
   </div>
 }
 
-view Band(recipe: Recipe, top: Int) {
+view Band(recipe: Recipe, dots: [Dot], top: Int) {
   if recipe.low >= top { return }
+
+  depth = min(recipe.high, top) - recipe.low
+  label_degrees = label_height(recipe.low + depth / 2, dots, top)
+
   <div
     class="band recipe-{recipe.name}"
     style.bottom="{up(recipe.low, top)}%"
-    style.height="{up(min(recipe.high, top) - recipe.low, top)}%"
+    style.height="{up(depth, top)}%"
   >
-    <span>"{recipe.label} {recipe.low}–{recipe.high}°"</span>
+    <span style.bottom="{up(label_degrees - recipe.low, depth)}%">"{recipe.label} {recipe.low}–{recipe.high}°"</span>
   </div>
 }
 
@@ -84,13 +90,18 @@ view Landmark(recipe: Recipe, curve: Curve, top: Int) {
 }
 
 // The points of the curve that a tray is judged by.
-view Readings(tray: Tray, curve: Curve, top: Int) {
-  for i, degrees in curve.felt_by(tray) key i {
+fn dots_of(tray: Tray, curve: Curve) -> List<Dot> {
+  felt = curve.felt_by(tray)
+  List.filled_by(felt.size, i => Dot { time: tray.start + i, degrees: felt[i] })
+}
+
+view Readings(recipe: Recipe, dots: [Dot], top: Int) {
+  for dot in dots {
     <span
       class="dot"
-      class.outside={not (tray.recipe.low <= degrees <= tray.recipe.high)}
-      style.left="{across(tray.start + i)}%"
-      style.bottom="{up(degrees, top)}%"
+      class.outside={not (recipe.low <= dot.degrees <= recipe.high)}
+      style.left="{across(dot.time)}%"
+      style.bottom="{up(dot.degrees, top)}%"
     ></span>
   }
 }
