@@ -41,6 +41,15 @@ test "a ruined tray's flour leaves the pantry once, however the day is interrupt
   expect tab.texts(css(".stock-flour small")) == ["Have 14, need 2"] and purse(tab) == "42"
 }
 
+test "a double click buys two sacks, or one if the purse covers no more" {
+  tab = open_tab("/")
+  tab.click("Pantry")
+  tab.double_click("Sack of flour for 12")
+  expect tab.texts(css(".stock-flour small")) == ["Have 24, need 0"] and purse(tab) == "46"
+  tab.double_click("Sack of cheese for 30")
+  expect tab.texts(css(".stock-cheese small")) == ["Have 8, need 0"] and purse(tab) == "16"
+}
+
 test "the ledger lists the days, with the latest first" {
   tab = open_tab("/")
   tab.click("Ledger")
