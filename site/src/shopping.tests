@@ -50,6 +50,20 @@ test "a double click buys two sacks, or one if the purse covers no more" {
   expect tab.texts(css(".stock-cheese small")) == ["Have 8, need 0"] and purse(tab) == "16"
 }
 
+// The pointer rests near the button's top, so it misses if a purchase moves the button at all.
+test "every quick click on one spot buys a sack, however full the pantry gets" {
+  tab = open_saved(`{"coins": 1020}`)
+  tab.resize(each(1280, 1021, 390), 800)
+  tab.click("Pantry")
+  card = ".stock-{each("flour", "cheese")}"
+  tab.point_at(css("{card} button"), 40.0, 2.0)
+  for sacks in 1..=13 {
+    tab.pointer_down()
+    tab.pointer_up()
+    expect tab.texts(css("{card} small")) == ["Have {8 * sacks}, need 0"]
+  }
+}
+
 test "the ledger lists the days, with the latest first" {
   tab = open_tab("/")
   tab.click("Ledger")
