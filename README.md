@@ -18,6 +18,8 @@ It's a web page of HTML and SVG, written in Stet. Stet's pages are experimental,
 
 The chart has a band for the chosen recipe's range, unless that's off its top, and a dot for each of the selected tray's readings. The band's label moves up when the dots are in its way.
 
+Every click on a sack buys one, so long as the purse covers it. A double click on a recipe or a stage of building buys only one thing.
+
 The game is saved in the browser after every change. If another tab has changed it since you last saw it, your change is refused, and the page says so and catches up. Saving has two limits: a browser that's killed can lose the last minute, and two tabs that save within milliseconds can lose one change.
 
 Select a tray that isn't perfect, and it gets the first advice here that applies. One that's both too hot and too cool counts as whichever it misses by more, or as too hot in a tie.
@@ -73,6 +75,7 @@ These are only tested.
 - That every order can be filled, and that the game can be won, but not without growing the bakery.
 - That no figure on the door's row touches another, even with one in every quarter. That's measured in Chromium, at 390, 1021 and 1280 wide.
 - That the chart's label stays on the chart, and covers none of the selected tray's dots. It's proved to keep 9% of the chart's height from every dot at 13:00 or later. That this is room enough is measured in Chromium, for every recipe in three ovens, at 390 and 1280 wide.
+- That quick clicks on a sack all count, and that buying one doesn't move its button, at 390, 1021 and 1280 wide.
 - All that the page draws, which change each button asks for, and its dragging, keys, Undo and saving.
 - That the bake is the one on the screen, and happens once, through reloads, a drag that's under way, full storage, a second tab, or a tab that has missed another's saves.
 - That a lit oven leaves nothing to undo or drop, that the selected tray exists, that a drag never adds, loses or replaces a tray, and that the day's show holds back no more than was paid. Every page test checks these after each event.

@@ -50,8 +50,10 @@ test "a double click buys two sacks, or one if the purse covers no more" {
   expect tab.texts(css(".stock-cheese small")) == ["Have 8, need 0"] and purse(tab) == "16"
 }
 
-// The pointer rests near the button's top, so it misses if a purchase moves the button at all.
+// The pointer rests near the button's top, so it misses if a purchase moves the button at all. The
+// purse loses a digit on the way, and the stock gains two.
 test "every quick click on one spot buys a sack, however full the pantry gets" {
+  set_time_limit(120s)
   tab = open_saved(`{"coins": 1020}`)
   tab.resize(each(1280, 1021, 390), 800)
   tab.click("Pantry")

@@ -38,6 +38,7 @@ view Stock(ingredient: Ingredient) {
         verb="Sack"
         item="of {ingredient.name}"
         price={ingredient.sack_price(season)}
+        is_repeatable={true}
         on.buy={game.change(it => it.buy_sack(ingredient))}
       />
     </footer>

@@ -10,15 +10,18 @@ li[aria-current="date"] { background: var(--ink); color: var(--sheet) }
 .goal { gap: 3px; width: 200px; font-size: 13px; font-weight: 400; white-space: nowrap }
 progress { width: 100%; height: 8px; overflow: hidden; border-radius: 4px; background: #e3cfa8 }
 progress::-webkit-progress-bar { height: 8px; background: none }
-.purse { font-size: 1.4rem }
+
+/* It has room for five digits, so that spending doesn't rewrap this row and move the shops. */
+.purse { min-width: 4.2em; font-size: 1.4rem; text-align: center }
 
 @media (max-width: 1240px) {
   .masthead { column-gap: 10px }
   h1 { font-size: 1.45rem }
+  .goal { width: 180px }
 }
 
 @media (max-width: 600px) {
   .masthead { column-gap: 8px }
-  .goal { flex: 1 0 165px; width: auto; font-size: 12px }
+  .goal { flex: 1 0 160px; width: auto; font-size: 12px }
   .purse { font-size: 1.1rem }
 }
