@@ -128,18 +128,9 @@ proof fn same_trays_same_sales(baked: [Baked], shuffled: [Baked], season: Season
   require is_permutation(baked, shuffled)
   claim is_permutation(sell_all(baked, season), sell_all(shuffled, season))
 
-  prove every it in shuffled {
-    it.is_beyond_demand(baked, season) == it.is_beyond_demand(shuffled, season)
-  }
-
   map_same(
     shuffled,
     it => sell(it.tray, it.verdict, it.is_beyond_demand(baked, season)),
     it => sell(it.tray, it.verdict, it.is_beyond_demand(shuffled, season)),
-  )
-  permutation_map(
-    baked,
-    shuffled,
-    it => sell(it.tray, it.verdict, it.is_beyond_demand(baked, season)),
   )
 }

@@ -52,10 +52,8 @@ pub proof fn only_the_worst_are_surplus(oven: Oven, plan: Plan, sales: [Sale], r
     }
   }
 
-  prove sells_best_first(sales, oven.season)
   spec wanted = demand(recipe, oven.season)
   no_two_trays_tie(plan, sales)
-  prove offered.all_distinct(place)
   prove every sale in offered {
     sale.is_surplus == (ahead_of(offered, place, place(sale)) >= wanted)
   } by {
@@ -109,7 +107,8 @@ spec fn ahead_of<T: Exact>(queue: [T], key: fn(T) -> Int, limit: Int) -> Int {
   queue.count(it => key(it) < limit)
 }
 
-// In a queue with no ties, all but the first `wanted` have that many ahead of them.
+// In a queue with no ties, all but the first `wanted` have that many ahead of them. This shows it
+// of the places below `limit`.
 proof fn all_but_the_first_wait<T: Exact>(queue: [T], key: fn(T) -> Int, wanted: Int, limit: Size) {
   require queue.all_distinct(key) and wanted >= 0 and every it in queue { key(it) >= 0 }
   claim queue.count(it => key(it) < limit and ahead_of(queue, key, key(it)) >= wanted)
@@ -119,10 +118,9 @@ proof fn all_but_the_first_wait<T: Exact>(queue: [T], key: fn(T) -> Int, wanted:
     spec last = limit - 1
     spec there = queue.count(it => key(it) == last)
     all_but_the_first_wait(queue, key, wanted, last)
+
+    // Each place adds one more to the queue, or nobody.
     prove there <= 1
     prove ahead_of(queue, key, limit) == ahead_of(queue, key, last) + there
-    prove queue.count(it => key(it) < limit and ahead_of(queue, key, key(it)) >= wanted)
-      == queue.count(it => key(it) < last and ahead_of(queue, key, key(it)) >= wanted)
-        + if ahead_of(queue, key, last) >= wanted { there } else { 0 }
   }
 }

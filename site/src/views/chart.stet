@@ -41,7 +41,9 @@ pub view Chart(oven: Oven, curve: Curve, menu: [Recipe], chosen: Recipe, selecte
     <Band recipe={chosen} dots={@dots} top={@top}/>
     <Labels oven={oven} curve={curve} top={@top}/>
     for recipe in menu { <Landmark recipe={recipe} curve={curve} top={@top}/> }
-    if selected is some(tray) { <Readings recipe={tray.recipe} dots={@dots} top={@top}/> }
+    if selected is some(tray) {
+      <Readings recipe={tray.recipe} dots={@dots} top={@top}/>
+    }
   </div>
 }
 
@@ -56,7 +58,9 @@ view Band(recipe: Recipe, dots: [Dot], top: Int) {
     style.bottom="{up(recipe.low, top)}%"
     style.height="{up(depth, top)}%"
   >
-    <span style.bottom="{up(label_degrees - recipe.low, depth)}%">"{recipe.label} {recipe.low}–{recipe.high}°"</span>
+    <span style.bottom="{up(label_degrees - recipe.low, depth)}%">
+      "{recipe.label} {recipe.low}–{recipe.high}°"
+    </span>
   </div>
 }
 
