@@ -16,7 +16,9 @@ It's a web page of HTML and SVG, written in Stet. Stet's pages are experimental,
 3. Watch the stars. Cold trays and the door steal heat from all that follows, and trays that move together share one opening. The door's row shows each loss at its time, with alternate quarters on two lines. Click it to let heat out on purpose.
 4. **Light the oven,** and spend the profit next morning on recipes, walls, shelves and a loft.
 
-The chart has a band for the chosen recipe's range, unless that's off its top, and a dot for each of the selected tray's readings. The band's label moves up when the dots are in its way.
+The chart has a band for the chosen recipe's range, unless that's off its top, and a dot for each of the selected tray's readings. The band's label moves up when the dots are in its way. Each recipe has a mark where the curve passes the middle of its range, and a mark that would cover another moves sideways.
+
+On a phone, the takings and Light the oven come straight after the selected tray's panel. The shelves' names and the degrees stay in view as the plan is swiped.
 
 Every click on a sack buys one, so long as the purse covers it. A double click on a recipe or a stage of building buys only one thing.
 
@@ -36,6 +38,23 @@ Select a tray that isn't perfect, and it gets the first advice here that applies
 | It's too cool, and goes in at 6:00 | that it needs a hotter dawn, or an oven that loses less heat |
 | It's underbaked, and comes out at 18:00 | to go in earlier, and stay longer |
 | It's too hot, too cool, overbaked or underbaked | to go in later, go in earlier, come out sooner or stay longer |
+
+### Batches
+
+A tray's batch is every tray that goes in at the same time, whatever its recipe or end. The loft and rafters make their own batches, apart from the oven's.
+
+The selected tray has a **Whole batch** switch, with the key B. It starts off, stays as it's left, and isn't saved. While it's on, the batch is outlined, and Earlier, Later, Shorter, Longer, Remove, their keys and dragging act on all of it, as one step of Undo. Its trays shift by the same number of quarters, and each keeps its space. Up and Down still move one tray.
+
+Every tray has to stay between 6:00 and 18:00, last at least a quarter, and overlap no other. Earlier and Later hop to the nearest time that fits them all, and a button that can't act is disabled. A dragged batch waits where it last fitted, and picks up no trays on the way.
+
+### Refit
+
+**Refit** moves the plan's trays to suit today's heat, as one step of Undo, and says how many ended somewhere new and what that did to the takings. It runs only when it's pressed, and is disabled on an empty plan and once the oven is lit.
+
+- Each round gives every tray a turn, in the order that they go in as the round begins, and then from the hearth upward. Rounds repeat until one moves nothing.
+- A tray that's perfect at its turn is passed over. Any other first tries a move with its twins, which are the trays of its batch with the same recipe and end. If it has none, or they have no move, it tries one alone.
+- A move gives those trays one start and one end, and free spaces that are all in the oven or all above it. They keep their order upward. It has to raise the day's takings, tip included, leave those trays unruined, and ruin no other that wasn't already.
+- The move with the highest takings is taken. A tie goes to the earliest start, then the earliest end, then the lowest spaces.
 
 ## The rules that it keeps
 
