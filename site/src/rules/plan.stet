@@ -66,6 +66,26 @@ pub fn Plan.move(edit self, index: Size, tray: Tray) -> Bool {
   true
 }
 
+// Moves several trays at once. `trays` has an item for each of the plan's own, whether or not it
+// moves. Returns none if any two would be in each other's way.
+pub fn Plan.rearranged(self, trays: [Tray]) -> Plan? {
+  require trays.size == @trays.size
+  claim (result is not none) == every i, a in trays {
+    every j, b in trays { i == j or are_apart(a, b) }
+  }
+
+  claim if result is some(plan) { plan.trays == trays and plan.propped == @propped }
+
+  for i, tray in trays {
+    if tray == @trays[i] { continue }
+    for j, other in trays {
+      if i != j and not are_apart(tray, other) { return none }
+    }
+  }
+
+  Plan { trays, propped: @propped }
+}
+
 pub fn Plan.remove(edit self, index: Size) {
   require index < @trays.size
   claim @trays == (old @trays)[..index] + (old @trays)[index + 1..]
