@@ -7,6 +7,7 @@ import ./state/day
 import ./state/game
 import ./views/evening { Receipt }
 import ./views/inspector { Inspector }
+import ./views/keys { press_shortcut }
 import ./views/masthead { Masthead }
 import ./views/morning { Estimate, Feeding, OrderNote }
 import ./views/scene { Scene }
@@ -23,7 +24,7 @@ claim never uses Storage.set except [game.save, game.start_over]
 claim never uses Bakery.bake except [day.light_oven]
 
 view Page() {
-  <div class="game light">
+  <div class="game light" on.keydown={press_shortcut(event)}>
     <Masthead bakery={game.bakery} unsold={day.unsold}/>
     if game.is_unreadable {
       <p class="alert warning">"Your saved bakery couldn’t be read, so this is a new one."</p>

@@ -2,20 +2,11 @@
 import json
 import random
 import test_tabs { BrowserTab, css, open_tab, wait }
-import ./helpers { open_bakery, open_saved, purse }
+import ./helpers { open_bakery, open_saved, purse, save_unheard, saved }
 import ./rules/bakery { Bakery }
 import ./rules/helpers as samples { plan_of, tray }
 
 with test_tabs
-
-fn saved(tab: BrowserTab) -> Bakery {
-  json.decode<Bakery>(tab.stored(:local, "bakery") else panic("nothing is saved"))
-}
-
-// Saves as another tab would while this one is frozen, so that it doesn't hear.
-fn save_unheard(tab: BrowserTab, bakery: Bakery) {
-  tab.store(:local, "bakery", json.encode(bakery), is_heard: false)
-}
 
 test "a tab that missed a bake can't bake that day again, or the next one unseen" {
   tab = open_tab("/")

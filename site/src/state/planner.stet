@@ -3,6 +3,7 @@ import extra/undo
 import widgets/toasts
 import ../rules/advice { best_in, find_place, timed }
 import ../rules/bakery { Bakery }
+import ../rules/batch { are_one_batch, with_batch_nudged, without_batch }
 import ../rules/building { Space }
 import ../rules/calendar { Time, quarters_in_day }
 import ../rules/plan { Plan, Tray, tray_at }
@@ -15,6 +16,9 @@ pub var chosen = Recipe.flatbread
 // This is an index into the plan's trays.
 pub var selected: Size? = none
 
+// While this is on, most changes to the selected tray are made to its whole batch.
+pub var is_whole_batch = false
+
 var history = undo.History<Plan>.new()
 
 // While a tray is held, this is the plan that dropping it would make. Any other change to the plan
@@ -25,6 +29,14 @@ pub live bakery = with_draft(game.bakery, @draft)
 pub live can_undo = @history.can_undo() and not game.bakery.is_baked
 pub live preview = @bakery.preview()
 pub live selected_sale = if @selected is some(index) { @preview.sales.get(index) } else { none }
+
+// The selected tray, if its whole batch goes with it. This ignores the draft, so that a dragged
+// batch picks up no trays on the way.
+live batch_leader: Tray? = if @is_whole_batch and not game.bakery.is_baked and @selected is some(index) {
+  game.bakery.plan.trays.get(index)
+} else {
+  none
+}
 
 // Once the oven is lit, by this tab or another, there's nothing left to undo or to drop.
 tested claim if game.bakery.is_baked { not @history.can_undo() and @draft is none }
@@ -84,6 +96,16 @@ pub fn select(index: Size) {
   @selected = index
 }
 
+pub fn toggle_whole_batch() {
+  @is_whole_batch = not @is_whole_batch
+  @draft = none
+}
+
+pub fn is_in_batch(index: Size) -> Bool {
+  leader = @batch_leader else return false
+  game.bakery.plan.trays.get(index) is some(tray) and are_one_batch(tray, leader)
+}
+
 fn add(tray: Tray) {
   var plan = copy game.bakery.plan
   if not plan.add(tray) { return }
@@ -127,7 +149,7 @@ pub fn clear() {
 pub fn remove_selected() {
   index = @selected else return
   var plan = copy game.bakery.plan
-  plan.remove(index)
+  if @batch_leader is some(leader) { plan = without_batch(plan, leader) } else { plan.remove(index) }
   commit(plan)
   @selected = none
 }
@@ -150,6 +172,10 @@ pub table Nudge | label: Str     | start: Int | end: Int | row: Int {
 
 // A tray hops over any that are in its way, so that the keys can reach every free place.
 pub fn nudged(nudge: Nudge) -> Plan? {
+  if nudge.row == 0 and @batch_leader is some(leader) {
+    return with_batch_nudged(game.bakery.plan, leader, nudge.start, nudge.end)
+  }
+
   tray = try game.bakery.plan.trays.get(try @selected)
   spaces = game.bakery.building.spaces()
   row = try spaces.find(tray.space)

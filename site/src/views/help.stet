@@ -60,6 +60,12 @@ view Instructions() {
     "Striped trays are more than the village wants, and get {surplus_percent}% of what they would have."
   </p>
   <p>
+    <b>"Move trays by the batch. "</b>
+    "A batch is every tray that goes in at the same time, and the loft and rafters make their own. "
+    "Select a tray and switch on Whole batch, and they all move, stretch or are removed together, each in its own space. "
+    "Up and Down still move one tray."
+  </p>
+  <p>
     <b>"Grow. "</b>
     "A year has four market days. If their takings reach the goal, the salamander gets larger, hotter and hungrier, "
     "and you’ll need new recipes and a better building. Five good years make it a legend."
@@ -67,6 +73,7 @@ view Instructions() {
   <p>
     <b>"With a keyboard, "</b>
     "press Add, or a shelf’s name to put the chosen recipe there. "
-    "Tab to a tray. The arrows move it, Shift with Left or Right changes its time, and Delete removes it."
+    "Tab to a tray. The arrows move it, Shift with Left or Right changes its time, and Delete removes it. "
+    "B switches Whole batch on and off."
   </p>
 }

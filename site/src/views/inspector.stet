@@ -89,6 +89,16 @@ fn advice(sale: Sale) -> Text {
 
 view Controls() {
   <div class="controls">
+    <label data-tip="Change every tray that goes in with this one (B)">
+      <input
+        type="checkbox"
+        role="switch"
+        aria-keyshortcuts="B"
+        checked={planner.is_whole_batch}
+        on.change={planner.toggle_whole_batch()}
+      />
+      "Whole batch"
+    </label>
     for nudge in Nudge.all {
       <button
         class="icon small"

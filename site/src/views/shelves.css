@@ -26,6 +26,7 @@
 }
 
 .tray { background: var(--food); color: #4a2408; box-shadow: inset 0 -3px #0002 }
+.tray.in-batch { z-index: 1; outline: 2px dashed #fff; outline-offset: 0 }
 .tray[aria-pressed="true"] { z-index: 1; outline: 2px solid #fff; outline-offset: 0 }
 .tray:focus-visible { z-index: 1; outline: 3px solid #8fd3ff }
 .tray.surplus { background-image: repeating-linear-gradient(135deg, #0000 0 5px, #0003 5px 8px) }

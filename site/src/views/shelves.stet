@@ -110,6 +110,7 @@ view TrayButton(index: Size, sale: Sale, row: Int) {
   <button
     class="plain tray recipe-{tray.recipe.name} grade-{grade.name}"
     id="tray-{index}"
+    class.in-batch={planner.is_in_batch(index)}
     class.surplus={sale.is_surplus}
     aria-label="{tray.recipe.label}, {tray.space.label}, {clock(tray.start)} to {clock(tray.end)}, {grade.label}"
     aria-pressed={planner.selected == index}

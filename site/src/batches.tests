@@ -1,0 +1,116 @@
+import test_tabs { BrowserTab, css }
+import ./helpers { open_plan, places, save_unheard, saved }
+import ./rules/helpers as samples { at, tray }
+
+with test_tabs
+
+const switch = "Whole batch"
+const loaves = "Loaves, Hearth, 8:00 to 9:00"
+const flatbread = "Flatbread, Low shelf, 8:00 to 8:30"
+const custards = "Custards, Low shelf, 8:30 to 9:45"
+
+fn with_loaves_selected() -> BrowserTab {
+  tab = open_plan([
+    tray(:loaves, :hearth, at(8, 0), at(9, 0)),
+    tray(:flatbread, :low, at(8, 0), at(8, 30)),
+    tray(:custards, :low, at(8, 30), at(9, 45)),
+  ])
+  tab.click(css("#tray-0"))
+  tab
+}
+
+fn outlined(tab: BrowserTab) -> List<Int> {
+  [0, 1, 2].filter(index => tab.count(css("#tray-{index}.in-batch")) == 1)
+}
+
+test "the buttons hop, shorten and remove a whole batch, and leave the custards alone" {
+  tab = with_loaves_selected()
+  expect tab.is_enabled("Longer")
+  tab.click(switch)
+  expect tab.is_disabled("Longer")
+  tab.click("Later")
+  expect places(tab)
+    == ["Loaves, Hearth, 9:45 to 10:45", "Flatbread, Low shelf, 9:45 to 10:15", custards]
+  tab.click("Undo")
+  expect places(tab) == [loaves, flatbread, custards] and tab.is_disabled("Undo")
+  tab.click(css("#tray-0"))
+  tab.click("Shorter")
+  expect places(tab)
+    == ["Loaves, Hearth, 8:00 to 8:45", "Flatbread, Low shelf, 8:00 to 8:15", custards]
+  expect tab.is_disabled("Shorter")
+  tab.click("Remove")
+  expect places(tab) == [custards]
+  tab.click("Undo")
+  expect places(tab).size == 3
+}
+
+test "the keys act on a whole batch, but Up moves one tray" {
+  tab = with_loaves_selected()
+  for key in ["b", "left", "left", "right", "shift+right"] { tab.press(key) }
+  expect places(tab)
+    == ["Loaves, Hearth, 7:45 to 9:00", "Flatbread, Low shelf, 7:45 to 8:30", custards]
+  tab.press("delete")
+  expect places(tab) == [custards]
+
+  shelved = open_plan(
+    [tray(:loaves, :hearth, 8, 12), tray(:loaves, :low, 8, 12)],
+    fields: `"building": {"shelves": 2}`,
+  )
+  shelved.press_in(css("#tray-0"), "b")
+  shelved.press("up")
+  expect places(shelved) == ["Loaves, Mid shelf, 8:00 to 9:00", "Loaves, Low shelf, 8:00 to 9:00"]
+}
+
+test "the switch starts off, outlines the batch, stays as it's left, and isn't saved" {
+  tab = with_loaves_selected()
+  before = tab.stored(:local, "bakery")
+  expect not tab.is_checked(switch) and outlined(tab) == []
+  tab.click(switch)
+  expect outlined(tab) == [0, 1] and tab.stored(:local, "bakery") == before
+  tab.click(css("#tray-2"))
+  expect tab.is_checked(switch) and outlined(tab) == [2]
+  for button in ["Light the oven", "Skip to dusk", "On to summer"] { tab.click(button) }
+  tab.click(css("#tray-1"))
+  expect tab.is_checked(switch) and outlined(tab) == [0, 1]
+  tab.reload()
+  tab.click(css("#tray-1"))
+  expect not tab.is_checked(switch) and outlined(tab) == []
+}
+
+test "B works wherever the focus is, once for each press" {
+  tab = with_loaves_selected()
+  tab.focus(each(css("#tray-0"), "Later", switch, "Add Loaves"))
+  tab.key_down("b")
+  tab.key_repeat("b")
+  tab.key_up("b")
+  expect tab.is_checked(switch)
+  tab.press(each("b", "shift+b"))
+  expect not tab.is_checked(switch)
+}
+
+test "B is left alone with the browser's keys, and while there's no switch to see" {
+  tab = with_loaves_selected()
+  tab.press(each("ctrl+b", "alt+b", "meta+b"))
+  expect not tab.is_checked(switch)
+  tab.click("Choose Custards")
+  tab.press("b")
+  tab.click(css("#tray-0"))
+  expect not tab.is_checked(switch)
+}
+
+test "a change to a batch is refused once the oven is lit, or another tab has changed the game" {
+  tab = with_loaves_selected()
+  tab.click(switch)
+  var newest = saved(tab)
+  if each(false, true) {
+    tab.click("Light the oven")
+    newest.bake()
+  } else {
+    newest.buy_sack(:milk)
+    save_unheard(tab, newest)
+  }
+
+  tab.press_in(css("#tray-0"), each("right", "shift+left", "delete"))
+  expect saved(tab) == newest and tab.is_disabled("Undo")
+  expect places(tab) == [loaves, flatbread, custards]
+}
