@@ -1,5 +1,5 @@
 import test_tabs { BrowserTab, css }
-import ./helpers { open_plan, places, save_unheard, saved }
+import ./helpers { open_plan, places, point, save_unheard, saved }
 import ./rules/helpers as samples { at, tray }
 
 with test_tabs
@@ -113,4 +113,68 @@ test "a change to a batch is refused once the oven is lit, or another tab has ch
   tab.press_in(css("#tray-0"), each("right", "shift+left", "delete"))
   expect saved(tab) == newest and tab.is_disabled("Undo")
   expect places(tab) == [loaves, flatbread, custards]
+}
+
+fn take_hold(tab: BrowserTab, time: F64, row: Int) {
+  point(tab, time, row)
+  tab.pointer_down()
+}
+
+test "a dragged batch keeps its shelves, leaves the loft's trays, and is one step of Undo" {
+  tab = open_plan(
+    [
+      tray(:loaves, :hearth, at(8, 0), at(9, 0)),
+      tray(:loaves, :low, at(8, 0), at(9, 0)),
+      tray(:custards, :loft, at(8, 0), at(9, 15)),
+    ],
+    fields: `"building": {"loft": 1}`,
+  )
+  before = places(tab)
+  tab.press_in(css("#tray-0"), "b")
+  take_hold(tab, 9.5, 2)
+  point(tab, 8.5, 2)
+  point(tab, 7.5, each(2, 0))
+  tab.pointer_up()
+  expect places(tab) == [
+    "Loaves, Hearth, 7:30 to 8:30",
+    "Loaves, Low shelf, 7:30 to 8:30",
+    "Custards, Loft, 8:00 to 9:15",
+  ]
+  tab.click("Undo")
+  expect places(tab) == before and tab.is_disabled("Undo")
+}
+
+test "a dragged batch waits where it last fitted, and picks up no trays on the way" {
+  tab = open_plan(
+    [
+      tray(:loaves, :hearth, 8, 12),
+      tray(:flatbread, :low, 8, 10),
+      tray(:custards, :middle, 10, 15),
+      tray(:custards, :low, 14, 19),
+    ],
+    fields: `"building": {"shelves": 1}`,
+  )
+  tab.press_in(css("#tray-0"), "b")
+  take_hold(tab, 9.5, 2)
+
+  // It goes in with the mid shelf's custards, and later the flatbread meets the low shelf's.
+  point(tab, 11.5, 2)
+  expect outlined(tab) == [0, 1]
+  for time in [13.5, 14.5, 18.5] { point(tab, time, 2) }
+  tab.pointer_up()
+  expect saved(tab).plan.trays.map(it => (it.start, it.end))
+    == [(12, 16), (12, 14), (10, 15), (14, 19)]
+}
+
+test "a batch is dragged by its end, and the switch calls off a drag" {
+  tab = with_loaves_selected()
+  tab.press("b")
+  take_hold(tab, 11.8, 1)
+  for time in [10.8, 14.8] { point(tab, time, 1) }
+  expect places(tab)
+    == ["Loaves, Hearth, 8:00 to 8:45", "Flatbread, Low shelf, 8:00 to 8:15", custards]
+  tab.press_in(switch, "space")
+  point(tab, 13.8, 1)
+  tab.pointer_up()
+  expect places(tab) == [loaves, flatbread, custards] and tab.is_disabled("Undo")
 }

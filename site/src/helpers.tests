@@ -33,3 +33,9 @@ pub fn saved(tab: BrowserTab) -> Bakery {
 pub fn save_unheard(tab: BrowserTab, bakery: Bakery) {
   tab.store(:local, "bakery", json.encode(bakery), is_heard: false)
 }
+
+// Points at a time on a shelf, counting the shelves from the top.
+pub fn point(tab: BrowserTab, time: F64, row: Int) {
+  box = tab.bounding_box(css("#shelves"))
+  tab.point_at(css("#shelves"), box.width * time / 48.0, F64(row * 44 + 22))
+}

@@ -1,13 +1,7 @@
 import test_tabs { BrowserTab, becomes_true, css, open_tab }
-import ./helpers { open_saved, purse }
+import ./helpers { open_saved, point, purse }
 
 with test_tabs
-
-// Points at a time on a shelf, counting the shelves from the top.
-fn point(tab: BrowserTab, time: F64, row: Int) {
-  box = tab.bounding_box(css("#shelves"))
-  tab.point_at(css("#shelves"), box.width * time / 48.0, F64(row * 44 + 22))
-}
 
 test "added trays share the door, and the curve drops by what they steal" {
   tab = open_tab("/")

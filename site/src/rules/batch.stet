@@ -49,6 +49,21 @@ pub fn with_batch_nudged(plan: Plan, member: Tray, start: Int, end: Int) -> Plan
   none
 }
 
+// The batch follows as `member` is slid or stretched to the times of `wanted`. Like a single tray,
+// it stops at dusk and at a quarter's length. Returns none if another tray is in the way.
+pub fn with_batch_dragged(plan: Plan, member: Tray, wanted: Tray) -> Plan? {
+  claim if result is some(dragged) {
+    any end in -quarters_in_day..=quarters_in_day {
+      is_shifted(plan, dragged, member, if wanted.start == member.start { 0 } else { end }, end)
+    }
+  }
+
+  ends = plan.trays.filter(tray => are_one_batch(tray, member)).map(tray => Int(tray.end))
+  shift = min(wanted.end - member.end, quarters_in_day - try ends.max())
+  if wanted.start != member.start { return with_batch_shifted(plan, member, shift, shift) }
+  with_batch_shifted(plan, member, 0, max(shift, member.start + 1 - try ends.min()))
+}
+
 pub fn without_batch(plan: Plan, member: Tray) -> Plan {
   claim result.trays == plan.trays.filter(tray => not are_one_batch(tray, member))
   claim result.propped == plan.propped

@@ -36,3 +36,11 @@ test "a batch stays where it is if one of its trays can't follow" {
   expect with_batch_shifted(morning, flatbread, -8, -8) is not none
   expect with_batch_shifted(morning, flatbread, -9, -9) is none
 }
+
+test "a dragged batch stops as its first tray reaches dusk, or is down to a quarter" {
+  (start, end, expected) =
+    each((46, 48, [(44, 48), (44, 46)]), (8, 48, [(8, 48), (8, 46)]), (0, 2, [(0, 4), (0, 2)]))
+  batch = plan_of([loaves, flatbread])
+  expect times(with_batch_dragged(batch, flatbread, tray(:flatbread, :top, start, end))) == expected
+  expect times(with_batch_dragged(batch, loaves, Tray { ..loaves, end: 9 })) == [(8, 11), (8, 9)]
+}

@@ -3,7 +3,7 @@ import extra/undo
 import widgets/toasts
 import ../rules/advice { best_in, find_place, timed }
 import ../rules/bakery { Bakery }
-import ../rules/batch { are_one_batch, with_batch_nudged, without_batch }
+import ../rules/batch { are_one_batch, with_batch_dragged, with_batch_nudged, without_batch }
 import ../rules/building { Space }
 import ../rules/calendar { Time, quarters_in_day }
 import ../rules/plan { Plan, Tray, tray_at }
@@ -42,7 +42,7 @@ live batch_leader: Tray? = if @is_whole_batch and not game.bakery.is_baked and @
 tested claim if game.bakery.is_baked { not @history.can_undo() and @draft is none }
 tested claim if @selected is some(index) { index < game.bakery.plan.trays.size }
 
-// A drag only moves a tray, and never adds one, loses one or turns it into another.
+// A drag only moves trays, and never adds one, loses one or turns it into another.
 tested claim if @draft is some(plan) {
   plan.trays.map(it => it.recipe) == game.bakery.plan.trays.map(it => it.recipe)
 }
@@ -194,9 +194,15 @@ pub fn nudge_selected(nudge: Nudge) {
 
 pub fn begin_drag() { @draft = game.bakery.plan }
 
-// Where another tray is in the way, the dragged one waits in the last place that it fitted.
+// Where another tray is in the way, the dragged tray or batch waits in the last place that it fitted.
 pub fn drag_to(tray: Tray) {
-  if @draft is not none and with_selected_at(tray) is some(plan) { @draft = plan }
+  if @draft is none { return }
+  dragged = match @batch_leader {
+    some(leader) => with_batch_dragged(game.bakery.plan, leader, tray)
+    none => with_selected_at(tray)
+  }
+
+  if dragged is some(plan) { @draft = plan }
 }
 
 pub fn drop() {
