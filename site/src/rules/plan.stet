@@ -86,6 +86,11 @@ pub fn Plan.rearranged(self, trays: [Tray]) -> Plan? {
   Plan { trays, propped: @propped }
 }
 
+// The same plan, with its trays listed as they go in, and then from the hearth upward.
+pub fn Plan.in_order(self) -> Plan {
+  Plan { trays: @trays.sorted_by(tray => (tray.start, -Int(tray.space))), propped: @propped }
+}
+
 pub fn Plan.remove(edit self, index: Size) {
   require index < @trays.size
   claim @trays == (old @trays)[..index] + (old @trays)[index + 1..]
