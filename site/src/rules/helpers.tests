@@ -23,3 +23,12 @@ pub fn plan_of(trays: [Tray]) -> Plan {
   for next in trays { _ = made.add(next) }
   made
 }
+
+pub fn on_both_shelves(recipe: Recipe, start: Int, end: Int) -> List<Tray> {
+  [Space.hearth, :low].map(space => tray(recipe, space, start, end))
+}
+
+// These are all perfect on the first morning.
+pub const six_trays = on_both_shelves(:flatbread, at(6, 15), at(6, 45))
+  + on_both_shelves(:loaves, at(7, 30), at(8, 30))
+  + on_both_shelves(:custards, at(10, 0), at(11, 15))

@@ -38,3 +38,16 @@ fn take_turn(oven: Oven, plan: Plan, index: Size) -> Plan? {
   if twins.size > 1 and after_best_move(oven, plan, twins) is some(moved) { return moved }
   after_best_move(oven, plan, [tray])
 }
+
+// A tray that has moved and come back isn't counted.
+pub fn trays_moved(was: Plan, now: Plan) -> Int {
+  require now.trays.size == was.trays.size
+  claim (result == 0) == (now.trays == was.trays)
+
+  var moved = 0
+  for i, tray in was.trays {
+    if now.trays[i] != tray { moved += 1 }
+  }
+
+  moved
+}

@@ -1,8 +1,7 @@
-import ./building { Building, Space }
+import ./building { Building }
 import ./forecast { forecast }
-import ./helpers { at, first_oven, plan_of, tray }
+import ./helpers { at, first_oven, on_both_shelves, plan_of, six_trays, tray }
 import ./plan { Tray }
-import ./recipes { Recipe }
 import ./salamander { Meal }
 
 // The refitted trays, with the takings before and after.
@@ -10,10 +9,6 @@ fn outcome(oven: Oven, trays: [Tray]) -> (List<Tray>, Int, Int) {
   plan = plan_of(trays)
   fitted = refit(oven, plan)
   (fitted.trays, forecast(oven, plan).takings(), forecast(oven, fitted).takings())
-}
-
-fn on_both_shelves(recipe: Recipe, start: Int, end: Int) -> List<Tray> {
-  [Space.hearth, :low].map(space => tray(recipe, space, start, end))
 }
 
 const early_loaves = tray(:loaves, :hearth, at(8, 0), at(9, 0))
@@ -30,10 +25,6 @@ test "the tip counts, but perfect trays aren't moved to win it" {
   late = on_both_shelves(:loaves, at(8, 15), at(9, 15))
   expect outcome(first_oven, late) == (late, 38, 38)
 }
-
-const six_trays = on_both_shelves(:flatbread, at(6, 15), at(6, 45))
-  + on_both_shelves(:loaves, at(7, 30), at(8, 30))
-  + on_both_shelves(:custards, at(10, 0), at(11, 15))
 
 test "thicker walls shorten only the custards" {
   expect outcome(first_oven, six_trays) == (six_trays, 121, 121)

@@ -8,6 +8,7 @@ import ../rules/building { Space }
 import ../rules/calendar { Time, quarters_in_day }
 import ../rules/plan { Plan, Tray, tray_at }
 import ../rules/recipes { Recipe }
+import ../rules/refit { refit, trays_moved }
 import ./game
 
 // This is the recipe that a click on a shelf puts in.
@@ -70,10 +71,13 @@ pub fn forget() {
   if not game.bakery.recipes.has(@chosen) { @chosen = :flatbread }
 }
 
-fn commit(plan: Plan) {
+// Returns whether the plan was changed.
+fn commit(plan: Plan) -> ignorable Bool {
   @draft = none
   before = copy game.bakery.plan
-  if plan != before and game.change(it => it.set_plan(plan)) { @history.record(before) }
+  if plan == before or not game.change(it => it.set_plan(plan)) { return false }
+  @history.record(before)
+  true
 }
 
 pub fn undo_last() {
@@ -139,6 +143,18 @@ pub fn toggle_door(time: Time) {
   var plan = copy game.bakery.plan
   plan.toggle_door(time)
   commit(plan)
+}
+
+pub fn refit_plan() {
+  before = copy game.bakery
+  fitted = refit(before.oven(), before.plan)
+  moved = trays_moved(before.plan, fitted)
+  if commit(fitted) {
+    (was, now) = (before.preview().takings().with_commas(), game.bakery.preview().takings().with_commas())
+    toasts.show("Refit moved {moved.with_noun("tray", "trays")}. Takings went from {was} to {now}.")
+  } else if moved == 0 {
+    toasts.show("Refit found nothing better.")
+  }
 }
 
 pub fn clear() {

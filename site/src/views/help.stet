@@ -66,6 +66,11 @@ view Instructions() {
     "Up and Down still move one tray."
   </p>
   <p>
+    <b>"When the heat changes, press Refit. "</b>
+    "It moves trays that aren’t perfect to the times and spaces that earn the most, one move after another. "
+    "It never lowers the takings or ruins a tray, and one Undo takes it all back."
+  </p>
+  <p>
     <b>"Grow. "</b>
     "A year has four market days. If their takings reach the goal, the salamander gets larger, hotter and hungrier, "
     "and you’ll need new recipes and a better building. Five good years make it a legend."

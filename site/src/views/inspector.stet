@@ -39,7 +39,7 @@ fn hint() -> Text {
 
   ruined = planner.preview.sales.count(sale => sale.verdict.grade() == :ruined)
   if ruined > 0 {
-    return "Today’s heat would ruin {ruined.with_noun("tray", "trays")}. Select one with a ✕ to see why, or Clear the plan."
+    return "Today’s heat would ruin {ruined.with_noun("tray", "trays")}. Try Refit, select one with a ✕ to see why, or Clear the plan."
   }
 
   "Drag a tray to move it, or its right edge to change its time. Trays that go in or come out together share one opening of the door."

@@ -16,6 +16,13 @@ pub view Timeline() {
     <p>{planner.bakery.season().weather}</p>
     <Palette/>
     <p class="narrow-only">"Swipe for the afternoon →"</p>
+    <button
+      class="ghost small"
+      disabled={planner.bakery.is_baked or planner.bakery.plan.trays.is_empty()}
+      on.click={planner.refit_plan()}
+    >
+      <Icon name={icons.wand_sparkles}/>"Refit"
+    </button>
     <button class="ghost small" disabled={not planner.can_undo} on.click={planner.undo_last()}>
       <Icon name={icons.undo_2}/>"Undo"
     </button>
