@@ -1,6 +1,6 @@
-import ./building { Building }
-import ./forecast { forecast }
-import ./helpers { at, first_oven, on_both_shelves, plan_of, six_trays, tray }
+import ./building { Building, Space }
+import ./forecast { Forecast, forecast }
+import ./helpers { at, first_oven, on_both_shelves, plan_of, random_day, six_trays, tray }
 import ./plan { Tray }
 import ./salamander { Meal }
 
@@ -53,3 +53,81 @@ test "outgrown fruit stays where it is until there's a loft" {
 }
 
 expect refit(first_oven, Plan()) == Plan()
+
+// The rest is a slow model, in the ticket's words. It forecasts every move in every set of spaces.
+
+const upward: List<Space> = [:hearth, :low, :middle, :top, :loft, :rafters]
+
+fn height(space: Space) -> Int { upward.find(space) else panic("a space is missing") }
+
+fn is_above(space: Space) -> Bool { height(space) >= 4 }
+
+// Every way to choose that many spaces, all in the oven or all above it, with the lowest first.
+fn sets_of_spaces(building: Building, count: Int) -> List<List<Space>> {
+  sets = List.filled_by(64, bits => upward.filter(space => (bits >> height(space)) % 2 == 1))
+  sets
+    .filter(set => set.size == count and set.all(it => building.has(it)))
+    .filter(set => set.all(it => is_above(it) == is_above(set[0])))
+    .sorted_by(set => set.map(height))
+}
+
+// Returns none if two of the trays would overlap.
+fn model_plan(trays: [Tray], propped: [Int]) -> Plan? {
+  var plan = plan_of(trays)
+  for time in propped { plan.toggle_door(time) }
+  if plan.trays.size == trays.size { plan } else { none }
+}
+
+fn is_ruined_in(day: Forecast, index: Int) -> Bool { day.sales[index].verdict.grade() == :ruined }
+
+fn model_move(oven: Oven, plan: Plan, movers: [Int]) -> Plan? {
+  today = forecast(oven, plan)
+  sound = List.filled_by(plan.trays.size, i => i).filter(i => not is_ruined_in(today, i))
+  sets = sets_of_spaces(oven.building, movers.size)
+  var best: Plan? = none, most = today.takings()
+  for start in 0..48 {
+    for end in start + 1..=48 {
+      for spaces in sets {
+        var trays = copy plan.trays
+        for rank, i in movers.sorted_by(it => height(plan.trays[it].space)) {
+          trays[i] = tray(trays[i].recipe, spaces[rank], start, end)
+        }
+
+        moved = model_plan(trays, plan.propped.map(it => Int(it))) else continue
+        day = forecast(oven, moved)
+        if day.takings() > most and not (sound + movers).any(i => is_ruined_in(day, i)) {
+          best = moved
+          most = day.takings()
+        }
+      }
+    }
+  }
+
+  best
+}
+
+fn model_refit(oven: Oven, start: Plan) -> Plan {
+  var plan = copy start
+  all = List.filled_by(plan.trays.size, i => i)
+  loop {
+    var moves = 0
+    turns = all.sorted_by(i => (plan.trays[i].start, height(plan.trays[i].space)))
+    for turn in turns {
+      if forecast(oven, plan).sales[turn].verdict.grade() == :perfect { continue }
+      kinds = plan.trays.map(it => (it.start, is_above(it.space), it.recipe, it.end))
+      twins = all.filter(i => kinds[i] == kinds[turn])
+      var moved = if twins.size > 1 { model_move(oven, plan, twins) } else { none }
+      if moved is none { moved = model_move(oven, plan, [turn]) }
+      plan = moved else continue
+      moves += 1
+    }
+
+    if moves == 0 { return plan }
+  }
+}
+
+test "Refit agrees with the slow model" {
+  set_time_limit(120s)
+  (oven, plan) = random_day(each(1..=24), each(4, 12))
+  expect refit(oven, plan) == model_refit(oven, plan)
+}
