@@ -1,7 +1,7 @@
 // Works out a whole day's baking and selling. The preview shows this, and the bake pays by it.
 import ./calendar { Season }
 import ./heat { Curve, Oven, same_trays_same_curve }
-import ./judging { Verdict, judge }
+import ./judging { Grade, Verdict, judge }
 import ./market { Order, demand, order_for, surplus_percent }
 import ./plan { Plan, Tray }
 import ./recipes { Recipe }
@@ -60,7 +60,7 @@ pub fn forecast(oven: Oven, plan: Plan) -> Forecast {
   sales = sell_all(judge_all(plan.trays, curve), oven.season)
 
   order = order_for(oven.age, oven.season)
-  delivered = sales.count(sale => suits(sale, order))
+  delivered = sales.count(sale => suits(order, sale.tray, sale.verdict.grade()))
   Forecast { curve, sales, delivered, tip: if delivered >= order.trays { order.tip } else { 0 } }
 }
 
@@ -86,19 +86,16 @@ fn Baked.is_beyond_demand(self, all: [Baked], season: Season) -> Bool {
 fn Baked.rank(self) -> (Int, Int, Int) { (-@verdict.grade().stars, @tray.end, -Int(@tray.space)) }
 
 fn sell(tray: Tray, verdict: Verdict, is_surplus: Bool) -> Sale {
-  percent = if is_surplus { surplus_percent } else { 100 }
-  Sale {
-    tray,
-    verdict,
-    is_surplus,
-    coins: tray.recipe.price * verdict.grade().pay * percent / 10_000,
-  }
+  Sale { tray, verdict, is_surplus, coins: coins_for(tray.recipe, verdict.grade(), is_surplus) }
 }
 
-fn suits(sale: Sale, order: Order) -> Bool {
-  sale.tray.recipe == order.recipe
-    and sale.tray.end <= order.due
-    and sale.verdict.grade() == :perfect
+pub fn coins_for(recipe: Recipe, grade: Grade, is_surplus: Bool) -> Int {
+  percent = if is_surplus { surplus_percent } else { 100 }
+  recipe.price * grade.pay * percent / 10_000
+}
+
+pub fn suits(order: Order, tray: Tray, grade: Grade) -> Bool {
+  tray.recipe == order.recipe and tray.end <= order.due and grade == :perfect
 }
 
 // The same trays earn the same, one by one and in all, whatever order they were added in.

@@ -51,11 +51,24 @@ fn Oven.loss(self, plan: Plan, step: Size) -> Int {
 
   if step % 2 == 1 { return @building.wall_loss() * @season.draft / 100 }
 
-  time = step / 2
-  door = if plan.opens_door(time) { @building.door_loss() } else { 0 }
-  draft = if plan.is_propped(time) { propped_door_loss } else { 0 }
-  chill = plan.trays.sum(tray => if tray.start == time { tray.recipe.chill } else { 0 })
-  min(door + draft + @building.tray_loss(chill), 1000)
+  @theft(traffic_at(plan, step / 2))
+}
+
+// All that steals heat as one quarter begins. `chill` is that of all the trays that go in.
+data Traffic { opens_door: Bool, is_propped: Bool, chill: Int }
+
+fn traffic_at(plan: Plan, time: Int) -> Traffic {
+  Traffic {
+    opens_door: plan.opens_door(time),
+    is_propped: plan.is_propped(time),
+    chill: plan.trays.sum(tray => if tray.start == time { tray.recipe.chill } else { 0 }),
+  }
+}
+
+fn Oven.theft(self, traffic: Traffic) -> Int {
+  door = if traffic.opens_door { @building.door_loss() } else { 0 }
+  draft = if traffic.is_propped { propped_door_loss } else { 0 }
+  min(door + draft + @building.tray_loss(traffic.chill), 1000)
 }
 
 pub fn Oven.curve(self, plan: Plan) -> Curve {
@@ -66,14 +79,49 @@ pub fn Oven.curve(self, plan: Plan) -> Curve {
   claim result.before(0) == @age.dawn_heat(@meal)
   claim every degrees in result.readings { degrees >= @age.glow }
 
+  @cooled_by(@losses(plan))
+}
+
+fn Oven.losses(self, plan: Plan) -> List<Int> {
+  List.filled_by(steps_in_day, step => @loss(plan, step))
+}
+
+fn Oven.cooled_by(self, losses: [Int]) -> Curve {
+  proved require losses.size == steps_in_day and every loss in losses { 0 <= loss <= 1000 }
+
   var readings: List<Int> = [@age.dawn_heat(@meal)]
   var warmth = (readings[0] - @age.glow) * warmth_per_degree
   for step in 0..steps_in_day {
-    warmth = warmth * (1000 - @loss(plan, step)) / 1000
+    warmth = warmth * (1000 - losses[step]) / 1000
     readings.push(@age.glow + warmth / warmth_per_degree)
   }
 
   Curve { readings }
+}
+
+// A plan's losses, which are kept so that more trays can be tried without going through it again.
+pub type Cooling { oven: Oven, traffic: List<Traffic>, losses: List<Int> }
+  claim @losses.size == steps_in_day and every loss in @losses { 0 <= loss <= 1000 }
+  claim every it in @traffic { it.chill >= 0 }
+
+pub fn Cooling.new(oven: Oven, plan: Plan) -> Cooling {
+  traffic = List.filled_by(quarters_in_day, time => traffic_at(plan, time))
+  Cooling { oven, traffic, losses: oven.losses(plan) }
+}
+
+// The curve if the plan also had `count` trays like this one, in its part of the building.
+pub fn Cooling.curve_with(self, tray: Tray, count: Size) -> Curve {
+  var losses = copy @losses, going_in = @traffic[tray.start]
+  going_in.chill += count * tray.recipe.chill
+  if not tray.space.is_in_loft {
+    going_in.opens_door = true
+    if tray.end < quarters_in_day {
+      losses[2 * tray.end] = @oven.theft(Traffic { ..@traffic[tray.end], opens_door: true })
+    }
+  }
+
+  losses[2 * tray.start] = @oven.theft(going_in)
+  @oven.cooled_by(losses)
 }
 
 spec fn warmth_after(oven: Oven, plan: Plan, steps: Size) -> Int {

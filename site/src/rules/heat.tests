@@ -1,4 +1,4 @@
-import ./helpers { first_oven, plan_of, tray }
+import ./helpers { first_oven, plan_of, random_day, tray }
 
 test "a shut oven loses 4% of its warmth in each quarter" {
   curve = first_oven.curve(Plan())
@@ -36,5 +36,22 @@ test "every tray takes some heat at once, while the bricks are well above the gl
   curve = oven.curve(plan_of([added]))
   if curve.before(added.start) >= oven.age.glow + 200 {
     expect curve.during(added.start) < curve.before(added.start)
+  }
+}
+
+test "trays that are tried in a plan cool it as they would if they were added" (
+  seed: u16,
+  tried: Tray,
+  has_twin: Bool,
+) {
+  (oven, plan) = random_day(seed, 12)
+  spaces: List<Space> = if tried.space.is_in_loft { [:loft, :rafters] } else { [:hearth, :top] }
+  var fuller = copy plan, count = 0
+  for space in spaces[..if has_twin { 2 } else { 1 }] {
+    if fuller.add(Tray { ..tried, space }) { count += 1 }
+  }
+
+  if count > 0 {
+    expect Cooling(oven, plan).curve_with(tried, count) == oven.curve(fuller)
   }
 }
