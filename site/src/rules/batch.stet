@@ -68,12 +68,7 @@ pub fn without_batch(plan: Plan, member: Tray) -> Plan {
   claim result.trays == plan.trays.filter(tray => not are_one_batch(tray, member))
   claim result.propped == plan.propped
 
-  var rest = copy plan
-  for index, tray in reverse plan.trays {
-    if are_one_batch(tray, member) { rest.remove(index) }
-  }
-
-  rest
+  plan.without(tray => are_one_batch(tray, member))
 }
 
 // Each of the batch's trays would stay within the day, last a quarter or more, and meet no other.

@@ -65,6 +65,11 @@ pub fn Verdict.grade(self) -> Grade {
   if @earns(:fair) { :fair } else { :ruined }
 }
 
+// Whether it's ruined in a way that no more time inside could mend.
+pub fn Verdict.is_past_saving(self) -> Bool {
+  max(@too_hot, @too_cool) > Grade.fair.leeway or @baked > 100 + Grade.fair.slack
+}
+
 // The first thing to put right, since a change of time can't make up for the wrong heat.
 pub fn Verdict.flaw(self) -> Flaw? {
   claim (result is none) == (@grade() == :perfect)

@@ -99,6 +99,12 @@ pub fn Plan.remove(edit self, index: Size) {
   _ = @trays.remove(index)
 }
 
+pub fn Plan.without(self, is_removed: pure fn(Tray) -> Bool) -> Plan {
+  claim result.trays == @trays.filter(tray => not is_removed(tray)) and result.propped == @propped
+
+  Plan { trays: @trays.filter(tray => not is_removed(tray)), propped: @propped }
+}
+
 pub fn Plan.is_propped(self, time: Int) -> Bool { @propped.any(it => it == time) }
 
 // Props the door open for the quarter that begins at `time`, or shuts it again.

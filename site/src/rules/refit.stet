@@ -1,8 +1,7 @@
 // Refit moves a plan's trays to suit today's heat, in rounds that give each tray a turn.
 import ./batch { are_one_batch }
 import ./heat { Oven }
-import ./judging { judge }
-import ./moves { after_best_move }
+import ./moves { after_best_move, grade_of }
 import ./plan { Plan }
 
 // Each tray keeps its position in the plan's list.
@@ -30,7 +29,7 @@ fn after_round(oven: Oven, plan: Plan) -> Plan {
 // Returns none if nothing moves.
 fn take_turn(oven: Oven, plan: Plan, index: Size) -> Plan? {
   tray = plan.trays[index]
-  if judge(tray.recipe, oven.curve(plan).felt_by(tray)).grade() == :perfect { return none }
+  if grade_of(tray, oven.curve(plan)) == :perfect { return none }
 
   twins = plan.trays.filter(
     it => are_one_batch(it, tray) and it.recipe == tray.recipe and it.end == tray.end

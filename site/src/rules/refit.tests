@@ -54,6 +54,22 @@ test "outgrown fruit stays where it is until there's a loft" {
 
 expect refit(first_oven, Plan()) == Plan()
 
+test "a crowded plan loses nothing, refits alike in any order, and is then settled" {
+  (oven, plan) = random_day(each(1..=20), 80)
+  fitted = refit(oven, plan)
+  (before, after) = (forecast(oven, plan), forecast(oven, fitted))
+  expect (after.takings() > before.takings()) == (trays_moved(plan, fitted) > 0)
+  expect fitted.fits(oven.building) and fitted.propped == plan.propped
+  for i, sale in after.sales {
+    expect sale.tray.recipe == plan.trays[i].recipe
+    if before.sales[i].coins > 0 { expect sale.coins > 0 }
+  }
+
+  backward = plan.rearranged(plan.trays.reversed()) else panic("two trays clash")
+  expect refit(oven, backward).trays == fitted.trays.reversed()
+  expect refit(oven, fitted) == fitted
+}
+
 // The rest is a slow model, in the ticket's words. It forecasts every move in every set of spaces.
 
 const upward: List<Space> = [:hearth, :low, :middle, :top, :loft, :rafters]
