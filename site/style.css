@@ -67,11 +67,12 @@ dialog { background: var(--sheet); color: var(--ink) }
   .bakehouse { position: sticky; top: 10px }
 }
 
-/* On a narrow screen, the plan goes between the morning's order and the button that lights it. */
+/* On a narrow screen, the takings and the button that lights the oven go between the plan and the shops. */
 @media (max-width: 1020px) {
   .game { padding-inline: 10px }
   main { grid-template-columns: minmax(0, 1fr); gap: 10px }
-  .bakehouse { display: contents }
+  .bakehouse, .workbench { display: contents }
   .scene { max-width: 460px; margin-inline: auto }
   .estimate { order: 1 }
+  .shops { order: 2 }
 }

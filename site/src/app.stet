@@ -45,7 +45,7 @@ view Page() {
           <Timeline/>
           <Inspector/>
         </section>
-        <Shops/>
+        <div class="shops"><Shops/></div>
       </div>
     </main>
     <dialog.ConfirmDialog/>
