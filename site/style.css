@@ -42,7 +42,9 @@ small { color: var(--faded-ink) }
 .recipe-meringues { --food: #f7c1d6 }
 .recipe-dried_fruit { --food: #c2dc94 }
 
-.row-label { position: absolute; top: 50%; right: calc(100% + 12px); translate: 0 -50%; color: var(--ash); font-size: 12px; white-space: nowrap }
+/* This has no width, and holds a row's labels in the gutter however far the timeline is swiped. */
+.pinned { position: sticky; z-index: 4; left: var(--gutter); float: left; width: 0; height: 100% }
+.row-label { position: absolute; top: 50%; right: calc(100% + 15px); translate: 0 -50%; color: var(--ash); font-size: 12px; white-space: nowrap }
 
 .cards { display: grid; grid-template-columns: repeat(auto-fill, minmax(212px, 1fr)); gap: 10px; margin: 0; padding: 0; outline: none; list-style: none }
 .cards > li { display: flex; flex-direction: column; gap: 4px; margin: 0; padding: 10px }

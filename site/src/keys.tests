@@ -52,6 +52,10 @@ test "a tray that the keys move stays in sight in a narrow window" {
     for _ in 0..36 { tab.press(key) }
     (box, sight) = (tab.bounding_box(css(".tray")), tab.bounding_box(css(".timeline-scroller")))
     expect sight.x <= box.x.round() and (box.x + box.width).floor() <= sight.x + sight.width
+
+    // Nor is it under the shelves' names.
+    name = tab.bounding_box(css(".lane-hearth .row-label"))
+    expect name.x + name.width <= box.x
   }
 }
 

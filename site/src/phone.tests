@@ -1,7 +1,7 @@
 // What can be seen in a narrow window.
 import test_tabs { BoundingBox, BrowserTab, css }
 import ./helpers { open_plan }
-import ./rules/helpers as samples { six_trays }
+import ./rules/helpers as samples { six_trays, tray }
 
 with test_tabs
 
@@ -16,4 +16,50 @@ test "the takings and Light the oven come straight after the selected tray's pan
   expect bottom(estimate) <= tab.bounding_box("Menu").y
   expect tab.bounding_box("Light the oven").overlaps(estimate)
   expect not tab.overflows_horizontally(css("html"))
+}
+
+const labels = css(".degrees, .row-label")
+
+// Trays run under the shelves' names wherever the plan is swiped to.
+fn with_full_shelves() -> BrowserTab {
+  tab = open_plan([tray(:loaves, :hearth, 0, 48), tray(:custards, :low, 0, 48)])
+  tab.resize(390, 1400)
+  tab
+}
+
+test "the shelves' names and the degrees stay put and uncovered, out to 18:00" {
+  tab = with_full_shelves()
+  before = tab.bounding_boxes(labels)
+  tab.scroll_by(css(".timeline-scroller"), each(100.0, 1000.0), 0.0)
+  expect tab.texts(labels) == ["100°", "200°", "300°", "Low shelf", "Hearth", "Door"]
+  expect tab.bounding_boxes(labels) == before
+
+  sight = tab.bounding_box(css(".timeline-scroller"))
+  expect tab.bounding_box(css("#shelves")).x < sight.x
+  expect before.all(label => sight.x <= label.x)
+
+  // A press beside a name doesn't reach the tray that has slid under it, but one further on does.
+  name = tab.bounding_box(css(".lane-hearth .row-label"))
+  for (gap, selected) in [(2.0, 0), (20.0, 1)] {
+    tab.point_at(
+      css(".timeline-scroller"),
+      name.x + name.width + gap - sight.x,
+      name.y + 12.0 - sight.y,
+    )
+    tab.pointer_down()
+    tab.pointer_up()
+    expect tab.count(css(".judgment")) == selected
+  }
+}
+
+test "18:00 can be reached, and a shelf's name is still a button there" {
+  tab = with_full_shelves()
+  tab.scroll_by(css(".timeline-scroller"), 1000.0, 0.0)
+  (dusk, sight) = (
+    tab.bounding_box(css(".hours span", text: "18:00")),
+    tab.bounding_box(css(".timeline-scroller")),
+  )
+  expect dusk.x + dusk.width <= sight.x + sight.width
+  tab.click("Hearth: put in flatbread")
+  expect tab.is_visible("There’s no room left there.")
 }

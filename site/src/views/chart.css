@@ -6,8 +6,8 @@
 .loft-curve { stroke: #b5e2f5; stroke-width: 1.5 }
 .glow { stroke: #ffb38a; stroke-dasharray: 2 4 }
 
-.chart > span { position: absolute; font-size: 11px; white-space: nowrap }
-.degrees { right: calc(100% + 10px); translate: 0 50%; color: var(--ash) }
+.chart > span, .degrees { position: absolute; font-size: 11px; white-space: nowrap }
+.degrees { right: calc(100% + 15px); translate: 0 50%; color: var(--ash) }
 .note { left: 8px }
 .glow-note { translate: 0 100%; color: #ffd3ba }
 .loft-note { color: #e2f5fd }

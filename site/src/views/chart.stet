@@ -14,6 +14,11 @@ pub view Chart(oven: Oven, curve: Curve, menu: [Recipe], chosen: Recipe, selecte
   live dots: List<Dot> = if selected is some(tray) { dots_of(tray, curve) } else { [] }
 
   <div class="chart">
+    <div class="pinned">
+      for degrees in 100..@top by 100 {
+        <span class="degrees" style.bottom="{up(degrees, @top)}%">"{degrees}°"</span>
+      }
+    </div>
     <svg
       class="plot"
       viewBox="0 {-@top} {quarters_in_day} {@top}"
@@ -65,9 +70,6 @@ view Band(recipe: Recipe, dots: [Dot], top: Int) {
 }
 
 view Labels(oven: Oven, curve: Curve, top: Int) {
-  for degrees in 100..top by 100 {
-    <span class="degrees" style.bottom="{up(degrees, top)}%">"{degrees}°"</span>
-  }
   <span class="note glow-note" style.bottom="{up(oven.age.glow, top)}%">
     "Its sleeping glow: never below {oven.age.glow}°"
   </span>

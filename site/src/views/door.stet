@@ -9,7 +9,7 @@ pub view DoorRow() {
   var tab_stop = 0
 
   <div class="door-row" role="toolbar" aria-label="Door">
-    <span class="row-label">"Door"</span>
+    <div class="pinned"><span class="row-label">"Door"</span></div>
     for time in 0..quarters_in_day {
       <button
         class="plain"

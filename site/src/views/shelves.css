@@ -8,7 +8,7 @@
 }
 
 .lane > * { pointer-events: none }
-.lane > .row-label { min-height: 24px; padding: 0; border: 0; border-radius: 4px; background: none; font-weight: 400; opacity: 1; pointer-events: auto }
+.lane .row-label { min-height: 24px; padding: 0; border: 0; border-radius: 4px; background: none; font-weight: 400; opacity: 1; pointer-events: auto }
 .row-label:focus-visible { outline: 3px solid #8fd3ff }
 .lane.in-loft { border-color: #55707d; background-color: #1a1b20 }
 .locked .lane { pointer-events: none }

@@ -53,7 +53,7 @@ view Lane(space: Space) {
     on.pointerleave={@aimed_at = none}
     on.click={planner.add_at(space, time_under(event))}
   >
-    <LaneLabel space={space}/>
+    <div class="pinned"><LaneLabel space={space}/></div>
     if not planner.bakery.is_baked {
       <RightHeat space={space}/>
       if @aimed_at is some(start) { <Ghost space={space} start={start}/> }

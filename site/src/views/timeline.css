@@ -1,6 +1,10 @@
 /* The chart and the shelves share one time axis, with their labels in a gutter beside it. */
-.timeline-scroller { overflow-x: auto }
-.timeline { position: relative; min-width: 550px; margin: 6px 22px 10px 76px; user-select: none }
+.timeline-scroller { --gutter: 76px; display: flex; overflow-x: auto; scroll-padding-left: var(--gutter) }
+.timeline { position: relative; flex: 1 0 550px; margin: 6px 22px 10px 11px; user-select: none }
+
+/* The day slides under this as it's swiped. It stops short of the axis, since 6:00 is centered there. */
+.timeline-scroller::before { position: sticky; z-index: 3; left: 0; flex: 0 0 calc(var(--gutter) - 11px); background: var(--soot); content: "" }
+
 .planner-heading { display: flex; flex-wrap: wrap; align-items: center; gap: 0 10px; padding: 8px 12px 2px 18px; background: none; color: inherit }
 .planner-heading p { flex: 1 1 150px; line-height: 1.15; color: var(--ash); font-size: 13px }
 .playhead { position: absolute; z-index: 2; inset-block: 0; right: 0; border-left: 2px solid var(--gold); background: #27161299; transition: left 170ms linear; pointer-events: none }
