@@ -11,7 +11,9 @@ import ./rules/salamander { Age, Meal }
 with test_tabs
 
 // The save of a bakery that knows every recipe.
-fn save_of(oven: Oven, trays: [Tray]) -> Text {
+fn save_of(oven: Oven, trays: [Tray], propped: [Int] = []) -> Text {
+  var plan = plan_of(trays)
+  for time in propped { plan.toggle_door(time) }
   json.fill(
     `{"day": ?, "age": ?, "meal": ?, "building": ?, "recipes": ?, "plan": ?}`,
     Int(oven.season),
@@ -19,7 +21,7 @@ fn save_of(oven: Oven, trays: [Tray]) -> Text {
     oven.meal,
     oven.building,
     Recipe.all.map(it => it.name),
-    plan_of(trays),
+    plan,
   )
 }
 
@@ -85,5 +87,29 @@ test "no recipe's label covers a dot, at any time, in the oven or the loft" {
     tab.store(:local, "bakery", save_of(oven, trays))
     wait(50ms)
     expect_clear_labels(tab, trays)
+  }
+}
+
+// A propped door makes the curve so steep that the marks crowd together, at dawn or at dusk.
+test "no recipe's mark covers another, or leaves the timeline" {
+  set_time_limit(120s)
+  inferno = Oven { ..first_oven, age: :old_inferno, meal: Meal { fuel: :oak, bundles: 18 } }
+  (from_dawn, till_dusk) = (List.filled_by(48, time => time), List.filled_by(8, i => 40 + i))
+  tab = open_saved(save_of(inferno, []))
+  tab.resize(each(1280, 390), 600)
+  for (save, count) in [
+    (save_of(inferno, []), 8),
+    (save_of(inferno, [], propped: from_dawn), 9),
+    (save_of(hottest_oven(:old_inferno), [], propped: till_dusk), 7),
+    (save_of(hottest_oven(:kindler), [], propped: from_dawn), 11),
+  ] {
+    tab.store(:local, "bakery", save)
+    wait(50ms)
+    (chart, marks) = (tab.bounding_box(css(".chart")), tab.bounding_boxes(css(".landmark")))
+    expect marks.size == count
+    for later, mark in marks {
+      expect not marks[..later].any(earlier => earlier.overlaps(mark))
+      expect chart.x - 11.0 <= mark.x and mark.x + mark.width <= chart.x + chart.width + 22.0
+    }
   }
 }

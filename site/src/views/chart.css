@@ -11,6 +11,8 @@
 .note { left: 8px }
 .glow-note { translate: 0 100%; color: #ffd3ba }
 .loft-note { color: #e2f5fd }
+
+/* marks.stet keeps these clear of each other, and relies on their size. */
 .landmark { display: flex; translate: -15% -3px; filter: drop-shadow(0 1px 2px #0009) }
 
 .band {

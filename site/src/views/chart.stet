@@ -7,6 +7,7 @@ import ../rules/salamander { Meal }
 import ./axis { across }
 import ./food { FoodIcon }
 import ./label { Dot, label_height }
+import ./marks { Mark, marks_for }
 
 pub view Chart(oven: Oven, curve: Curve, menu: [Recipe], chosen: Recipe, selected: Tray?) {
   // The scale suits the hottest meal, so that changing the fuel visibly moves the curve.
@@ -45,7 +46,7 @@ pub view Chart(oven: Oven, curve: Curve, menu: [Recipe], chosen: Recipe, selecte
     </svg>
     <Band recipe={chosen} dots={@dots} top={@top}/>
     <Labels oven={oven} curve={curve} top={@top}/>
-    for recipe in menu { <Landmark recipe={recipe} curve={curve} top={@top}/> }
+    for mark in marks_for(menu, curve, @top) { <Landmark mark={mark} top={@top}/> }
     if selected is some(tray) {
       <Readings recipe={tray.recipe} dots={@dots} top={@top}/>
     }
@@ -78,21 +79,14 @@ view Labels(oven: Oven, curve: Curve, top: Int) {
   }
 }
 
-// Marks where the curve passes the middle of a recipe's range, if it does.
-view Landmark(recipe: Recipe, curve: Curve, top: Int) {
-  step = curve.readings.find_where(degrees => degrees <= (recipe.low + recipe.high) / 2)
-    else curve.readings.size - 1
-  degrees = curve.readings[step]
-
-  if recipe.low <= degrees <= recipe.high {
-    <span
-      class="landmark"
-      style.left="{across(min(step / 2, quarters_in_day - 1))}%"
-      style.bottom="{up(degrees, top)}%"
-    >
-      <FoodIcon recipe={recipe} size={26}/>
-    </span>
-  }
+view Landmark(mark: Mark, top: Int) {
+  <span
+    class="landmark"
+    style.left="{across(mark.tenths) / 10.0}%"
+    style.bottom="{up(mark.degrees, top)}%"
+  >
+    <FoodIcon recipe={mark.recipe} size={26}/>
+  </span>
 }
 
 // The points of the curve that a tray is judged by.

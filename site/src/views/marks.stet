@@ -1,0 +1,78 @@
+// Finds places for the recipes' marks on the curve. These figures suit the smallest chart, which is
+// 550 by 190 pixels, and leave more room on any other.
+import ../rules/calendar { quarters_in_day }
+import ../rules/heat { Curve }
+import ../rules/recipes { Recipe }
+
+// A mark is 26 pixels square, which is less than these shares of the chart's width and height.
+const width_percent = 5
+const height_percent = 14
+
+// Marks are placed in tenths of a quarter, so that one needn't move further than it has to.
+const tenths_in_day = 10 * quarters_in_day
+const last_place = tenths_in_day - 10
+const mark_width = tenths_in_day * width_percent / 100
+
+pub data Mark { key recipe: Recipe, tenths: Int, degrees: Int }
+
+// Each is where the curve passes the middle of a recipe's range, if it does, or else beside that.
+pub fn marks_for(menu: [Recipe], curve: Curve, top: Int) -> List<Mark> {
+  wanted =
+    Recipe.all.filter(recipe => menu.has(recipe)).filter_map(recipe => mark_for(recipe, curve))
+  spread(wanted.sorted_by(mark => (mark.tenths, -mark.degrees)), top)
+}
+
+fn mark_for(recipe: Recipe, curve: Curve) -> Mark? {
+  step = curve.readings.find_where(degrees => degrees <= (recipe.low + recipe.high) / 2)
+    else curve.readings.size - 1
+  degrees = curve.readings[step]
+  if not (recipe.low <= degrees <= recipe.high) { return none }
+  Mark { recipe, tenths: step / 2 * 10, degrees }
+}
+
+// A mark keeps its height, and moves right past any earlier one that it would cover. Near dusk it
+// moves left instead, to leave room for those that follow.
+fn spread(wanted: [Mark], top: Int) -> List<Mark> {
+  claim result.size == wanted.size
+  claim every i, mark in result {
+    mark.recipe == wanted[i].recipe
+      and mark.degrees == wanted[i].degrees
+      and mark.tenths <= last_place
+  }
+
+  claim every later in 0..result.size {
+    every earlier in 0..later {
+      (result[later].tenths - result[earlier].tenths) * 100 >= tenths_in_day * width_percent
+        or (result[later].degrees - result[earlier].degrees).abs() * 100 >= top * height_percent
+    }
+  }
+
+  var placed = List<Mark>()
+  for i, mark in wanted {
+    var tenths = mark.tenths
+    for other in placed {
+      if (other.degrees - mark.degrees).abs() * 100 < top * height_percent {
+        tenths = max(tenths, other.tenths + mark_width)
+      }
+    }
+
+    following = wanted.size - 1 - i
+    placed.push(Mark { ..mark, tenths: min(tenths, last_place - following * mark_width) })
+  }
+
+  placed
+}
+
+test "a mark moves only for one that's in its way, or to leave room at dusk" {
+  (first, second, degrees, expected) = each(
+    (100, 110, 245, [100, 124]),
+    (100, 110, 244, [100, 110]),
+    (100, 130, 300, [100, 130]),
+    (470, 480, 300, [446, 470]),
+  )
+  wanted = [
+    Mark { recipe: :cheesecake, tenths: first, degrees: 300 },
+    Mark { recipe: :flatbread, tenths: second, degrees },
+  ]
+  expect spread(wanted, 400).map(mark => mark.tenths) == expected
+}
