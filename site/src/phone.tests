@@ -1,7 +1,9 @@
 // What can be seen in a narrow window.
-import test_tabs { BoundingBox, BrowserTab, css }
+import json
+import test_tabs { BoundingBox, BrowserTab, css, wait }
 import ./helpers { open_plan }
 import ./rules/helpers as samples { six_trays, tray }
+import ./rules/recipes { Recipe, first_recipes }
 
 with test_tabs
 
@@ -62,4 +64,16 @@ test "18:00 can be reached, and a shelf's name is still a button there" {
   expect dusk.x + dusk.width <= sight.x + sight.width
   tab.click("Hearth: put in flatbread")
   expect tab.is_visible("There’s no room left there.")
+}
+
+test "Refit stays beside Undo, however long the menu is" {
+  tab = open_plan(six_trays)
+  tab.resize(390, 800)
+  for count in 4..=12 {
+    menu = (first_recipes + Recipe.all.filter(it => it.fee > 0))[..count].map(it => it.name)
+    tab.store(:local, "bakery", json.fill(`{"recipes": ?}`, menu))
+    wait(50ms)
+    expect tab.count(css(".palette button")) == count
+    expect tab.bounding_box("Refit").y == tab.bounding_box("Undo").y
+  }
 }

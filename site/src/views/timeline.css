@@ -7,6 +7,7 @@
 
 .planner-heading { display: flex; flex-wrap: wrap; align-items: center; gap: 0 10px; padding: 8px 12px 2px 18px; background: none; color: inherit }
 .planner-heading p { flex: 1 1 150px; line-height: 1.15; color: var(--ash); font-size: 13px }
+.tools { display: flex; gap: 10px }
 .playhead { position: absolute; z-index: 2; inset-block: 0; right: 0; border-left: 2px solid var(--gold); background: #27161299; transition: left 170ms linear; pointer-events: none }
 
 .palette { display: flex; flex-wrap: wrap; gap: 1px }

@@ -16,23 +16,7 @@ pub view Timeline() {
     <p>{planner.bakery.season().weather}</p>
     <Palette/>
     <p class="narrow-only">"Swipe for the afternoon →"</p>
-    <button
-      class="ghost small"
-      disabled={planner.bakery.is_baked or planner.bakery.plan.trays.is_empty()}
-      on.click={planner.refit_plan()}
-    >
-      <Icon name={icons.wand_sparkles}/>"Refit"
-    </button>
-    <button class="ghost small" disabled={not planner.can_undo} on.click={planner.undo_last()}>
-      <Icon name={icons.undo_2}/>"Undo"
-    </button>
-    <button
-      class="ghost small"
-      disabled={planner.bakery.is_baked or planner.bakery.plan == Plan()}
-      on.click={planner.clear()}
-    >
-      <Icon name={icons.eraser}/>"Clear"
-    </button>
+    <Tools/>
   </header>
   <div class="timeline-scroller">
     <div class="timeline">
@@ -50,6 +34,28 @@ pub view Timeline() {
         <div class="playhead" style.left="{across(day.time)}%"></div>
       }
     </div>
+  </div>
+}
+
+view Tools() {
+  <div class="tools">
+    <button
+      class="ghost small"
+      disabled={planner.bakery.is_baked or planner.bakery.plan.trays.is_empty()}
+      on.click={planner.refit_plan()}
+    >
+      <Icon name={icons.wand_sparkles}/>"Refit"
+    </button>
+    <button class="ghost small" disabled={not planner.can_undo} on.click={planner.undo_last()}>
+      <Icon name={icons.undo_2}/>"Undo"
+    </button>
+    <button
+      class="ghost small"
+      disabled={planner.bakery.is_baked or planner.bakery.plan == Plan()}
+      on.click={planner.clear()}
+    >
+      <Icon name={icons.eraser}/>"Clear"
+    </button>
   </div>
 }
 
