@@ -79,7 +79,14 @@ pub fn Oven.curve(self, plan: Plan) -> Curve {
   claim result.before(0) == @age.dawn_heat(@meal)
   claim every degrees in result.readings { degrees >= @age.glow }
 
-  @cooled_by(@losses(plan))
+  losses = @losses(plan)
+  prove every step in 0..=steps_in_day {
+    warmth_through(self, losses, step) == warmth_after(self, plan, step)
+  } by {
+    warmth_through_its_losses(self, plan, losses, step)
+  }
+
+  @cooled_by(losses)
 }
 
 fn Oven.losses(self, plan: Plan) -> List<Int> {
@@ -88,10 +95,22 @@ fn Oven.losses(self, plan: Plan) -> List<Int> {
 
 fn Oven.cooled_by(self, losses: [Int]) -> Curve {
   proved require losses.size == steps_in_day and every loss in losses { 0 <= loss <= 1000 }
+  claim every step, degrees in result.readings {
+    degrees == @age.glow + warmth_through(self, losses, step) / warmth_per_degree
+  }
 
   var readings: List<Int> = [@age.dawn_heat(@meal)]
   var warmth = (readings[0] - @age.glow) * warmth_per_degree
   for step in 0..steps_in_day {
+    invariant warmth >= 0 and warmth == warmth_through(self, losses, step)
+    invariant readings.size == step + 1
+    invariant every i, degrees in readings {
+      degrees == @age.glow + warmth_through(self, losses, i) / warmth_per_degree
+    }
+
+    invariant every i in 1..readings.size { readings[i] <= readings[i - 1] }
+
+    prove warmth * (1000 - losses[step]) / 1000 <= warmth
     warmth = warmth * (1000 - losses[step]) / 1000
     readings.push(@age.glow + warmth / warmth_per_degree)
   }
@@ -132,6 +151,23 @@ spec fn warmth_after(oven: Oven, plan: Plan, steps: Size) -> Int {
   }
 
   warmth_after(oven, plan, steps - 1) * (1000 - oven.loss(plan, steps - 1)) / 1000
+}
+
+spec fn warmth_through(oven: Oven, losses: [Int], steps: Size) -> Int {
+  require steps <= losses.size
+
+  if steps == 0 {
+    return (oven.age.dawn_heat(oven.meal) - oven.age.glow) * warmth_per_degree
+  }
+
+  warmth_through(oven, losses, steps - 1) * (1000 - losses[steps - 1]) / 1000
+}
+
+proof fn warmth_through_its_losses(oven: Oven, plan: Plan, losses: [Int], steps: Size) {
+  require steps <= losses.size and every step, loss in losses { loss == oven.loss(plan, step) }
+  claim warmth_through(oven, losses, steps) == warmth_after(oven, plan, steps)
+
+  if steps > 0 { warmth_through_its_losses(oven, plan, losses, steps - 1) }
 }
 
 // One more tray changes nothing before it goes in, and leaves no later moment warmer.

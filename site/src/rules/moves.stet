@@ -48,7 +48,10 @@ fn Search.new(oven: Oven, plan: Plan, movers: [Tray]) -> Search {
     recipe: movers[0].recipe,
     count: movers.size,
     cooling: Cooling(oven, rest),
-    others: rest.trays.map(tray => Bystander { tray, was_ruined: grade_of(tray, curve) == :ruined }),
+    others: rest.trays.map(tray => Bystander {
+      tray,
+      was_ruined: grade_of(tray, curve) == :ruined,
+    }),
   }
 }
 
@@ -68,22 +71,27 @@ fn Search.best_move(self) -> Move? {
   moves.min_by(it => (-it.takings, it.trays[0].start, it.trays[0].end, -Int(it.trays[0].space)))
 }
 
-// The moves that ruin nothing and go in at `start`. The `spaces` are all in the oven or all above it,
-// so any of them would earn the same, and each move has just the lowest that are free.
+// The moves that ruin nothing and go in at `start`. The `spaces` are all in the oven or all above
+// it, so any of them would earn the same, and each move has just the lowest that are free.
 fn Search.moves_from(self, start: Int, spaces: [Space]) -> List<Move> {
   var moves = List<Move>()
   till_dusk = Tray { recipe: @recipe, space: spaces[0], start, end: quarters_in_day }
 
-  // Taking a tray out can't change the heat that it has already felt, so one curve judges every end.
+  // Taking a tray out can't change the heat that it has already felt, so one curve judges every
+  // end.
   felt = @cooling.curve_with(till_dusk, @count).felt_by(till_dusk)
   for end in start + 1..=quarters_in_day {
     verdict = judge(@recipe, felt[..end - start])
     if verdict.is_past_saving() { break }
     if verdict.grade() == :ruined { continue }
-    free = spaces.map(space => Tray { ..till_dusk, space, end }).filter(tray => @others.all(it => are_apart(it.tray, tray)))
+    free = spaces
+      .map(space => Tray { ..till_dusk, space, end })
+      .filter(tray => @others.all(it => are_apart(it.tray, tray)))
     if free.size < @count { break }
     trays = free[..@count]
-    if @takings_with(trays, verdict.grade()) is some(takings) { moves.push(Move { trays, takings }) }
+    if @takings_with(trays, verdict.grade()) is some(takings) {
+      moves.push(Move { trays, takings })
+    }
   }
 
   moves

@@ -77,8 +77,15 @@ pub fn Plan.rearranged(self, trays: [Tray]) -> Plan? {
   claim if result is some(plan) { plan.trays == trays and plan.propped == @propped }
 
   for i, tray in trays {
+    invariant every done in 0..i {
+      trays[done] == @trays[done]
+        or every j, other in trays { done == j or are_apart(trays[done], other) }
+    }
+
     if tray == @trays[i] { continue }
     for j, other in trays {
+      invariant every done in 0..j { done == i or are_apart(tray, trays[done]) }
+
       if i != j and not are_apart(tray, other) { return none }
     }
   }
@@ -102,7 +109,7 @@ pub fn Plan.remove(edit self, index: Size) {
 pub fn Plan.without(self, is_removed: pure fn(Tray) -> Bool) -> Plan {
   claim result.trays == @trays.filter(tray => not is_removed(tray)) and result.propped == @propped
 
-  Plan { trays: @trays.filter(tray => not is_removed(tray)), propped: @propped }
+  Plan { trays: @trays.filter(tray => not is_removed(tray)), propped: copy @propped }
 }
 
 pub fn Plan.is_propped(self, time: Int) -> Bool { @propped.any(it => it == time) }

@@ -33,7 +33,9 @@ pub live selected_sale = if @selected is some(index) { @preview.sales.get(index)
 
 // The selected tray, if its whole batch goes with it. This ignores the draft, so that a dragged
 // batch picks up no trays on the way.
-live batch_leader: Tray? = if @is_whole_batch and not game.bakery.is_baked and @selected is some(index) {
+live batch_leader: Tray? = if @is_whole_batch
+    and not game.bakery.is_baked
+    and @selected is some(index) {
   game.bakery.plan.trays.get(index)
 } else {
   none
@@ -150,7 +152,8 @@ pub fn refit_plan() {
   fitted = refit(before.oven(), before.plan)
   moved = trays_moved(before.plan, fitted)
   if commit(fitted) {
-    (was, now) = (before.preview().takings().with_commas(), game.bakery.preview().takings().with_commas())
+    (was, now) =
+      (before.preview().takings().with_commas(), game.bakery.preview().takings().with_commas())
     toasts.show("Refit moved {moved.with_noun("tray", "trays")}. Takings went from {was} to {now}.")
   } else if moved == 0 {
     toasts.show("Refit found nothing better.")
@@ -165,7 +168,12 @@ pub fn clear() {
 pub fn remove_selected() {
   index = @selected else return
   var plan = copy game.bakery.plan
-  if @batch_leader is some(leader) { plan = without_batch(plan, leader) } else { plan.remove(index) }
+  if @batch_leader is some(leader) {
+    plan = without_batch(plan, leader)
+  } else {
+    plan.remove(index)
+  }
+
   commit(plan)
   @selected = none
 }
@@ -210,7 +218,8 @@ pub fn nudge_selected(nudge: Nudge) {
 
 pub fn begin_drag() { @draft = game.bakery.plan }
 
-// Where another tray is in the way, the dragged tray or batch waits in the last place that it fitted.
+// Where another tray is in the way, the dragged tray or batch waits in the last place that it
+// fitted.
 pub fn drag_to(tray: Tray) {
   if @draft is none { return }
   dragged = match @batch_leader {

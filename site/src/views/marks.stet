@@ -41,16 +41,26 @@ fn spread(wanted: [Mark], top: Int) -> List<Mark> {
   }
 
   claim every later in 0..result.size {
-    every earlier in 0..later {
-      (result[later].tenths - result[earlier].tenths) * 100 >= tenths_in_day * width_percent
-        or (result[later].degrees - result[earlier].degrees).abs() * 100 >= top * height_percent
-    }
+    every earlier in 0..later { are_clear(result[earlier], result[later], top) }
   }
 
   var placed = List<Mark>()
   for i, mark in wanted {
+    invariant placed.size == i
+    invariant every j, done in placed {
+      done.recipe == wanted[j].recipe
+        and done.degrees == wanted[j].degrees
+        and done.tenths <= last_place - (wanted.size - 1 - j) * mark_width
+    }
+
+    invariant every later in 0..i {
+      every earlier in 0..later { are_clear(placed[earlier], placed[later], top) }
+    }
+
     var tenths = mark.tenths
-    for other in placed {
+    for j, other in placed {
+      invariant every done in 0..j { are_clear(placed[done], Mark { ..mark, tenths }, top) }
+
       if (other.degrees - mark.degrees).abs() * 100 < top * height_percent {
         tenths = max(tenths, other.tenths + mark_width)
       }
@@ -61,6 +71,11 @@ fn spread(wanted: [Mark], top: Int) -> List<Mark> {
   }
 
   placed
+}
+
+spec fn are_clear(left: Mark, right: Mark, top: Int) -> Bool {
+  (right.tenths - left.tenths) * 100 >= tenths_in_day * width_percent
+    or (right.degrees - left.degrees).abs() * 100 >= top * height_percent
 }
 
 test "a mark moves only for one that's in its way, or to leave room at dusk" {
