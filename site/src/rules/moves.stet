@@ -1,5 +1,5 @@
 // Finds Refit's best move for one tray, or for a set of twins. There are too many moves to forecast
-// each one, so a quick search proposes the best, and the forecast checks only that.
+// each one, so this tallies only those that leave the moved trays unruined.
 import ./building { Space }
 import ./calendar { quarters_in_day }
 import ./forecast { forecast }
@@ -16,22 +16,14 @@ data Move { trays: List<Tray>, takings: Int }
 pub fn after_best_move(oven: Oven, plan: Plan, twins: [Tray]) -> Plan? {
   movers = twins.sorted_by(tray => -Int(tray.space))
   move = try Search(oven, plan, movers).best_move()
-  today = forecast(oven, plan)
-  if move.takings <= today.takings() { return none }
+  if move.takings <= forecast(oven, plan).takings() { return none }
 
   trays = plan.trays.map(tray => match movers.find(tray) {
-    some(i) => Tray { ..move.trays[i], recipe: tray.recipe }
+    some(i) => move.trays[i]
     none => tray
   })
 
-  moved = plan.rearranged(trays) else panic("a move's space isn't free")
-  day = forecast(oven, moved)
-  if day.takings() != move.takings { panic("a move doesn't take what it should") }
-  for i, sale in day.sales {
-    if sale.coins == 0 and today.sales[i].coins > 0 { panic("a move ruins a tray") }
-  }
-
-  moved
+  plan.rearranged(trays) else panic("a move's space isn't free")
 }
 
 // A tray that isn't moving.

@@ -90,12 +90,26 @@ pub fn Plan.rearranged(self, trays: [Tray]) -> Plan? {
     }
   }
 
-  Plan { trays, propped: @propped }
+  Plan { trays, propped: copy @propped }
 }
 
 // The same plan, with its trays listed as they go in, and then from the hearth upward.
 pub fn Plan.in_order(self) -> Plan {
+  claim is_permutation(result.trays, @trays) and result.propped == @propped
+
   Plan { trays: @trays.sorted_by(tray => (tray.start, -Int(tray.space))), propped: @propped }
+}
+
+// No two trays go into one space together, so there's only one such order.
+pub proof fn same_trays_same_order(plan: Plan, shuffled: Plan) {
+  require is_permutation(plan.trays, shuffled.trays) and plan.propped == shuffled.propped
+  claim plan.in_order() == shuffled.in_order()
+
+  permutation_sorted(
+    plan.in_order().trays,
+    shuffled.in_order().trays,
+    (a, b) => (a.start, -Int(a.space)) < (b.start, -Int(b.space)),
+  )
 }
 
 pub fn Plan.remove(edit self, index: Size) {
