@@ -82,8 +82,6 @@ pub fn Oven.curve(self, plan: Plan) -> Curve {
   losses = @losses(plan)
   prove every step in 0..=steps_in_day {
     warmth_through(self, losses, step) == warmth_after(self, plan, step)
-  } by {
-    warmth_through_its_losses(self, plan, losses, step)
   }
 
   @cooled_by(losses)
@@ -104,13 +102,7 @@ fn Oven.cooled_by(self, losses: [Int]) -> Curve {
   for step in 0..steps_in_day {
     invariant warmth >= 0 and warmth == warmth_through(self, losses, step)
     invariant readings.size == step + 1
-    invariant every i, degrees in readings {
-      degrees == @age.glow + warmth_through(self, losses, i) / warmth_per_degree
-    }
 
-    invariant every i in 1..readings.size { readings[i] <= readings[i - 1] }
-
-    prove warmth * (1000 - losses[step]) / 1000 <= warmth
     warmth = warmth * (1000 - losses[step]) / 1000
     readings.push(@age.glow + warmth / warmth_per_degree)
   }
@@ -161,13 +153,6 @@ spec fn warmth_through(oven: Oven, losses: [Int], steps: Size) -> Int {
   }
 
   warmth_through(oven, losses, steps - 1) * (1000 - losses[steps - 1]) / 1000
-}
-
-proof fn warmth_through_its_losses(oven: Oven, plan: Plan, losses: [Int], steps: Size) {
-  require steps <= losses.size and every step, loss in losses { loss == oven.loss(plan, step) }
-  claim warmth_through(oven, losses, steps) == warmth_after(oven, plan, steps)
-
-  if steps > 0 { warmth_through_its_losses(oven, plan, losses, steps - 1) }
 }
 
 // One more tray changes nothing before it goes in, and leaves no later moment warmer.

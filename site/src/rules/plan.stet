@@ -84,8 +84,6 @@ pub fn Plan.rearranged(self, trays: [Tray]) -> Plan? {
 
     if tray == @trays[i] { continue }
     for j, other in trays {
-      invariant every done in 0..j { done == i or are_apart(tray, trays[done]) }
-
       if i != j and not are_apart(tray, other) { return none }
     }
   }

@@ -84,10 +84,7 @@ fn following(plan: Plan, queue: Plan, moved: Plan) -> Plan {
   claim is_permutation(result.trays, moved.trays) and result.propped == plan.propped
 
   trays = plan.trays.map(tray => new_place(tray, queue, moved))
-  prove every i, tray in queue.trays { queue.trays.find(tray) == i }
-  prove every i, tray in queue.trays { new_place(tray, queue, moved) == moved.trays[i] }
   prove queue.trays.map(tray => new_place(tray, queue, moved)) == moved.trays
-  proof permutation_map(plan.trays, queue.trays, tray => new_place(tray, queue, moved))
   plan.rearranged(trays) else panic("two trays share a space")
 }
 

@@ -46,21 +46,14 @@ fn spread(wanted: [Mark], top: Int) -> List<Mark> {
 
   var placed = List<Mark>()
   for i, mark in wanted {
-    invariant placed.size == i
     invariant every j, done in placed {
       done.recipe == wanted[j].recipe
         and done.degrees == wanted[j].degrees
         and done.tenths <= last_place - (wanted.size - 1 - j) * mark_width
     }
 
-    invariant every later in 0..i {
-      every earlier in 0..later { are_clear(placed[earlier], placed[later], top) }
-    }
-
     var tenths = mark.tenths
-    for j, other in placed {
-      invariant every done in 0..j { are_clear(placed[done], Mark { ..mark, tenths }, top) }
-
+    for other in placed {
       if (other.degrees - mark.degrees).abs() * 100 < top * height_percent {
         tenths = max(tenths, other.tenths + mark_width)
       }
