@@ -5,7 +5,7 @@ A game about one falling curve of oven heat. Each dawn a fire salamander heats t
 It's a web page of HTML and SVG, written in Stet. Stet's pages are experimental, and this one has been tried only in Chromium.
 
     stet run --watch    # serves it, and prints its address
-    stet test           # runs the tests
+    stet test           # runs the tests, and with --scripts times Refit in Chromium
     stet prove          # proves the claims
     stet release        # writes the site to site/dist
 
@@ -70,6 +70,9 @@ These are proved, for every call that returns.
 - **Cold trays and opened doors steal warmth.** As a quarter begins, each tray that goes in takes its share of the heat above the glow, and the door takes one share if any of the oven's own trays go in or come out. A propped door takes 12% more. Then the walls take theirs. Each drop is those shares and no others, to within a degree. A tray always costs at least a degree while the oven is 200° or more above the glow, and an opening does at 100°. Nearer the glow, a small theft may not show.
 - **A purchase costs its price and gives what was bought,** and changes nothing else. It's accepted just if it's morning, the thing is still for sale and the purse covers it. Every stage of building adds a space or cuts a loss.
 - **A valid plan, move or meal is accepted.** In the morning, a plan is accepted just if its spaces are built and its recipes are learned, and a meal just if it's within the appetite. A tray can be added or moved just if no other is in the way. Adding, moving or removing one, or toggling the door, leaves the rest of the plan alone. No bakery, even a saved one, has a plan with a recipe that it hasn't learned.
+- **A batch moves whole or not at all, and no other tray moves with it.** Its trays' times all change by the same number of quarters, and each keeps its space. A nudge takes the fewest steps that fit them all, and fails just if none do. Removing a batch removes its trays and no others. Which batch and which change the page asks for, and how far a drag goes, are only tested.
+- **The same trays refit to the same plan,** whatever order they were added in, **and a second Refit changes nothing.**
+- **Refit never lowers the takings, never ruins a tray that wasn't ruined, and changes nothing but the trays' times and spaces.** If it changes anything, the takings rise. The takings, the ruined trays and the recipes are checked against the preview on every call, and a refit that failed that check would panic and save nothing. That it finds the best moves, or any, is only tested.
 - **Whatever the bakery refuses changes nothing,** and nothing changes between a bake and bedtime.
 - **Advice never asks for a tray to go in before dawn or to come out after dusk.** Nor does it ask for a propped door before dawn. A tray that's more than 112% baked is never told to go in earlier, stay longer or have a hotter dawn, and no other is told to come out sooner. An outgrown tray in the oven, or one in a loft that's too cool for it even at dawn, is never told to change its time. A tray is sent to the loft only if there is one, and never to a loft or an oven that's too cool for it at dawn, or that the glow alone keeps too hot. Every tray that isn't perfect gets some advice.
 - **The salamander grows after each good year and at no other time,** until its fifth age, when a good year makes it a legend. A year is good just if the ledger's takings for its four days reach the goal. Each time that it grows, its glow is warmer, its breakfast is larger, and on that breakfast the oven starts hotter than it did the day before.
@@ -94,6 +97,10 @@ These are only tested.
 - That every order can be filled, and that the game can be won, but not without growing the bakery.
 - That no figure on the door's row touches another, even with one in every quarter. That's measured in Chromium, at 390, 1021 and 1280 wide.
 - That the chart's label stays on the chart, and covers none of the selected tray's dots. It's proved to keep 9% of the chart's height from every dot at 13:00 or later. That this is room enough is measured in Chromium, for every recipe in three ovens, at 390 and 1280 wide.
+- That Refit takes the turns and the moves that are described above. It's compared with a slow model that forecasts every move in every set of spaces.
+- That sixty trays are refitted in under two seconds. That's timed in Chromium, where they take about a third of a second.
+- That no recipe's mark covers another. They're proved to keep 5% of the chart's width or 14% of its height apart. That this is room enough is measured in Chromium, at 390 and 1280 wide.
+- The order of the panels on a phone, and that the shelves' names and the degrees stay in view.
 - That quick clicks on a sack all count, and that buying one doesn't move its button, at 390, 1021 and 1280 wide.
 - All that the page draws, which change each button asks for, and its dragging, keys, Undo and saving.
 - That the bake is the one on the screen, and happens once, through reloads, a drag that's under way, full storage, a second tab, or a tab that has missed another's saves.
@@ -110,10 +117,13 @@ These are only tested.
 - Whatever the pantry lacks is bought as the oven is lit, and has to be affordable then. The whole day is settled at that moment, so skipping it or reloading changes nothing.
 - The plan is kept for the next day. When the salamander grows, its breakfast grows to fill it. It's hungrier, so its old breakfast may give a cooler dawn: on four bundles of oak, a kindler gives 311° and a hatchling 330°.
 - A tray that's still being dragged as the oven is lit is baked where it's shown. Any other change to the plan calls off the drag.
+- A dragged batch stops at dawn, at dusk and at a quarter's length, as soon as any of its trays does, however far the pointer has gone. With Whole batch on, a drag never changes a tray's space, even if it's alone in its batch.
+- B works wherever the focus is, so long as the switch is showing. Flipping the switch or pressing Refit calls off a drag. Once the oven is lit, no batch is outlined.
+- For Refit, a plan with no trays is empty even if the door is propped. It never props or shuts the door.
 - Overnight, the neighbors make a small purse up to ten coins for each bundle of its appetite.
 
 ## The code
 
-In site/src, rules/ has the plain functions and their claims, state/ has the page's vars, and views/ draws them. Start at rules/bakery.stet. The claims on every handler are at the top of app.stet, and rules/turn.stet says what a save may do.
+In site/src, rules/ has the plain functions and their claims, state/ has the page's vars, and views/ draws them. Start at rules/bakery.stet. Refit's rounds are in rules/refit.stet, and its search is in rules/moves.stet. The claims on every handler are at the top of app.stet, and rules/turn.stet says what a save may do.
 
-The page uses Stet's look, icons, dialogs, toasts, tabs, tooltips, undo and data table. It leaves out extra/sortable, since a tray is placed at a time and isn't a row in an order, and widgets/shortcuts, since its only keys belong to the tray or the door that has the focus.
+The page uses Stet's look, icons, dialogs, toasts, tabs, tooltips, undo, shortcuts and data table. It leaves out extra/sortable, since a tray is placed at a time and isn't a row in an order. Only B goes through widgets/shortcuts, since the other keys belong to the tray or the door that has the focus.
