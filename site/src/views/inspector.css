@@ -12,6 +12,7 @@
 .readings .cool { background: #2d6b8f }
 .readings b { margin-left: 5px }
 
-.controls { display: flex; flex-wrap: wrap; align-items: center; gap: 8px 4px }
-.controls label { margin-right: 6px; color: inherit; font-size: 13px; white-space: nowrap }
+.actions { display: flex; flex-wrap: wrap; align-items: center; gap: 8px 10px }
+.actions label { color: inherit; font-size: 13px; white-space: nowrap }
+.controls { display: flex; gap: 4px }
 .controls button { border-color: #7a5543; background: #4c2f24; color: inherit }

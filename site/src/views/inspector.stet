@@ -14,7 +14,9 @@ pub view Inspector() {
     if planner.selected_sale is some(sale) {
       <FoodIcon recipe={sale.tray.recipe} size={44}/>
       <Judgment sale={sale}/>
-      if not planner.bakery.is_baked { <Controls/> }
+      if not planner.bakery.is_baked {
+        <div class="actions"><BatchSwitch/><Controls/></div>
+      }
     } else {
       <p class="hint">
         if planner.bakery.ledger.is_empty() {
@@ -87,18 +89,21 @@ fn advice(sale: Sale) -> Text {
   }
 }
 
+view BatchSwitch() {
+  <label data-tip="Change every tray that goes in with this one (B)">
+    <input
+      type="checkbox"
+      role="switch"
+      aria-keyshortcuts="B"
+      checked={planner.is_whole_batch}
+      on.change={planner.toggle_whole_batch()}
+    />
+    "Whole batch"
+  </label>
+}
+
 view Controls() {
   <div class="controls">
-    <label data-tip="Change every tray that goes in with this one (B)">
-      <input
-        type="checkbox"
-        role="switch"
-        aria-keyshortcuts="B"
-        checked={planner.is_whole_batch}
-        on.change={planner.toggle_whole_batch()}
-      />
-      "Whole batch"
-    </label>
     for nudge in Nudge.all {
       <button
         class="icon small"
