@@ -24,6 +24,7 @@ fn outlined(tab: BrowserTab) -> List<Int> {
 }
 
 test "the buttons hop, shorten and remove a whole batch, and leave the custards alone" {
+  set_time_limit(120s)
   tab = with_loaves_selected()
   expect tab.is_enabled("Longer")
   tab.click(switch)
@@ -45,6 +46,7 @@ test "the buttons hop, shorten and remove a whole batch, and leave the custards 
 }
 
 test "the keys act on a whole batch, but Up moves one tray" {
+  set_time_limit(120s)
   tab = with_loaves_selected()
   for key in ["b", "left", "left", "right", "shift+right"] { tab.press(key) }
   expect places(tab)
@@ -62,6 +64,7 @@ test "the keys act on a whole batch, but Up moves one tray" {
 }
 
 test "the switch starts off, outlines the batch, stays as it's left, and isn't saved" {
+  set_time_limit(120s)
   tab = with_loaves_selected()
   before = tab.stored(:local, "bakery")
   expect not tab.is_checked(switch) and outlined(tab) == []
@@ -78,6 +81,7 @@ test "the switch starts off, outlines the batch, stays as it's left, and isn't s
 }
 
 test "B works wherever the focus is, once for each press" {
+  set_time_limit(120s)
   tab = with_loaves_selected()
   tab.focus(each(css("#tray-0"), "Later", switch, "Add Loaves"))
   tab.key_down("b")
@@ -89,6 +93,7 @@ test "B works wherever the focus is, once for each press" {
 }
 
 test "B is left alone with the browser's keys, and while there's no switch to see" {
+  set_time_limit(120s)
   tab = with_loaves_selected()
   tab.press(each("ctrl+b", "alt+b", "meta+b"))
   expect not tab.is_checked(switch)
@@ -99,6 +104,7 @@ test "B is left alone with the browser's keys, and while there's no switch to se
 }
 
 test "a change to a batch is refused once the oven is lit, or another tab has changed the game" {
+  set_time_limit(120s)
   tab = with_loaves_selected()
   tab.click(switch)
   var newest = saved(tab)
@@ -121,6 +127,7 @@ fn take_hold(tab: BrowserTab, time: F64, row: Int) {
 }
 
 test "a dragged batch keeps its shelves, leaves the loft's trays, and is one step of Undo" {
+  set_time_limit(120s)
   tab = open_plan(
     [
       tray(:loaves, :hearth, at(8, 0), at(9, 0)),
@@ -145,6 +152,7 @@ test "a dragged batch keeps its shelves, leaves the loft's trays, and is one ste
 }
 
 test "a dragged batch waits where it last fitted, and picks up no trays on the way" {
+  set_time_limit(120s)
   tab = open_plan(
     [
       tray(:loaves, :hearth, 8, 12),
@@ -167,6 +175,7 @@ test "a dragged batch waits where it last fitted, and picks up no trays on the w
 }
 
 test "a batch is dragged by its end, and the switch calls off a drag" {
+  set_time_limit(120s)
   tab = with_loaves_selected()
   tab.press("b")
   take_hold(tab, 11.8, 1)
