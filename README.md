@@ -14,7 +14,7 @@ It's a web page of HTML and SVG, written in Stet. Stet's pages are experimental,
 1. Choose the salamander's breakfast, which sets the heat at dawn.
 2. Press **Add** on a recipe, or choose one and click a shelf. A shelf's name is a button, which puts it in at its best time there, even if that ruins it. Drag a tray to move it, or its right edge to change its time. The arrow keys, Shift with Left or Right, and Delete work too.
 3. Watch the stars. Cold trays and the door steal heat from all that follows, and trays that move together share one opening. The door's row shows each loss at its time, with alternate quarters on two lines. Click it to let heat out on purpose.
-4. **Light the oven,** and spend the profit next morning on recipes, walls, shelves and a loft.
+4. **Light the oven,** and spend the profit next morning on recipes, walls, shelves, a loft and scales.
 
 The chart has a band for the chosen recipe's range, unless that's off its top, and a dot for each of the selected tray's readings. The band's label moves up when the dots are in its way. Each recipe has a mark where the curve passes the middle of its range, and a mark that would cover another moves sideways.
 
@@ -55,6 +55,12 @@ Every tray has to stay between 6:00 and 18:00, last at least a quarter, and over
 - A tray that's perfect at its turn is passed over. Any other first tries a move with its twins, which are the trays of its batch with the same recipe and end. If it has none, or they have no move, it tries one alone.
 - A move gives those trays one start and one end, and free spaces that are all in the oven or all above it. They keep their order upward. It has to raise the day's takings, tip included, leave those trays unruined, and ruin no other that wasn't already.
 - The move with the highest takings is taken. A tie goes to the earliest start, then the earliest end, then the lowest spaces.
+
+### Baker's scales
+
+The Builder's last card is **Baker's scales**, which has one stage and costs 250. From the moment that they're bought, the day's plan needs a quarter less of each ingredient than its trays' recipes add up to. That's what the bake uses, and the grocer sells only what the pantry lacks of it. A recipe's card still lists a tray's full ingredients.
+
+Ingredients come in whole measures, so the day's need of each is rounded up: the scales save one measure in every full four. A plan whose recipes add up to 1, 2 or 3 needs them all, 4 needs 3, 5 needs 4, and 8 needs 6.
 
 ## The rules that it keeps
 
@@ -115,6 +121,7 @@ These are only tested.
 - The village buys a recipe's best trays first, whenever they come out: perfect, then good, then fair. Within a grade, the one that comes out sooner goes first. If they come out together, the order is hearth, low shelf, mid shelf, top shelf, loft, rafters. Those beyond the day's demand are surplus. A ruined tray earns nothing, uses up no demand and isn't surplus.
 - An evening that was saved under older rules keeps its pay. Its trays and the receipt's lines show what they'd earn now, and the receipt says so if they add up to something else.
 - Whatever the pantry lacks is bought as the oven is lit, and has to be affordable then. The whole day is settled at that moment, so skipping it or reloading changes nothing.
+- **An open question for the owner:** the scales' ticket doesn't say what a quarter less of 1, 2, 3 or 5 measures is. The need is rounded up, since the pantry gives only whole measures, and rounding down would bake a lone flatbread from no flour. No part of a measure is carried to another ingredient or another day.
 - The plan is kept for the next day. When the salamander grows, its breakfast grows to fill it. It's hungrier, so its old breakfast may give a cooler dawn: on four bundles of oak, a kindler gives 311° and a hatchling 330°.
 - A tray that's still being dragged as the oven is lit is baked where it's shown. Any other change to the plan calls off the drag.
 - A dragged batch stops at dawn, at dusk and at a quarter's length, as soon as any of its trays does, however far the pointer has gone. With Whole batch on, a drag never changes a tray's space, even if it's alone in its batch.
