@@ -84,14 +84,16 @@ pub fn Bakery.preview(self) -> Forecast {
   forecast(@oven(), @plan)
 }
 
+pub fn Bakery.groceries(self) -> Int { @pantry.grocery_bill(@plan, @building, @season()) }
+
 pub fn Bakery.costs(self) -> Int {
   // A day pays for its bundles and for each measure that the pantry lacks, and for nothing else.
   claim result
     == @meal.bundles * @meal.fuel.price(@season()) + Ingredient.all.sum(
-      item => max(@plan.needs(item) - @pantry.stock(item), 0) * item.price(@season())
+      item => max(@plan.needs(@building, item) - @pantry.stock(item), 0) * item.price(@season())
     )
 
-  @meal.cost(@season()) + @pantry.grocery_bill(@plan, @season())
+  @meal.cost(@season()) + @groceries()
 }
 
 // Pays for the fuel and the groceries, bakes the plan and sells what comes out.
@@ -111,17 +113,18 @@ pub fn Bakery.bake(edit self) {
       == old @ledger + [Entry { day: @day, takings: old @preview().takings(), costs: old @costs() }]
   }
 
-  // Every tray's ingredients go, whatever becomes of it.
+  // Every tray's ingredients go, whatever becomes of it, less what the scales save.
   claim if succeeds {
     every item: Ingredient {
-      @pantry.stock(item)
-        == max(old @pantry.stock(item) - @plan.trays.sum(tray => tray.recipe.measures(item)), 0)
+      listed = @plan.trays.sum(tray => tray.recipe.measures(item))
+      used = if @building.scales == 0 { listed } else { (3 * listed + 3) / 4 }
+      @pantry.stock(item) == max(old @pantry.stock(item) - used, 0)
     }
   }
 
   entry = Entry { day: @day, takings: @preview().takings(), costs: @costs() }
   @pay(entry.costs)
-  @pantry.supply(@plan)
+  @pantry.supply(@plan, @building)
   @coins += entry.takings
   @ledger.push(entry)
   @is_baked = true

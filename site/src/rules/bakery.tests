@@ -93,7 +93,7 @@ test "a saved ledger isn't read if it counts a day twice, or one that's still to
 
 test "a save with any one figure damaged is refused, or else plays on and reads back" {
   sample = `{"day": 7 , "coins": 500 , "age": "kindler", "meal": {"fuel": "oak", "bundles": 6 },`
-    + `"building": {"walls": 1 , "shelves": 1 , "door": 1 , "loft": 1 , "cupboard": 1 },`
+    + `"building": {"walls": 1 , "shelves": 1 , "door": 1 , "loft": 1 , "cupboard": 1 , "scales": 1 },`
     + `"pantry": {"measures": [["flour", 3 ]]}, "ledger": [{"day": 6 , "takings": 90 , "costs": 9 }],`
     + `"plan": {"propped": [ 3 ], "trays": [{"recipe": "loaves", "space": "loft", "start": 2 , "end": 6 }]}}`
   expect json.try_decode<Bakery>(sample) is not none

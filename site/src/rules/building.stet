@@ -11,7 +11,7 @@ pub table Space | label: Str  | is_in_loft: Bool {
   hearth        | "Hearth"    | false
 }
 
-pub type Part = walls | shelves | door | loft | cupboard
+pub type Part = walls | shelves | door | loft | cupboard | scales
 
 pub data Stage { name: Text, price: Int }
 
@@ -22,6 +22,7 @@ pub table stages(part: Part) -> List<Stage> {
   :door     => [stage("Plank door", 0), stage("Iron door", 70), stage("Brass hatch", 450)]
   :loft     => [stage("No loft", 0), stage("Drying loft", 200), stage("Loft and rafters", 480)]
   :cupboard => [stage("No cupboard", 0), stage("Warming cupboard", 340)]
+  :scales   => [stage("No scales", 0), stage("Baker's scales", 250)]
 }
 
 fn stage(name: Str, price: Int) -> Stage { Stage { name, price } }
@@ -33,7 +34,8 @@ pub data Building {
   door: Size = 0,
   loft: Size = 0,
   cupboard: Size = 0,
-} where walls <= 4 and shelves <= 2 and door <= 2 and loft <= 2 and cupboard <= 1
+  scales: Size = 0,
+} where walls <= 4 and shelves <= 2 and door <= 2 and loft <= 2 and cupboard <= 1 and scales <= 1
 
 pub Building is Json
 
@@ -44,6 +46,7 @@ pub fn Building.level(self, part: Part) -> Size {
     :door => @door
     :loft => @loft
     :cupboard => @cupboard
+    :scales => @scales
   }
 }
 
@@ -66,6 +69,7 @@ pub fn Building.improved(self, part: Part) -> Building? {
       :cupboard => every recipe: Recipe {
         better.tray_loss(recipe.chill) < @tray_loss(recipe.chill)
       }
+      :scales => better.measures_needed(4) < @measures_needed(4)
       :shelves | :loft => any space: Space {
         better.has(space) and not @has(space) and space.is_in_loft == (part == :loft)
       }
@@ -85,6 +89,7 @@ pub fn Building.improved(self, part: Part) -> Building? {
     :door => Building { ..self, door: @door + 1 }
     :loft => Building { ..self, loft: @loft + 1 }
     :cupboard => Building { ..self, cupboard: @cupboard + 1 }
+    :scales => Building { ..self, scales: @scales + 1 }
   }
 }
 
@@ -110,8 +115,17 @@ pub fn Building.tray_loss(self, chill: Int) -> Int {
   if @cupboard > 0 { chill / 2 } else { chill }
 }
 
+// What a day's baking needs of an ingredient, if its recipes add up to `listed`. Measures are
+// whole, so the scales save one in every full four.
+pub fn Building.measures_needed(self, listed: Int) -> Int {
+  if @scales > 0 { listed - listed / 4 } else { listed }
+}
+
 expect Building {}.spaces() == [:low, :hearth]
 expect Building { shelves: 1, loft: 1 }.spaces() == [:loft, :middle, :low, :hearth]
+
+expect [0, 1, 2, 3, 4, 5, 7, 8].map(listed => Building { scales: 1 }.measures_needed(listed))
+  == [0, 1, 2, 3, 3, 4, 6, 6]
 
 test "a part is improved through each of its stages, and no further" {
   part = each(Part.all)

@@ -1,4 +1,5 @@
 import json { Json }
+import ./building { Building }
 import ./calendar { Season }
 import ./ingredients { Ingredient }
 import ./plan { Plan }
@@ -17,21 +18,24 @@ pub fn Pantry.add(edit self, ingredient: Ingredient, amount: Size) {
 }
 
 // How many measures have to be bought before the plan can be baked.
-pub fn Pantry.shortfall(self, plan: Plan, ingredient: Ingredient) -> Int {
-  max(plan.needs(ingredient) - @stock(ingredient), 0)
+pub fn Pantry.shortfall(self, plan: Plan, building: Building, ingredient: Ingredient) -> Int {
+  max(plan.needs(building, ingredient) - @stock(ingredient), 0)
 }
 
-pub fn Pantry.grocery_bill(self, plan: Plan, season: Season) -> Int {
-  Ingredient.all.sum(ingredient => @shortfall(plan, ingredient) * ingredient.price(season))
+pub fn Pantry.grocery_bill(self, plan: Plan, building: Building, season: Season) -> Int {
+  Ingredient.all.sum(
+    ingredient => @shortfall(plan, building, ingredient) * ingredient.price(season)
+  )
 }
 
 // Takes in the shortfall from the grocer, and gives out all that the plan needs.
-pub fn Pantry.supply(edit self, plan: Plan) {
+pub fn Pantry.supply(edit self, plan: Plan, building: Building) {
   claim every item: Ingredient {
-    @stock(item) == old @stock(item) + old @shortfall(plan, item) - plan.needs(item)
+    @stock(item)
+      == old @stock(item) + old @shortfall(plan, building, item) - plan.needs(building, item)
   }
 
   for item in Ingredient.all {
-    @measures[item] = @stock(item) + @shortfall(plan, item) - plan.needs(item)
+    @measures[item] = @stock(item) + @shortfall(plan, building, item) - plan.needs(building, item)
   }
 }

@@ -144,8 +144,8 @@ pub fn Plan.opens_door(self, time: Int) -> Bool {
   @trays.any(tray => not tray.space.is_in_loft and (tray.start == time or tray.end == time))
 }
 
-pub fn Plan.needs(self, ingredient: Ingredient) -> Int {
-  @trays.sum(tray => tray.recipe.measures(ingredient))
+pub fn Plan.needs(self, building: Building, ingredient: Ingredient) -> Int {
+  building.measures_needed(@trays.sum(tray => tray.recipe.measures(ingredient)))
 }
 
 pub fn Plan.fits(self, building: Building) -> Bool { @trays.all(tray => building.has(tray.space)) }

@@ -35,7 +35,7 @@ spec fn bakes_once(was: Bakery, now: Bakery) -> Bool {
     and line.costs == was.costs()
     and now.coins == was.coins + line.takings - line.costs
     and every item: Ingredient {
-      now.pantry.stock(item) == max(was.pantry.stock(item) - was.plan.needs(item), 0)
+      now.pantry.stock(item) == max(was.pantry.stock(item) - was.plan.needs(was.building, item), 0)
     }
 }
 

@@ -37,6 +37,7 @@ fn benefit(part: Part, now: Building, next: Building) -> Text {
     :door => "Each opening steals {percent(next.door_loss())} of the warmth, down from {percent(now.door_loss())}."
     :loft => "A gentle space for one tray, with no door to open. It’s {in_loft(300)}° there when the oven is 300°."
     :cupboard => "Trays go in warm, and steal half as much."
+    :scales => "Nothing is spilled, so a day's baking needs a quarter less of each ingredient."
   }
 }
 

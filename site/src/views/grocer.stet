@@ -16,9 +16,10 @@ pub view Grocer() {
 }
 
 view Stock(ingredient: Ingredient) {
-  season = game.bakery.season()
-  stock = game.bakery.pantry.stock(ingredient)
-  needed = if game.bakery.is_baked { 0 } else { game.bakery.plan.needs(ingredient) }
+  bakery = game.bakery
+  season = bakery.season()
+  stock = bakery.pantry.stock(ingredient)
+  needed = if bakery.is_baked { 0 } else { bakery.plan.needs(bakery.building, ingredient) }
 
   <li class="sheet stock-{ingredient.name}">
     <header>

@@ -69,9 +69,7 @@ pub view Estimate() {
     <dl class="sums">
       <div><dt>"Takings"</dt><dd>{planner.preview.takings().with_commas()}</dd></div>
       <div><dt>"Fuel"</dt><dd>"{-bakery.meal.cost(bakery.season())}"</dd></div>
-      <div>
-        <dt>"Groceries"</dt><dd>"{-bakery.pantry.grocery_bill(bakery.plan, bakery.season())}"</dd>
-      </div>
+      <div><dt>"Groceries"</dt><dd>"{-bakery.groceries()}"</dd></div>
       <div>
         <dt>"Profit"</dt><dd><Coins amount={planner.preview.takings() - bakery.costs()}/></dd>
       </div>

@@ -1,0 +1,159 @@
+// The baker's scales, and all that follows from needing less.
+import test_tabs { BrowserTab, css }
+import ./helpers { open_plan, open_saved, places, purse, saved }
+import ./rules/helpers as samples { at, on_both_shelves, tray }
+import ./rules/plan { Tray }
+
+with test_tabs
+
+const build_label = "Build Baker's scales for 250"
+
+const bread = on_both_shelves(:flatbread, at(6, 15), at(6, 45))
+  + on_both_shelves(:flatbread, at(6, 45), at(7, 15))
+  + on_both_shelves(:loaves, at(7, 45), at(8, 45))
+
+const sweets = on_both_shelves(:custards, at(10, 15), at(11, 15))
+  + on_both_shelves(:custards, at(11, 15), at(12, 45))
+  + on_both_shelves(:dried_fruit, at(13, 0), at(16, 0))
+
+// A new game, with its sack of flour, on the Pantry's tab.
+fn morning(trays: [Tray], coins: Int) -> BrowserTab {
+  tab = open_plan(trays, "\"coins\": {coins}, " + `"pantry": {"measures": [["flour", 8]]}`)
+  tab.click("Pantry")
+  tab
+}
+
+// The same, with `coins` left once the scales have been bought.
+fn morning_with_scales(trays: [Tray], coins: Int) -> BrowserTab {
+  tab = morning(trays, coins + 250)
+  build_scales(tab)
+  tab
+}
+
+fn build_scales(tab: BrowserTab) {
+  tab.click("Builder")
+  tab.click(build_label)
+  tab.click("Pantry")
+}
+
+fn bake(tab: BrowserTab) {
+  tab.click("Light the oven")
+  tab.click("Skip to dusk")
+}
+
+fn stock(tab: BrowserTab, name: Str) -> Text { tab.texts(css(".stock-{name} small")).join("") }
+
+// The takings, fuel, groceries and profit.
+fn estimate(tab: BrowserTab) -> List<Text> { tab.texts(css(".estimate dd")) }
+
+test "the scales are the Builder's last card, and can't be built with 249 coins" {
+  tab = morning([], 249)
+  tab.click("Builder")
+  expect tab.texts(css(".cards h3"))[4..] == ["Warming cupboard", "Baker's scales"]
+  expect tab.texts(css(".part-scales .benefit"))
+    == ["Nothing is spilled, so a day's baking needs a quarter less of each ingredient."]
+  expect tab.has_text(css(".part-scales"), "Stage 1 of 1") and tab.is_disabled(build_label)
+}
+
+test "the scales cost 250, and are still built after a reload and the next morning" {
+  tab = morning(bread, 300)
+  tab.click("Builder")
+  tab.click(build_label)
+  expect purse(tab) == "50" and tab.is_visible("Baker's scales ✓")
+  expect tab.count(css(".part-scales button")) == 0
+  tab.reload()
+  tab.click("Builder")
+  expect purse(tab) == "50" and tab.is_visible("Baker's scales ✓")
+  bake(tab)
+  tab.click("On to summer")
+  expect tab.is_visible("Baker's scales ✓")
+}
+
+test "the scales cut the flour that's needed at once, and what's saved is there in the summer" {
+  tab = morning(bread, 320)
+  expect stock(tab, "flour") == "Have 8, need 8" and estimate(tab) == ["66", "-16", "0", "50"]
+  build_scales(tab)
+  expect stock(tab, "flour") == "Have 8, need 6" and estimate(tab) == ["66", "-16", "0", "50"]
+  expect tab.count(css(".stock-flour .full")) == 8 and tab.count(css(".stock-flour .needed")) == 6
+  bake(tab)
+  expect stock(tab, "flour") == "Have 2, need 0" and purse(tab) == "120"
+  tab.click("On to summer")
+  expect stock(tab, "flour") == "Have 2, need 6" and estimate(tab)[2] == "-12"
+}
+
+test "the scales cut the groceries in the estimate, the receipt and the ledger, but no recipe" {
+  set_time_limit(120s)
+  tab = morning(sweets, 320)
+  expect estimate(tab) == ["74", "-16", "-28", "30"]
+  build_scales(tab)
+  expect estimate(tab) == ["74", "-16", "-21", "37"]
+  expect ["milk", "eggs", "fruit"].map(name => stock(tab, name))
+    == ["Have 0, need 3", "Have 0, need 6", "Have 0, need 3"]
+  tab.click("Menu")
+  expect tab.texts(css(".recipe-custards .ingredients")) == ["1 milk, 2 eggs"]
+  bake(tab)
+  expect purse(tab) == "107" and tab.texts(css(".receipt dd")) == ["74", "-37", "37"]
+  tab.click("Ledger")
+  expect tab.texts(css("tbody td")) == ["Spring, year 1", "74", "37", "37"]
+}
+
+test "with the scales, the oven can be lit with 37 coins" {
+  tab = morning_with_scales(sweets, 37)
+  bake(tab)
+  expect purse(tab) == "74"
+}
+
+test "with the scales, the oven can't be lit with 36 coins" {
+  tab = morning_with_scales(sweets, 36)
+  expect tab.is_disabled("Light the oven")
+  expect tab.has_text(css(".short"), "You’re 1 coin short.")
+}
+
+test "a sack still holds eight measures, and what the scales save of it stays in the pantry" {
+  tab = morning_with_scales(sweets, 70)
+  tab.click("Sack of eggs for 6")
+  expect stock(tab, "eggs") == "Have 8, need 6" and estimate(tab)[2] == "-15"
+  bake(tab)
+  expect saved(tab).pantry.stock(:eggs) == 2 and purse(tab) == "107"
+}
+
+// The recipes add up to 1 flour, 3 milk and 6 eggs. Tray by tray, nothing would be saved.
+test "the day's need is rounded up to whole measures, so a lone flatbread still takes its flour" {
+  tab = morning_with_scales(sweets[..3] + [tray(:flatbread, :hearth, at(6, 15), at(6, 45))], 70)
+  expect ["flour", "milk", "eggs"].map(name => stock(tab, name))
+    == ["Have 8, need 1", "Have 0, need 3", "Have 0, need 5"]
+  expect estimate(tab)[2] == "-11"
+  bake(tab)
+  expect saved(tab).pantry.stock(:flour) == 7 and tab.texts(css(".receipt dd"))[1] == "-27"
+}
+
+// The game saved this before there were scales.
+const older_morning =
+  `{"day":0,"is_baked":false,"coins":360,"age":"hatchling","meal":{"fuel":"oak","bundles":4},`
+    + `"building":{"walls":0,"shelves":0,"door":0,"loft":0,"cupboard":1},`
+    + `"recipes":["flatbread","loaves","custards","dried_fruit"],`
+    + `"pantry":{"measures":[["flour",8]]},"plan":{"trays":[`
+    + `{"recipe":"custards","space":"hearth","start":17,"end":21},`
+    + `{"recipe":"custards","space":"low","start":17,"end":21},`
+    + `{"recipe":"custards","space":"hearth","start":21,"end":27},`
+    + `{"recipe":"custards","space":"low","start":21,"end":27},`
+    + `{"recipe":"dried_fruit","space":"hearth","start":28,"end":40},`
+    + `{"recipe":"dried_fruit","space":"low","start":28,"end":40}],"propped":[]},`
+    + `"ledger":[],"is_legend":false}`
+
+test "a game that was saved before there were scales opens as it was, and has them for sale" {
+  tab = open_saved(older_morning)
+  expect purse(tab) == "360" and estimate(tab)[2] == "-28"
+  expect places(tab) == [
+    "Custards, Hearth, 10:15 to 11:15",
+    "Custards, Low shelf, 10:15 to 11:15",
+    "Custards, Hearth, 11:15 to 12:45",
+    "Custards, Low shelf, 11:15 to 12:45",
+    "Dried fruit, Hearth, 13:00 to 16:00",
+    "Dried fruit, Low shelf, 13:00 to 16:00",
+  ]
+  tab.click("Pantry")
+  expect stock(tab, "flour") == "Have 8, need 0" and stock(tab, "eggs") == "Have 0, need 8"
+  tab.click("Builder")
+  expect tab.is_visible("Warming cupboard ✓") and tab.is_enabled(build_label)
+}
