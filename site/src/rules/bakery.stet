@@ -2,7 +2,7 @@
 import json { Json }
 import ./building { Building, Part }
 import ./calendar { Season, season_of, year_of }
-import ./forecast { Forecast, forecast }
+import ./forecast { Forecast, forecast, scales_change_no_forecast }
 import ./heat { Oven }
 import ./ingredients { Ingredient, measures_in_sack }
 import ./pantry { Pantry }
@@ -96,6 +96,23 @@ pub fn Bakery.costs(self) -> Int {
   @meal.cost(@season()) + @groceries()
 }
 
+// The scales never make a day cost more, or leave less in the pantry. `weighing` may already have
+// more there, so this goes for each later day too. Nor do they change any heat, grade or takings.
+pub proof fn scales_only_save(plain: Bakery, weighing: Bakery) {
+  require plain.building.improved(:scales) == weighing.building
+  require weighing.day == plain.day and weighing.age == plain.age
+  require weighing.meal == plain.meal and weighing.plan == plain.plan
+  require every item: Ingredient { weighing.pantry.stock(item) >= plain.pantry.stock(item) }
+  claim weighing.costs() <= plain.costs()
+  claim every item: Ingredient {
+    weighing.plan.needs(weighing.building, item) <= plain.plan.needs(plain.building, item)
+  }
+
+  claim weighing.preview() == plain.preview()
+
+  scales_change_no_forecast(plain.oven(), weighing.oven(), plain.plan)
+}
+
 // Pays for the fuel and the groceries, bakes the plan and sells what comes out.
 pub fn Bakery.bake(edit self) {
   claim succeeds == (not old @is_baked and old @costs() <= old @coins)
@@ -105,6 +122,11 @@ pub fn Bakery.bake(edit self) {
   claim @oven() == old @oven() and identical(@plan, old @plan) and @recipes == old @recipes
   claim if succeeds {
     @coins == old @coins - old @costs() + old @preview().takings()
+  }
+
+  // Apart from the fuel, it charges just the groceries that the morning showed.
+  claim if succeeds {
+    old @coins + old @preview().takings() - @coins == @meal.cost(@season()) + old @groceries()
   }
 
   // The ledger gains one line, with those same figures.

@@ -145,6 +145,15 @@ pub fn Plan.opens_door(self, time: Int) -> Bool {
 }
 
 pub fn Plan.needs(self, building: Building, ingredient: Ingredient) -> Int {
+  // It's what the trays' recipes add up to, or with the scales three quarters of that, rounded up.
+  spec listed = @trays.sum(tray => tray.recipe.measures(ingredient))
+  claim if building.scales == 0 { result == listed } else { 0 <= 4 * result - 3 * listed < 4 }
+
+  // No tray is ever baked without one of its ingredients.
+  claim every tray in @trays {
+    if tray.recipe.measures(ingredient) > 0 { result > 0 }
+  }
+
   building.measures_needed(@trays.sum(tray => tray.recipe.measures(ingredient)))
 }
 
