@@ -2,7 +2,7 @@
 import json { Json }
 import ./building { Building, Part }
 import ./calendar { Season, season_of, year_of }
-import ./forecast { Forecast, forecast, scales_change_no_forecast }
+import ./forecast { Forecast, forecast }
 import ./heat { Oven }
 import ./ingredients { Ingredient, measures_in_sack }
 import ./pantry { Pantry }
@@ -109,8 +109,6 @@ pub proof fn scales_only_save(plain: Bakery, weighing: Bakery) {
   }
 
   claim weighing.preview() == plain.preview()
-
-  scales_change_no_forecast(plain.oven(), weighing.oven(), plain.plan)
 }
 
 // Pays for the fuel and the groceries, bakes the plan and sells what comes out.

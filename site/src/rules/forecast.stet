@@ -1,6 +1,6 @@
 // Works out a whole day's baking and selling. The preview shows this, and the bake pays by it.
 import ./calendar { Season }
-import ./heat { Curve, Oven, gains_only_scales, same_trays_same_curve, scales_change_no_heat }
+import ./heat { Curve, Oven, same_trays_same_curve }
 import ./judging { Grade, Verdict, judge }
 import ./market { Order, demand, order_for, surplus_percent }
 import ./plan { Plan, Tray }
@@ -130,11 +130,4 @@ proof fn same_trays_same_sales(baked: [Baked], shuffled: [Baked], season: Season
     it => sell(it.tray, it.verdict, it.is_beyond_demand(baked, season)),
     it => sell(it.tray, it.verdict, it.is_beyond_demand(shuffled, season)),
   )
-}
-
-pub proof fn scales_change_no_forecast(oven: Oven, other: Oven, plan: Plan) {
-  require gains_only_scales(oven, other)
-  claim forecast(other, plan) == forecast(oven, plan)
-
-  scales_change_no_heat(oven, other, plan)
 }

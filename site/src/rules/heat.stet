@@ -323,26 +323,3 @@ proof fn warmth_when_shuffled(oven: Oven, plan: Plan, shuffled: Plan, step: Size
     prove oven.loss(plan, step - 1) == oven.loss(shuffled, step - 1)
   }
 }
-
-pub spec fn gains_only_scales(oven: Oven, other: Oven) -> Bool {
-  oven.building.improved(:scales) == other.building
-    and other == Oven { ..oven, building: other.building }
-}
-
-pub proof fn scales_change_no_heat(oven: Oven, other: Oven, plan: Plan) {
-  require gains_only_scales(oven, other)
-  claim other.curve(plan) == oven.curve(plan)
-
-  prove every step in 0..=steps_in_day {
-    warmth_after(other, plan, step) == warmth_after(oven, plan, step)
-  } by {
-    warmth_with_scales(oven, other, plan, step)
-  }
-}
-
-proof fn warmth_with_scales(oven: Oven, other: Oven, plan: Plan, step: Size) {
-  require gains_only_scales(oven, other)
-  claim warmth_after(other, plan, step) == warmth_after(oven, plan, step)
-
-  if step > 0 { warmth_with_scales(oven, other, plan, step - 1) }
-}
