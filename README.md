@@ -70,11 +70,12 @@ These are proved, for every call that returns.
 - **A tray is judged by the temperatures that it passed through,** which are one reading for each quarter hour that it was inside. Each is the oven's heat once that quarter's trays and door have taken their shares, or in the loft 20° plus two fifths of the rest. All that a reading misses is the walls' leak in that quarter, which is at most a degree more than 5% of the heat above the glow. A recipe's time in the middle of its range makes a perfect tray, and half or twice that time ruins it. A tray is perfect just if every reading was in its range and it's 88% to 112% baked, and at least good just if every reading was within 12° of that range and it's 75% to 125% baked. It's ruined just if a reading was over 28° outside that range, or it's not 60% to 140% baked. A tray earns nothing just if it's ruined, and otherwise its grade's share of the price, or 30% of that if it's surplus, and never more than its price. The tip is paid just if enough perfect trays of the ordered recipe are out in time.
 - **The best trays sell first.** Of a recipe's unruined trays, exactly those beyond its demand are surplus, and none of them has a better grade than one that isn't. Within a grade, the sooner out sells first, and then the one in the lower space. A ruined tray uses up no demand.
 - **The order of adding never matters.** With the same trays and the same propped door, each tray earns the same, and so does the day. Its takings are exactly what its trays earn, plus the tip.
-- **The preview is the bake.** Baking leaves the oven and the plan as they were, and changes the purse by exactly the previewed takings less the costs, which are the fuel and whatever the pantry lacks. It adds one line to the ledger, with that day and those figures. Nothing else writes there, and no day is there twice.
-- **Ingredients leave the pantry in whole measures, once.** A bake takes what every tray needs, ruined or not. A second bake that day is refused and changes nothing, and nothing else takes from the pantry.
+- **The preview is the bake.** Baking leaves the oven and the plan as they were, and changes the purse by exactly the previewed takings less the costs, which are the fuel and the morning's groceries: whatever the pantry lacks of the plan's need. It adds one line to the ledger, with that day and those figures. Nothing else writes there, and no day is there twice.
+- **Ingredients leave the pantry in whole measures, once.** A bake takes what its trays' recipes add up to, ruined or not, or with the scales three quarters of that, rounded up. So it needs at least one measure of anything that a recipe in it lists. A second bake that day is refused and changes nothing, and nothing else takes from the pantry.
+- **The scales never make a day cost more, and change no heat, grade or takings.** That compares the same day, salamander, meal and plan with and without them, and leaves out their own price.
 - **The heat only falls,** and the oven never goes below the salamander's sleeping glow. One more tray, or one more propped quarter, changes nothing before it and leaves no later moment warmer.
 - **Cold trays and opened doors steal warmth.** As a quarter begins, each tray that goes in takes its share of the heat above the glow, and the door takes one share if any of the oven's own trays go in or come out. A propped door takes 12% more. Then the walls take theirs. Each drop is those shares and no others, to within a degree. A tray always costs at least a degree while the oven is 200° or more above the glow, and an opening does at 100°. Nearer the glow, a small theft may not show.
-- **A purchase costs its price and gives what was bought,** and changes nothing else. It's accepted just if it's morning, the thing is still for sale and the purse covers it. Every stage of building adds a space or cuts a loss.
+- **A purchase costs its price and gives what was bought,** and changes nothing else. It's accepted just if it's morning, the thing is still for sale and the purse covers it. Every stage of building adds a space, cuts a loss of heat or saves ingredients.
 - **A valid plan, move or meal is accepted.** In the morning, a plan is accepted just if its spaces are built and its recipes are learned, and a meal just if it's within the appetite. A tray can be added or moved just if no other is in the way. Adding, moving or removing one, or toggling the door, leaves the rest of the plan alone. No bakery, even a saved one, has a plan with a recipe that it hasn't learned.
 - **A batch moves whole or not at all, and no other tray moves with it.** Its trays' times all change by the same number of quarters, and each keeps its space. A nudge takes the fewest steps that fit them all, and fails just if none do. Removing a batch removes its trays and no others. Which batch and which change the page asks for, and how far a drag goes, are only tested.
 - **The same trays refit to the same plan,** whatever order they were added in, **and a second Refit changes nothing.**
@@ -100,6 +101,7 @@ These are only tested.
 - How the percentage baked is worked out, apart from those times in the middle of a recipe's range.
 - The figures in the tables, such as prices, orders and the size of each share of heat. The proofs take these as given, and the tests try only some of them.
 - Which advice a tray gets within those limits, and its wording. Advice doesn't look for other trays in the way, or promise that the tray can be made perfect.
+- That a game that was saved before there were scales opens as it was, without them.
 - That every order can be filled, and that the game can be won, but not without growing the bakery.
 - That no figure on the door's row touches another, even with one in every quarter. That's measured in Chromium, at 390, 1021 and 1280 wide.
 - That the chart's label stays on the chart, and covers none of the selected tray's dots. It's proved to keep 9% of the chart's height from every dot at 13:00 or later. That this is room enough is measured in Chromium, for every recipe in three ovens, at 390 and 1280 wide.
