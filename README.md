@@ -64,50 +64,74 @@ Ingredients come in whole measures, so the day's need of each is rounded up: the
 
 ## The rules that it keeps
 
-These are proved, for every call that returns.
+The rules below are proved of the game's calculations, unless one of them panics or never ends. The proofs take the tables' prices and shares of heat as given. That the page draws the answers, and that each button asks for the right change, is only tested.
 
-- **Trays never exceed the oven's spaces.** Every tray is in a space that has been built, no two share a space at once, and so there are never more trays inside than spaces.
-- **A tray is judged by the temperatures that it passed through,** which are one reading for each quarter hour that it was inside. Each is the oven's heat once that quarter's trays and door have taken their shares, or in the loft 20° plus two fifths of the rest. All that a reading misses is the walls' leak in that quarter, which is at most a degree more than 5% of the heat above the glow. A recipe's time in the middle of its range makes a perfect tray, and half or twice that time ruins it. A tray is perfect just if every reading was in its range and it's 88% to 112% baked, and at least good just if every reading was within 12° of that range and it's 75% to 125% baked. It's ruined just if a reading was over 28° outside that range, or it's not 60% to 140% baked. A tray earns nothing just if it's ruined, and otherwise its grade's share of the price, or 30% of that if it's surplus, and never more than its price. The tip is paid just if enough perfect trays of the ordered recipe are out in time.
-- **The best trays sell first.** Of a recipe's unruined trays, exactly those beyond its demand are surplus, and none of them has a better grade than one that isn't. Within a grade, the sooner out sells first, and then the one in the lower space. A ruined tray uses up no demand.
-- **The order of adding never matters.** With the same trays and the same propped door, each tray earns the same, and so does the day. Its takings are exactly what its trays earn, plus the tip.
-- **The preview is the bake.** Baking leaves the oven and the plan as they were, and changes the purse by exactly the previewed takings less the costs, which are the fuel and the morning's groceries: whatever the pantry lacks of the plan's need. It adds one line to the ledger, with that day and those figures. Nothing else writes there, and no day is there twice.
-- **Ingredients leave the pantry in whole measures, once.** A bake takes what its trays' recipes add up to, ruined or not, or with the scales three quarters of that, rounded up. So it needs at least one measure of anything that a recipe in it lists. A second bake that day is refused and changes nothing, and nothing else takes from the pantry.
-- **The scales never make a day cost more, and change no heat, grade or takings.** That compares the same day, salamander, meal and plan with and without them, and leaves out their own price.
+### Proved of the oven
+
+- **Trays never exceed the oven's spaces.** Every tray is in a space that has been built, and no two share a space at once.
 - **The heat only falls,** and the oven never goes below the salamander's sleeping glow. One more tray, or one more propped quarter, changes nothing before it and leaves no later moment warmer.
-- **Cold trays and opened doors steal warmth.** As a quarter begins, each tray that goes in takes its share of the heat above the glow, and the door takes one share if any of the oven's own trays go in or come out. A propped door takes 12% more. Then the walls take theirs. Each drop is those shares and no others, to within a degree. A tray always costs at least a degree while the oven is 200° or more above the glow, and an opening does at 100°. Nearer the glow, a small theft may not show.
-- **A purchase costs its price and gives what was bought,** and changes nothing else. It's accepted just if it's morning, the thing is still for sale and the purse covers it. Every stage of building adds a space, cuts a loss of heat or saves ingredients.
-- **A valid plan, move or meal is accepted.** In the morning, a plan is accepted just if its spaces are built and its recipes are learned, and a meal just if it's within the appetite. A tray can be added or moved just if no other is in the way. Adding, moving or removing one, or toggling the door, leaves the rest of the plan alone. No bakery, even a saved one, has a plan with a recipe that it hasn't learned.
-- **A batch moves whole or not at all, and no other tray moves with it.** Its trays' times all change by the same number of quarters, and each keeps its space. A nudge takes the fewest steps that fit them all, and fails just if none do. Removing a batch removes its trays and no others. Which batch and which change the page asks for, and how far a drag goes, are only tested.
-- **The same trays refit to the same plan,** whatever order they were added in, **and a second Refit changes nothing.**
-- **Refit never lowers the takings, never ruins a tray that wasn't ruined, and changes nothing but the trays' times and spaces.** If it changes anything, the takings rise. The takings, the ruined trays and the recipes are checked against the preview on every call, and a refit that failed that check would panic and save nothing. That it finds the best moves, or any, is only tested.
-- **Whatever the bakery refuses changes nothing,** and nothing changes between a bake and bedtime.
-- **Advice never asks for a tray to go in before dawn or to come out after dusk.** Nor does it ask for a propped door before dawn. A tray that's more than 112% baked is never told to go in earlier, stay longer or have a hotter dawn, and no other is told to come out sooner. An outgrown tray in the oven, or one in a loft that's too cool for it even at dawn, is never told to change its time. A tray is sent to the loft only if there is one, and never to a loft or an oven that's too cool for it at dawn, or that the glow alone keeps too hot. Every tray that isn't perfect gets some advice.
-- **The salamander grows after each good year and at no other time,** until its fifth age, when a good year makes it a legend. A year is good just if the ledger's takings for its four days reach the goal. Each time that it grows, its glow is warmer, its breakfast is larger, and on that breakfast the oven starts hotter than it did the day before.
+- **Cold trays and opened doors steal warmth.** Each loss is a share of the heat above the glow. As a quarter begins, each tray that goes in takes its share, and the door takes one if any of the oven's own trays go in or come out. A propped door takes 12% more. Then the walls take theirs. Each drop is those shares and no others, to within a degree.
+- **A theft from a hot oven shows.** At 200° or more above the glow, the heat drops by at least a degree whenever trays go in. At 100° or more, it does whenever the door opens. Nearer the glow, a small theft may not show.
+- **A tray is judged by the temperatures that it passed through.** It has one reading for each quarter hour inside, taken once that quarter's trays and door have had their shares. In the loft, a reading is 20° plus two fifths of the oven's heat above that. A reading misses only the walls' leak in that quarter, which is at most 5% of the heat above the glow, plus a degree.
+- **A tray gets the best grade that it qualifies for** in the table below, or else is ruined. A recipe's time in the middle of its range makes a perfect tray, and half or twice that time ruins it. At other heats and times, working out the percentage baked is only tested.
+
+| Grade | Every reading is | It's baked |
+|-|-|-|
+| Perfect | in its range | 88% to 112% |
+| Good | within 12° of its range | 75% to 125% |
+| Fair | within 28° of its range | 60% to 140% |
+
+### Proved of the coins and the pantry
+
+- **A tray earns its grade's share of the price,** or 30% of that if it's surplus, and never more than the price. A ruined tray earns nothing, and every other earns something. The tip is paid exactly when enough perfect trays of the ordered recipe are out in time. The day's takings are what its trays earn, plus the tip.
+- **The best trays sell first.** Of a recipe's unruined trays, exactly those beyond its demand are surplus, and none of them has a better grade than one that isn't. Within a grade, the sooner out sells first, and then the one in the lower space. A ruined tray uses up no demand.
+- **The order of adding never matters.** With the same trays and the same propped door, each tray earns the same, and so does the day.
+- **The preview is the bake.** A bake pays exactly the previewed takings. It charges for the fuel and for the morning's groceries, which are whatever the plan needs and the pantry lacks. It leaves the oven and the plan as they were.
+- **Each bake adds one line to the ledger,** with its day, takings and costs. Nothing else writes there, and no day is there twice.
+- **Ingredients leave the pantry in whole measures, once.** A bake takes what its trays' recipes add up to, ruined or not. With the scales it takes three quarters of that, rounded up, so no tray is baked without one of its ingredients. A second bake that day is refused, and nothing else takes from the pantry.
+- **The scales never make a day cost more, and change no heat, grade or takings.** That compares the same morning with and without them, and leaves out their own price.
+- **A purchase costs its price and gives what was bought,** and changes nothing else. It's accepted exactly when it's morning, the thing is still for sale and the purse covers it. Every stage of building adds a space, cuts a loss of heat or saves ingredients.
 - **Each new morning begins with enough for a full meal of oak,** and 20 coins more.
 
-These are proved of every handler on the page, including Undo and any that's added later.
+### Proved of planning and growing
+
+- **In the morning, any valid plan or meal is accepted, and no other.** A plan's spaces have to be built and its recipes learned, even in a saved game. A meal has to be within the appetite.
+- **The plan takes a new or moved tray exactly when no other is in the way.** Adding, moving or removing one, or propping or shutting the door, leaves the rest of the plan alone. Where **Add** puts a tray is only tested, and it offers none that would be ruined.
+- **A batch moves whole or not at all, and no other tray moves with it.** Its trays' times all change by the same number of quarters, and each keeps its space. Earlier, Later, Shorter and Longer take the fewest quarters that fit them all, and fail only if none do. Removing a batch removes its trays and no others. How far a drag goes is only tested.
+- **The same trays refit to the same plan,** whatever order they were added in, **and a second Refit changes nothing.**
+- **Refit never lowers the takings, never ruins a tray that wasn't ruined, and changes nothing but the trays' times and spaces.** If it changes anything, the takings rise. This is checked against the preview on every call, and a refit that failed the check would panic and save nothing. That it finds the best moves, or any, is only tested.
+- **Every tray that isn't perfect gets advice, within these limits.**
+  - It never asks for anything before dawn or after dusk.
+  - A tray that's more than 112% baked is never told to go in earlier, stay longer or have a hotter dawn. No other tray is told to come out sooner.
+  - A tray isn't told to change its time if it's in an oven whose glow is too hot for it, or in a loft that's too cool for it even at dawn.
+  - A tray is sent to the loft only if there is one. It's never sent to a loft or an oven that's too cool for it at dawn, or that the glow alone keeps too hot.
+- **Whatever the bakery refuses changes nothing,** and nothing changes between a bake and bedtime.
+- **The salamander grows after each good year and at no other time,** until its fifth age, when a good year makes it a legend. A year is good exactly when the ledger's takings for its four days reach the goal. Each time that it grows, its glow is warmer, its breakfast is larger, and on that breakfast the oven starts hotter than it did the day before.
+
+### Proved of saving
+
+These hold for every change that the page asks to save, including Undo and any button that's added later.
 
 - **Each save is either one whole bake, or leaves the ledger alone and takes nothing from the pantry.** A bake turns a morning into its evening, pays by that morning's preview, and comes only from lighting the oven. An evening can only become the next morning, and the salamander grows only then, after a good year.
 - **No save loses a recipe, a stage of building or the legend.** The purse grows only by a bake's takings, or by the neighbors' gift overnight.
 - **Starting over is the one exception to those,** and comes only after a yes to a question. Which question is only tested.
-- **Nothing is saved, even by starting over, until a check for a newer save has passed.**
+- **Nothing is saved, even by starting over, until a check for a newer save has passed.** That the check compares the newest save with the bakery that the player saw is only tested.
 
-Those proofs rest on Stet's experimental model of a page, and stop at the browser's storage. The check for a newer save is proved, but that it's given the newest save and the bakery that the player saw is only tested.
+These proofs rest on Stet's experimental model of a page, and stop at the browser's storage. That a change is stored as it was made, and read back, is only tested. Progress can still be lost to a killed browser, to two tabs that save at the same moment, or to a save that can't be read. And if the site is put back to a version from before the scales, its first save drops them, with no refund.
 
 A save is checked as it's read. If its trays overlap, or use a space or a recipe that it hasn't got, or its meal is too large, or its ledger has a day twice or one that's still to be baked, the page says that it couldn't be read and starts a new bakery. The old text stays in the browser, under `bakery.unread`. A save whose purse or day has been edited to about 2⁵⁶ is read, but the next bake can panic.
 
-These are only tested.
+### Only tested
 
-- How the percentage baked is worked out, apart from those times in the middle of a recipe's range.
-- The figures in the tables, such as prices, orders and the size of each share of heat. The proofs take these as given, and the tests try only some of them.
-- Which advice a tray gets within those limits, and its wording. Advice doesn't look for other trays in the way, or promise that the tray can be made perfect.
+- The figures in the tables, such as prices, orders and the size of each share of heat. The tests try only some of them.
+- Which advice a tray gets within the limits above, and its wording. Advice doesn't look for other trays in the way, or promise that the tray can be made perfect.
 - That a game that was saved before there were scales opens as it was, without them.
 - That every order can be filled, and that the game can be won, but not without growing the bakery.
 - That no figure on the door's row touches another, even with one in every quarter. That's measured in Chromium, at 390, 1021 and 1280 wide.
 - That the chart's label stays on the chart, and covers none of the selected tray's dots. It's proved to keep 9% of the chart's height from every dot at 13:00 or later. That this is room enough is measured in Chromium, for every recipe in three ovens, at 390 and 1280 wide.
 - That Refit takes the turns and the moves that are described above. It's compared with a slow model that forecasts every move in every set of spaces.
 - That sixty trays are refitted in under two seconds. That's timed in Chromium, where they take about a third of a second.
-- That no recipe's mark covers another. They're proved to keep 5% of the chart's width or 14% of its height apart. That this is room enough is measured in Chromium, at 390 and 1280 wide.
+- That no recipe's mark covers another. They're proved to keep 5% of the chart's width or 14% of its height apart. That this is room enough is measured in Chromium, at 390 and 1280 wide. That each recipe gets its mark isn't proved, and REVIEWS.md has a case where one doesn't.
 - The order of the panels on a phone, and that the shelves' names and the degrees stay in view.
 - That quick clicks on a sack all count, and that buying one doesn't move its button, at 390, 1021 and 1280 wide.
 - All that the page draws, which change each button asks for, and its dragging, keys, Undo and saving.
