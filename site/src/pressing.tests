@@ -1,6 +1,7 @@
 // A press acts on what was pressed, wherever the page is scrolled.
 import test_tabs { BrowserTab, css, open_blank_tab, wait }
-import ./helpers { open_saved, places, saved }
+import ./helpers { open_plan, open_saved, places, saved }
+import ./rules/helpers as samples { tray }
 
 with test_tabs
 
@@ -32,7 +33,7 @@ test "a tap on a first morning's tray selects it, and doesn't prop the door" {
   }
 
   reload_at(tab, 700.0)
-  target = each("Flatbread, Hearth, 6:15 to 6:45, Perfect", "Loaves, Hearth, 7:30 to 8:30, Perfect")
+  target = tab.name_of(css(".tray[aria-label^='{each("Flatbread", "Loaves")}, Hearth']"))
   tab.tap(target)
   expect saved(tab).plan.propped == [] and places(tab).size == 6 and takings(tab) == "121"
   expect selected(tab) == target
@@ -94,4 +95,107 @@ test "a click that slips a pixel, at the bottom of the page, leaves the loaves o
   move_to(tab, box.x + 21.0, box.y + 5.0)
   tab.pointer_up()
   expect selected(tab) == loaves and takings(tab) == "74"
+}
+
+// The trays' panels are of very different heights, and the ledger leaves little below them.
+const mixed_trays = [
+  tray(:dried_fruit, :hearth, 0, 48),
+  tray(:flatbread, :top, 2, 4),
+  tray(:loaves, :middle, 8, 12),
+  tray(:custards, :loft, 12, 13),
+]
+
+fn open_mixed(width: Int, height: Int) -> BrowserTab {
+  tab = open_plan(mixed_trays, fields: `"building": {"shelves": 2, "loft": 1}`)
+  tab.resize(width, height)
+  tab.click("Ledger")
+  tab
+}
+
+// Scrolls until the shelves are that far down the window, or else as far as the page goes.
+fn scroll_shelves_to(tab: BrowserTab, y: F64) {
+  tab.hover(css("#tray-2"))
+  tab.scroll_by(css("#tray-2"), 0.0, tab.bounding_box(css("#shelves")).y - y)
+}
+
+test "wherever the page is scrolled, a press on a tray selects it, and moves nothing" {
+  set_time_limit(120s)
+  (width, height) = each((360, 640), (390, 844), (820, 1180), (1100, 500), (1280, 800))
+  is_finger = each(true, false)
+  tab = open_mixed(width, height)
+  before = saved(tab)
+  for y in [280.0, 140.0, 0.0] {
+    for index in [1, 0, 3, 0] {
+      scroll_shelves_to(tab, y)
+      shelves = tab.bounding_box(css("#shelves"))
+      x = if index == 0 { 100.0 } else { 4.0 }
+      if is_finger {
+        tab.finger_down(css("#tray-{index}"), x, 19.0)
+        tab.finger_up()
+      } else {
+        tab.point_at(css("#tray-{index}"), x, 19.0)
+        tab.pointer_down()
+        tab.pointer_up()
+      }
+
+      expect tab.bounding_box(css("#shelves")) == shelves and saved(tab) == before
+      expect selected(tab) == tab.name_of(css("#tray-{index}"))
+    }
+  }
+}
+
+test "a dragged tray goes as far as the mouse, even if the page is scrolled under it" {
+  set_time_limit(120s)
+  (width, height) = each((390, 844), (1280, 600))
+  wheel = each(0.0, -50.0)
+  tab = open_mixed(width, height)
+  for (quarters, rows, expected) in [
+    (0.0, 0.0, "Loaves, Mid shelf, 8:00 to 9:00"),
+    (3.0, 0.0, "Loaves, Mid shelf, 8:45 to 9:45"),
+    (-1.0, 1.0, "Loaves, Low shelf, 8:30 to 9:30"),
+    (0.0, -2.0, "Loaves, Top shelf, 8:30 to 9:30"),
+  ] {
+    tab.focus(css("#tray-0"))
+    scroll_shelves_to(tab, 0.0)
+    box = tab.bounding_box(css("#tray-2"))
+    tab.point_at(css("#tray-2"), 10.0, 19.0)
+    tab.pointer_down()
+    tab.scroll_by(css("#tray-2"), 0.0, wheel)
+    move_to(tab, box.x + 11.0 + quarters * box.width / 4.0, box.y + 19.0 + rows * 44.0)
+    tab.pointer_up()
+    expect places(tab)[2] == expected
+  }
+}
+
+// A browser still counts so short a slide as a tap, and clicks on whatever is there by then.
+test "a finger that slides a short tray from under itself presses nothing else" {
+  set_time_limit(120s)
+  (across, down, expected) = each(
+    (7.0, 0.0, "Custards, Loft, 9:15 to 9:30"),
+    (0.0, 9.0, "Custards, Top shelf, 9:00 to 9:15"),
+  )
+  tab = open_mixed(390, 844)
+  scroll_shelves_to(tab, 280.0)
+  box = tab.bounding_box(css("#tray-3"))
+  tab.finger_down(css("#tray-3"), 2.0, 34.0)
+  slide_to(tab, box.x + 2.0 + across, box.y + 34.0 + down)
+  tab.finger_up()
+  expect places(tab)[3..] == [expected]
+}
+
+test "with the plan at the top of a phone, what's pressed stays put on either side of the panel" {
+  set_time_limit(120s)
+  is_finger = each(true, false)
+  tab = open_plan([tray(:dried_fruit, :hearth, 0, 16)])
+  tab.resize(390, 1100)
+  tab.scroll_by(css("h1"), 0.0, 690.0)
+  for target in [css("#tray-0"), "Add Flatbread", "Undo", "Add Flatbread", css("#tray-0")] {
+    tab.hover(target)
+    box = tab.bounding_box(target)
+    if is_finger { tab.tap(target) } else { tab.click(target) }
+    wait(1s)
+
+    // The page scrolls only by whole pixels, and the panel's height isn't whole.
+    expect (target, (tab.bounding_box(target).y - box.y).abs() < 1.0) == (target, true)
+  }
 }
