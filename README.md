@@ -20,6 +20,8 @@ The chart has a band for the chosen recipe's range, unless that's off its top, a
 
 On a phone, the takings and Light the oven come straight after the selected tray's panel. The shelves' names and the degrees stay in view as the plan is swiped.
 
+A tap or a click on a tray only selects it, and a press on the timeline doesn't make the page jump. A dragged tray goes as far as the finger or the mouse does, even if the page is scrolled under it.
+
 Every click on a sack buys one, so long as the purse covers it. A double click on a recipe or a stage of building buys only one thing.
 
 The game is saved in the browser after every change. If another tab has changed it since you last saw it, your change is refused, and the page says so and catches up. Saving has two limits: a browser that's killed can lose the last minute, and two tabs that save within milliseconds can lose one change.
@@ -132,6 +134,7 @@ A save is checked as it's read. If its trays overlap, or use a space or a recipe
 - That Refit takes the turns and the moves that are described above. It's compared with a slow model that forecasts every move in every set of spaces.
 - That sixty trays are refitted in under two seconds. That's timed in Chromium, where they take about a third of a second.
 - That no recipe's mark covers another. They're proved to keep 5% of the chart's width or 14% of its height apart. That this is room enough is measured in Chromium, at 390 and 1280 wide. That each recipe gets its mark isn't proved, and REVIEWS.md has a case where one doesn't.
+- That a press on a tray selects it and moves nothing, and that a drag follows only the pointer. That's tried in Chromium, by mouse and emulated touch, in windows from 360 to 1280 wide that are scrolled to several places. No real phone has been tried.
 - The order of the panels on a phone, and that the shelves' names and the degrees stay in view.
 - That quick clicks on a sack all count, and that buying one doesn't move its button, at 390, 1021 and 1280 wide.
 - All that the page draws, which change each button asks for, and its dragging, keys, Undo and saving.

@@ -6,6 +6,7 @@ import ./rules/turn { is_fair_turn, keeps_what_was_won, mints_nothing, replace_i
 import ./state/day
 import ./state/game
 import ./views/evening { Receipt }
+import ./views/footing
 import ./views/inspector { Inspector }
 import ./views/keys { press_shortcut }
 import ./views/masthead { Masthead }
@@ -29,7 +30,7 @@ view Page() {
     if game.is_unreadable {
       <p class="alert warning">"Your saved bakery couldn’t be read, so this is a new one."</p>
     }
-    <main>
+    <main class.on-timeline={footing.is_on_timeline}>
       <div class="bakehouse" tabindex="-1">
         <Scene/>
         if game.bakery.is_baked {
@@ -42,12 +43,13 @@ view Page() {
       </div>
       <div class="workbench">
         <section class="planner" aria-label="The day’s plan">
-          <Timeline/>
-          <Inspector/>
+          <div on.pointerdown={footing.press_timeline()}><Timeline/></div>
+          <div on.pointerdown={footing.press_below()}><Inspector/></div>
         </section>
-        <div class="shops"><Shops/></div>
+        <div class="shops" on.pointerdown={footing.press_below()}><Shops/></div>
       </div>
     </main>
+    <footing.Strut/>
     <dialog.ConfirmDialog/>
     <toasts.ToastList/>
     <tooltips.Tooltips/>

@@ -14,10 +14,14 @@ import ./stars { Stars }
 
 const row_pixels = 44
 
-// A tray as it was when a pointer took hold of it, by its body or by its end.
-data Grip { index: Size, tray: Tray, pointer: Int, x: F64, is_by_end: Bool }
+// A tray as it was when a pointer took hold of it, by its body or by its end. `x` and `y` are where
+// the pointer was in the window, and `depth` is how far that was below the top of the shelves.
+data Grip { index: Size, tray: Tray, pointer: Int, x: F64, y: F64, depth: F64, is_by_end: Bool }
 
 var grip: Grip? = none
+
+// A browser takes a finger's short slide for a tap, and would click on what the tray has uncovered.
+var has_slid = false
 
 pub view Shelves() {
   live spaces = planner.bakery.building.spaces()
@@ -120,31 +124,48 @@ view TrayButton(index: Size, sale: Sale, row: Int) {
     on.focus={planner.select(index)}
     on.click={planner.select(index)}
     on.keydown={press_key(index, event)}
-    on.pointerdown={take_hold(index, tray, event)}
+    on.pointerdown={take_hold(index, tray, row, event)}
     on.pointermove={follow(event)}
     on.pointerup={let_go(event)}
     on.pointercancel={cancel_drag()}
+    on.touchend={if @has_slid { event.prevent_default() }}
   >
     <TrayFace tray={tray} grade={grade}/>
   </button>
 }
 
-fn take_hold(index: Size, tray: Tray, event: PointerEvent) {
+fn take_hold(index: Size, tray: Tray, row: Int, event: PointerEvent) {
   cancel_drag()
+  @has_slid = false
   planner.select(index)
   if event.button != 0 or planner.bakery.is_baked { return }
   is_by_end = event.x > event.width - min(10.0, event.width / 3.0)
-  @grip = Grip { index, tray, pointer: event.id, x: event.client_x, is_by_end }
+
+  // A finger that lands just outside a tray is given to it, and counts as being at its edge.
+  margin = (F64(row_pixels) - event.height) / 2.0
+  depth = F64(row * row_pixels) + margin + event.y.clamp(0.0, event.height)
+  @grip = Grip {
+    index,
+    tray,
+    pointer: event.id,
+    x: event.client_x,
+    y: event.client_y,
+    depth,
+    is_by_end,
+  }
+
   planner.begin_drag()
 }
 
+// A tray goes by how far the pointer has moved, so that scrolling the page doesn't move it.
 fn follow(event: PointerEvent) {
   held = @grip else return
   if held.pointer != event.id or planner.selected != held.index { return }
   box = page.rect("#shelves") else return
   quarters = ((event.client_x - held.x) / box.width * F64(quarters_in_day)).round()
   spaces = planner.bakery.building.spaces()
-  row = ((event.client_y - box.y) / F64(row_pixels)).to_int_clamped(0, spaces.size - 1)
+  depth = held.depth + event.client_y - held.y
+  row = (depth / F64(row_pixels)).to_int_clamped(0, spaces.size - 1)
   planner.drag_to(
     if held.is_by_end {
       stretched(held.tray, quarters)
@@ -164,9 +185,11 @@ fn slid(tray: Tray, quarters: F64, space: Space) -> Tray {
 }
 
 fn let_go(event: PointerEvent) {
-  if @grip?.pointer != event.id { return }
-  @grip = none
+  held = @grip else return
+  if held.pointer != event.id { return }
   planner.drop()
+  @has_slid = planner.bakery.plan.trays.get(held.index) != held.tray
+  @grip = none
 }
 
 fn cancel_drag() {
