@@ -1,5 +1,6 @@
 import test_tabs { BrowserTab, css, open_tab, wait }
-import ./helpers { open_saved, purse }
+import ./helpers { open_plan, open_saved, purse }
+import ./rules/helpers as samples { tray }
 
 with test_tabs
 
@@ -109,5 +110,27 @@ fn press_at(tab: BrowserTab, x: F64, y: F64, is_finger: Bool) {
     tab.point_at(css(".game"), x - page.x, y - page.y)
     tab.pointer_down()
     tab.pointer_up()
+  }
+}
+
+// The plan costs 112, of which 48 is for eggs. Flour leaves the purse short, and eggs make that up.
+// The tall window can't scroll, and the others show only the foot of the takings if they can.
+test "no sack moves the pantry's buttons, as the purse falls short and recovers" {
+  set_time_limit(120s)
+  (width, height) = each((320, 640), (390, 844), (1020, 2400), (1021, 420), (1280, 800))
+  tab = open_plan(
+    List.filled_by(24, time => tray(:custards, :hearth, time, time + 1)),
+    fields: `"coins": 120`,
+  )
+  tab.resize(width, height)
+  tab.click("Pantry")
+  tab.scroll_by("Pantry", 0.0, tab.bounding_box("Light the oven").y)
+  for (ingredient, warnings) in [("flour", 1), ("eggs", 1), ("eggs", 0), ("fruit", 1)] {
+    sack = css(".stock-{ingredient} button")
+    tab.hover(sack)
+    cards = tab.bounding_boxes(css(".cards footer"))
+    tab.click(sack)
+    expect tab.count(css(".short")) == warnings
+    expect tab.bounding_boxes(css(".cards footer")) == cards
   }
 }
