@@ -136,7 +136,7 @@ A save is checked as it's read. If its trays overlap, or use a space or a recipe
 - That no recipe's mark covers another. They're proved to keep 5% of the chart's width or 14% of its height apart. That this is room enough is measured in Chromium, at 390 and 1280 wide. That each recipe gets its mark isn't proved, and REVIEWS.md has a case where one doesn't.
 - That a press on a tray selects it and moves nothing, and that a drag follows only the pointer. That's tried in Chromium, by mouse and emulated touch, in windows from 360 to 1280 wide that are scrolled to several places. No real phone has been tried.
 - The order of the panels on a phone, and that the shelves' names and the degrees stay in view.
-- That quick clicks on a sack all count, and that buying one doesn't move its button, at 390, 1021 and 1280 wide.
+- That quick clicks on a sack all count, and that buying one doesn't move its button, even as the purse falls short of the day's costs. That's measured in Chromium, in windows from 320 to 1280 wide.
 - All that the page draws, which change each button asks for, and its dragging, keys, Undo and saving.
 - That the bake is the one on the screen, and happens once, through reloads, a drag that's under way, full storage, a second tab, or a tab that has missed another's saves.
 - That a lit oven leaves nothing to undo or drop, that the selected tray exists, that a drag never adds, loses or replaces a tray, and that the day's show holds back no more than was paid. Every page test checks these after each event.

@@ -11,3 +11,15 @@ header, .bundles, .order { display: flex; align-items: center; justify-content: 
 .order.filled { border: 1px solid #9dbb7f; background: #f1f6df }
 .order.filled strong { color: var(--leaf) }
 .short { color: var(--ember); font-size: 13px }
+
+/* The "coins short" line mustn't move a sack's button. Beside the shops, the browser isn't to scroll after what it pushes down. */
+@media (width > 1020px) {
+  .estimate { overflow-anchor: none }
+}
+
+/* Above the shops, it always has room for two lines. */
+@media (max-width: 1020px) {
+  .estimate { grid-template-rows: auto minmax(32px, auto) auto; gap: 2px }
+  .short { align-self: center; line-height: 16px }
+  .next-step { grid-row: 3 }
+}
