@@ -122,3 +122,35 @@ test "a tray that's too hot isn't told to prop the door before dawn" {
   )
   expect advice(inspect(:hatchling, tray(:dried_fruit, :hearth, start, at(18, 0)))) == expected
 }
+
+test "flatbread that a quarter would take past perfect is told to move, and no other is" {
+  (start, end, baked, expected) = each(
+    (at(6, 0), at(6, 30), 118, "It’s overbaked. Put it in later."),
+    (at(7, 15), at(7, 45), 85, "It’s underbaked. Put it in earlier."),
+    (at(7, 15), at(8, 0), 124, "It’s overbaked. Take it out sooner."),
+    (at(6, 0), at(6, 15), 61, "It’s underbaked. Leave it in longer."),
+    (at(6, 15), at(6, 30), 57, "It’s underbaked. Leave it in longer."),
+    (at(6, 0), at(6, 45), 172, "It’s overbaked. Take it out sooner."),
+  )
+  tab = inspect(:hatchling, tray(:flatbread, :hearth, start, end))
+  expect tab.texts(css(".readings b")) == ["{baked}% baked"]
+  expect advice(tab) == expected
+}
+
+test "flatbread that's moved as it's told is perfect" {
+  (start, key, way) = each((at(6, 0), "right", "later"), (at(7, 15), "left", "earlier"))
+  tab = inspect(:hatchling, tray(:flatbread, :hearth, start, start + 2))
+  expect advice(tab).ends_with("Put it in {way}.")
+  tab.press(key)
+  expect advice(tab) == "Just right."
+}
+
+test "a salamander with no bundles isn't to be fed less" {
+  (bundles, start, expected) = each(
+    (0, at(6, 0), "It starts 29° too hot. Put it in later, and for less time."),
+    (0, at(6, 15), "It starts 25° too hot. Prop the door before it."),
+    (1, at(6, 0), "It starts 76° too hot. Feed the salamander less."),
+  )
+  tab = inspect(:hatchling, tray(:dried_fruit, :hearth, start, at(18, 0)), bundles: bundles)
+  expect advice(tab) == expected
+}
