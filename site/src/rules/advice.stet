@@ -123,7 +123,10 @@ pub proof fn advice_can_be_followed(oven: Oven, plan: Plan, tray: Tray, remedy: 
   claim tray.start + remedy.start >= 0
   claim tray.end + remedy.end <= quarters_in_day
 
-  // Nor is it asked to change its time in a space where no time would do.
+  // Nobody is asked for less of a meal that has no bundles.
+  claim if remedy is :smaller_meal | :less_heat { oven.meal.bundles > 0 }
+
+  // No tray is asked to change its time in a space where no time would do.
   claim if not tray.space.is_in_loft and oven.age.glow > tray.recipe.high {
     remedy.start == 0 and remedy.end == 0
   }
