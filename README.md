@@ -34,12 +34,18 @@ Select a tray that isn't perfect, and it gets the first advice here that applies
 | The glow is above its range, and it's in the oven itself | to move to the loft |
 | The heat at dawn is below its range | that today's oven is never hot enough |
 | It's in the loft or the rafters, where the heat at dawn is below its range | to move into the oven |
-| It's too hot, and is in from 6:00 to 18:00 | to feed the salamander less |
-| It's too hot, and comes out at 18:00 | to prop the door, or feed the salamander less |
+| It's too hot, and is in from 6:00 to 18:00 | to feed the salamander less, or with no bundles to go in later and for less time |
+| It's too hot, and comes out at 18:00 | to prop the door, or feed the salamander less if it has any bundles |
 | It's too cool, and more than 112% baked | to come out sooner |
 | It's too cool, and goes in at 6:00 | that it needs a hotter dawn, or an oven that loses less heat |
 | It's underbaked, and comes out at 18:00 | to go in earlier, and stay longer |
+| It's overbaked, comes out before 18:00, has its last reading above the middle of its range, and would be under 88% baked with a quarter less | to go in later |
+| It's underbaked, goes in after 6:00, has its last reading at or below that middle, and would be over 112% baked with a quarter more | to go in earlier |
 | It's too hot, too cool, overbaked or underbaked | to go in later, go in earlier, come out sooner or stay longer |
+
+A quarter more or less goes by the percentage that the page would show, were no tray in the way. No time at all counts as 0%.
+
+**Advice can still go in a circle,** since it looks only one step ahead. On the first day, with the door propped at 8:15, loaves from 7:45 to 9:00 are told to go in later, and from 8:00 to 9:15 to go in earlier.
 
 ### Batches
 
@@ -103,7 +109,7 @@ The rules below are proved of the game's calculations, unless one of them panics
 - **The same trays refit to the same plan,** whatever order they were added in, **and a second Refit changes nothing.**
 - **Refit never lowers the takings, never ruins a tray that wasn't ruined, and changes nothing but the trays' times and spaces.** If it changes anything, the takings rise. This is checked against the preview on every call, and a refit that failed the check would panic and save nothing. That it finds the best moves, or any, is only tested.
 - **Every tray that isn't perfect gets advice, within these limits.**
-  - It never asks for anything before dawn or after dusk.
+  - It never asks for anything before dawn or after dusk, or for less of a meal that has no bundles.
   - A tray that's more than 112% baked is never told to go in earlier, stay longer or have a hotter dawn. No other tray is told to come out sooner.
   - A tray isn't told to change its time if it's in an oven whose glow is too hot for it, or in a loft that's too cool for it even at dawn.
   - A tray is sent to the loft only if there is one. It's never sent to a loft or an oven that's too cool for it at dawn, or that the glow alone keeps too hot.
@@ -126,7 +132,7 @@ A save is checked as it's read. If its trays overlap, or use a space or a recipe
 ### Only tested
 
 - The figures in the tables, such as prices, orders and the size of each share of heat. The tests try only some of them.
-- Which advice a tray gets within the limits above, and its wording. Advice doesn't look for other trays in the way, or promise that the tray can be made perfect.
+- Which advice a tray gets within the limits above, and its wording. Whether an overbaked or underbaked tray is told to move is compared with the preview of a quarter more and less, on drawn plans. Advice doesn't say if another tray is in the way, or promise that the tray can be made perfect.
 - That a game that was saved before there were scales opens as it was, without them.
 - That every order can be filled, and that the game can be won, but not without growing the bakery.
 - That no figure on the door's row touches another, even with one in every quarter. That's measured in Chromium, at 390, 1021 and 1280 wide.
@@ -150,6 +156,8 @@ A save is checked as it's read. If its trays overlap, or use a space or a recipe
 - The village buys a recipe's best trays first, whenever they come out: perfect, then good, then fair. Within a grade, the one that comes out sooner goes first. If they come out together, the order is hearth, low shelf, mid shelf, top shelf, loft, rafters. Those beyond the day's demand are surplus. A ruined tray earns nothing, uses up no demand and isn't surplus.
 - An evening that was saved under older rules keeps its pay. Its trays and the receipt's lines show what they'd earn now, and the receipt says so if they add up to something else.
 - Whatever the pantry lacks is bought as the oven is lit, and has to be affordable then. The whole day is settled at that moment, so skipping it or reloading changes nothing.
+- When advice tries a quarter more, a tray that's in the way is left out altogether, along with the heat that it would steal.
+- **An open question for the owner:** the "coins short" line says "Use less fuel, or bake fewer trays" even with no bundles. It isn't a tray's advice, and the ticket that mended that asked for no other words to change.
 - **An open question for the owner:** the scales' ticket doesn't say what a quarter less of 1, 2, 3 or 5 measures is. The need is rounded up, since the pantry gives only whole measures, and rounding down would bake a lone flatbread from no flour. No part of a measure is carried to another ingredient or another day.
 - The plan is kept for the next day. When the salamander grows, its breakfast grows to fill it. It's hungrier, so its old breakfast may give a cooler dawn: on four bundles of oak, a kindler gives 311° and a hatchling 330°.
 - A tray that's still being dragged as the oven is lit is baked where it's shown. Any other change to the plan calls off the drag.

@@ -4,7 +4,7 @@ import ./building { Space }
 import ./calendar { quarters_in_day }
 import ./heat { Oven, in_loft }
 import ./judging { Grade, Verdict, judge }
-import ./plan { Plan, Tray, tray_at }
+import ./plan { Plan, Tray, are_apart, tray_at }
 import ./recipes { Recipe }
 
 // This is a little over 100% baked, since trays that are added later can only take heat away.
@@ -72,16 +72,20 @@ pub table Remedy     | start: Int | end: Int {
   give_up            | 0          | 0
   move_to_oven       | 0          | 0
   smaller_meal       | 0          | 0
+  later_and_shorter  | 1          | 0
   less_heat          | 0          | 0
+  prop_door          | 0          | 0
   more_heat          | 0          | 0
   earlier_and_longer | -1         | 0
   later              | 1          | 1
   earlier            | -1         | -1
+  bake_slower        | 1          | 1
+  bake_faster        | -1         | -1
   shorter            | 0          | -1
   longer             | 0          | 1
 }
 
-pub fn remedy_for(oven: Oven, tray: Tray, verdict: Verdict) -> Remedy? {
+pub fn remedy_for(oven: Oven, plan: Plan, tray: Tray, verdict: Verdict) -> Remedy? {
   claim (result is none) == (verdict.grade() == :perfect)
 
   // An overbaked tray is never told to go in earlier, stay longer or have a hotter dawn, which
@@ -95,29 +99,53 @@ pub fn remedy_for(oven: Oven, tray: Tray, verdict: Verdict) -> Remedy? {
   }
 
   // Advice speaks of what comes before a tray only if something can.
-  claim if result is some(:less_heat | :earlier) { tray.start > 0 }
+  claim if result is some(:less_heat | :prop_door | :earlier) { tray.start > 0 }
 
   out_of_reach = obstacle(oven, tray.recipe)
   loft_at_dawn = in_loft(oven.age.dawn_heat(oven.meal))
+  is_fed = oven.meal.bundles > 0
+  is_in_all_day = tray.start == 0 and tray.end == quarters_in_day
   match try verdict.flaw() {
     _ if out_of_reach == :outgrown => :build_loft
     _ if not tray.space.is_in_loft and oven.age.glow > tray.recipe.high => :move_to_loft
     _ if out_of_reach == :too_hot_to_reach => :give_up
     _ if tray.space.is_in_loft and loft_at_dawn < tray.recipe.low => :move_to_oven
-    :scorched if tray.start == 0 and tray.end == quarters_in_day => :smaller_meal
-    :scorched if tray.end == quarters_in_day => :less_heat
+    :scorched if is_in_all_day => if is_fed { :smaller_meal } else { :later_and_shorter }
+    :scorched if tray.end == quarters_in_day => if is_fed { :less_heat } else { :prop_door }
     :chilled if verdict.baked > 100 + Grade.perfect.slack => :shorter
     :chilled if tray.start == 0 => :more_heat
     :underbaked if tray.end == quarters_in_day => :earlier_and_longer
     :scorched => :later
     :chilled => :earlier
+    :overbaked if tray.end < quarters_in_day and should_bake_slower(oven, plan, tray) =>
+      :bake_slower
+    :underbaked if tray.start > 0 and should_bake_faster(oven, plan, tray) => :bake_faster
     :overbaked => :shorter
     :underbaked => :longer
   }
 }
 
+// One quarter can take a quick recipe from underbaked to overbaked. It then needs another heat,
+// which these two ask for if that's toward the middle of its range.
+fn should_bake_slower(oven: Oven, plan: Plan, tray: Tray) -> Bool {
+  felt = oven.curve(plan).felt_by(tray)
+  felt[felt.size - 1] > tray.recipe.middle()
+    and judge(tray.recipe, felt[..felt.size - 1]).baked < 100 - Grade.perfect.slack
+}
+
+fn should_bake_faster(oven: Oven, plan: Plan, tray: Tray) -> Bool {
+  // The longer tray needs a curve of its own, since the door opens for it a quarter later. It takes
+  // the place of this one, and of any that's in its way.
+  longer = Tray { ..tray, end: tray.end + 1 }
+  var trial = plan.without(other => not are_apart(other, longer))
+  _ = trial.add(longer)
+  felt = oven.curve(trial).felt_by(longer)
+  felt[felt.size - 2] <= tray.recipe.middle()
+    and judge(tray.recipe, felt).baked > 100 + Grade.perfect.slack
+}
+
 pub proof fn advice_can_be_followed(oven: Oven, plan: Plan, tray: Tray, remedy: Remedy) {
-  require remedy_for(oven, tray, judge(tray.recipe, oven.curve(plan).felt_by(tray))) == remedy
+  require remedy_for(oven, plan, tray, judge(tray.recipe, oven.curve(plan).felt_by(tray))) == remedy
 
   // No tray is asked to go in before dawn, or to come out after dusk.
   claim tray.start + remedy.start >= 0

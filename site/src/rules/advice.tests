@@ -39,8 +39,9 @@ test "a tray leaves the loft only if the dawn there is below its range" {
   (bundles, expected) = each((1, Remedy.earlier), (0, Remedy.move_to_oven))
   meal = Meal { fuel: :brushwood, bundles }
   oven = Oven { building: Building { loft: 1 }, age: :kindler, meal, season: :spring }
-  sale = forecast(oven, plan_of([tray(:meringues, :loft, 4, 12)])).sales[0]
-  expect remedy_for(oven, sale.tray, sale.verdict) == expected
+  plan = plan_of([tray(:meringues, :loft, 4, 12)])
+  sale = forecast(oven, plan).sales[0]
+  expect remedy_for(oven, plan, sale.tray, sale.verdict) == expected
 }
 
 test "dawn and dusk change only the advice that would cross them" {
@@ -53,8 +54,9 @@ test "dawn and dusk change only the advice that would cross them" {
     (tray(:custards, :hearth, 0, 47), Remedy.later),
     (tray(:flatbread, :hearth, 0, 48), Remedy.shorter),
   )
-  verdict = forecast(first_oven, plan_of([flawed])).sales[0].verdict
-  expect remedy_for(first_oven, flawed, verdict) == expected
+  plan = plan_of([flawed])
+  verdict = forecast(first_oven, plan).sales[0].verdict
+  expect remedy_for(first_oven, plan, flawed, verdict) == expected
 }
 
 // The day with these trays put first, in place of any that are in their way.
@@ -109,7 +111,7 @@ test "a tray is told to move just where a quarter more or less would take it pas
         plan = with_first(trays, others)
         expected = right_way(oven, plan) else continue
         verdict = forecast(oven, plan).sales[0].verdict
-        told = remedy_for(oven, trays[0], verdict).map(it => (it.start, it.end))
+        told = remedy_for(oven, plan, trays[0], verdict).map(it => (it.start, it.end))
         expect (trays[0], told) == (trays[0], expected)
       }
     }

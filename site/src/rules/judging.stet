@@ -32,7 +32,7 @@ pub fn judge(recipe: Recipe, temperatures: [Int]) -> Verdict {
     == (60 <= result.baked <= 140
       and every degrees in temperatures { recipe.low - 28 <= degrees <= recipe.high + 28 })
 
-  needed = recipe.quarters * baking_rate(recipe, (recipe.low + recipe.high) / 2)
+  needed = recipe.quarters * baking_rate(recipe, recipe.middle())
   Verdict {
     baked: temperatures.sum(degrees => baking_rate(recipe, degrees)) * 100 / needed,
     too_hot: max((temperatures.max() else recipe.high) - recipe.high, 0),

@@ -20,6 +20,9 @@ pub table Recipe | label: Str | low: Int | high: Int | quarters: Int | chill: In
   dried_fruit  | "Dried fruit"  | 50  | 95  | 12 | 20 | 21  | 0
 }
 
+// This is rounded down, so a reading is above it just if it's above the true middle.
+pub fn Recipe.middle(self) -> Int { (@low + @high) / 2 }
+
 // What goes into one tray, with an item for each whole measure.
 table contents(recipe: Recipe) -> List<Ingredient> {
   :dragon_glass => [:honey, :honey, :honey, :butter]
