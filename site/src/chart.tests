@@ -1,9 +1,9 @@
 import json
 import test_tabs { BoundingBox, BrowserTab, css, wait }
-import ./helpers { open_saved }
+import ./helpers { open_plan, open_saved }
 import ./rules/building { Building }
 import ./rules/heat { Oven }
-import ./rules/helpers as samples { at, first_oven, plan_of, tray }
+import ./rules/helpers as samples { at, first_oven, on_both_shelves, plan_of, tray }
 import ./rules/plan { Tray }
 import ./rules/recipes { Recipe }
 import ./rules/salamander { Age, Meal }
@@ -53,8 +53,8 @@ fn expect_clear_labels(tab: BrowserTab, trays: [Tray]) {
     expect tab.is_visible("{recipe.label} {recipe.low}–{recipe.high}°")
     expect (selected, covered_dots(tab)) == (selected, 0)
 
-    (chart, label) = (tab.bounding_box(css(".chart")), tab.bounding_box(css(".band span")))
-    expect chart.y <= label.y and label.y + label.height <= chart.y + chart.height
+    label = tab.bounding_box(css(".band span"))
+    expect is_label_on_chart(tab)
     expect not tab.bounding_boxes(css(".note")).any(note => note.overlaps(label))
   }
 }
@@ -112,4 +112,45 @@ test "no recipe's mark covers another, or leaves the timeline" {
       expect chart.x - 11.0 <= mark.x and mark.x + mark.width <= chart.x + chart.width + 22.0
     }
   }
+}
+
+test "flatbread keeps its mark when a drop passes its whole range" {
+  tab = open_plan(on_both_shelves(:loaves, at(7, 0), at(8, 0)))
+  tab.click("Prop the door open at 7:00")
+  expect (tab.attribute(css(".curve"), "points") else "").contains(" 4,284 4,231 ")
+  marks = tab.bounding_boxes(css(".landmark"))
+  expect marks.size == 4
+
+  // A mark stands 3 pixels above its point, with 15% of its width to the left of it.
+  chart = tab.bounding_box(css(".chart"))
+  expect ((marks[0].x + 3.9 - chart.x) * 48.0 / chart.width).round() == 4.0
+  expect ((chart.y + chart.height - marks[0].y - 29.0) * 376.0 / chart.height).round() == 280.0
+}
+
+test "pretzels keep their mark when four trays of loaves go in" {
+  tab = open_plan(
+    Building { shelves: 2 }.spaces().map(space => tray(:loaves, space, at(8, 0), at(9, 0))),
+    fields: `"building": {"shelves": 2}, "recipes": ["flatbread", "loaves", "custards", "dried_fruit", "pretzels"]`,
+  )
+  expect tab.count(css(".landmark")) == 5
+}
+
+fn covered_marks(tab: BrowserTab) -> Int {
+  label = tab.bounding_box(css(".band span"))
+  tab.bounding_boxes(css(".landmark")).count(mark => mark.overlaps(label))
+}
+
+fn is_label_on_chart(tab: BrowserTab) -> Bool {
+  (chart, label) = (tab.bounding_box(css(".chart")), tab.bounding_box(css(".band span")))
+  chart.y <= label.y and label.y + label.height <= chart.y + chart.height
+}
+
+test "the custards' label doesn't cover their mark, behind a clay jacket" {
+  set_time_limit(120s)
+  tab = open_saved(`{"building": {"walls": 2}}`)
+  tab.resize(each(390, 1280), 800)
+  tab.click("Choose Custards")
+  wait(1s)
+  expect tab.is_visible("Custards 115–160°") and is_label_on_chart(tab)
+  expect covered_marks(tab) == 0
 }
