@@ -44,14 +44,14 @@ test "the label of a late tray of dried fruit touches none of its twelve dots" {
   expect covered_dots(tab) == 0
 }
 
-// Selects each tray in turn. Its label is within the chart, and clear of its dots and of the notes.
+// Selects each tray in turn. Its label is within the chart, and clear of dots, marks and notes.
 fn expect_clear_labels(tab: BrowserTab, trays: [Tray]) {
   for index, selected in trays {
     tab.focus(css("#tray-{index}"))
     wait(250ms)
     recipe = selected.recipe
     expect tab.is_visible("{recipe.label} {recipe.low}–{recipe.high}°")
-    expect (selected, covered_dots(tab)) == (selected, 0)
+    expect (selected, covered_dots(tab), covered_marks(tab)) == (selected, 0, 0)
 
     label = tab.bounding_box(css(".band span"))
     expect is_label_on_chart(tab)
@@ -71,7 +71,7 @@ fn hottest_oven(age: Age) -> Oven {
 
 // A tray that's in all day has a dot at every time. The window is so low that the chart is at its
 // least height.
-test "no recipe's label covers a dot, at any time, in the oven or the loft" {
+test "no recipe's label covers a dot or a mark, at any time, in the oven or the loft" {
   set_time_limit(120s)
   oven = each(
     Oven { ..first_oven, building: Building { loft: 1 } },
@@ -153,4 +153,21 @@ test "the custards' label doesn't cover their mark, behind a clay jacket" {
   wait(1s)
   expect tab.is_visible("Custards 115–160°") and is_label_on_chart(tab)
   expect covered_marks(tab) == 0
+}
+
+// Thick walls bring the marks within the label's reach, and a door that's propped then crowds them.
+test "no recipe's label covers a mark, with no tray selected" {
+  set_time_limit(120s)
+  (oven, propped) = each(
+    (Oven { ..first_oven, building: Building { walls: 2 } }, 0),
+    (hottest_oven(:kindler), 0),
+    (hottest_oven(:firedrake), 12),
+  )
+  tab = open_saved(save_of(oven, [], propped: List.filled_by(propped, i => 31 + i)))
+  tab.resize(each(1280, 390), 600)
+  for recipe in Recipe.all.filter(it => it != :dragon_glass or oven.age == :firedrake) {
+    tab.press_in("Choose {recipe.label}", "enter")
+    wait(250ms)
+    expect (recipe, covered_marks(tab), is_label_on_chart(tab)) == (recipe, 0, true)
+  }
 }

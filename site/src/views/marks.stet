@@ -17,6 +17,14 @@ pub data Mark { key recipe: Recipe, tenths: Int, degrees: Int }
 
 // Each is where the curve passes the middle of a recipe's range, if it does, or else beside that.
 pub fn marks_for(menu: [Recipe], curve: Curve, top: Int) -> List<Mark> {
+  claim every recipe in menu {
+    if 2 * curve.before(quarters_in_day) <= recipe.low + recipe.high <= 2 * curve.before(0) {
+      any mark in result { mark.recipe == recipe }
+    }
+  }
+
+  claim every mark in result { mark.recipe.low <= mark.degrees <= mark.recipe.high }
+
   wanted =
     Recipe.all.filter(recipe => menu.has(recipe)).filter_map(recipe => mark_for(recipe, curve))
   spread(wanted.sorted_by(mark => (mark.tenths, -mark.degrees)), top)
