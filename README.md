@@ -16,7 +16,7 @@ It's a web page of HTML and SVG, written in Stet. Stet's pages are experimental,
 3. Watch the stars. Cold trays and the door steal heat from all that follows, and trays that move together share one opening. The door's row shows each loss at its time, with alternate quarters on two lines. Click it to let heat out on purpose.
 4. **Light the oven,** and spend the profit next morning on recipes, walls, shelves, a loft and scales.
 
-The chart has a band for the chosen recipe's range, unless that's off its top, and a dot for each of the selected tray's readings. The band's label moves up when the dots are in its way. Each recipe has a mark where the curve passes the middle of its range, and a mark that would cover another moves sideways.
+The chart has a band for the chosen recipe's range, unless that's off its top, and a dot for each of the selected tray's readings. The band's label moves up when the dots are in its way. Each recipe has a mark where the curve passes the middle of its range. If one drop passes the middle and ends below the range, the mark is on that drop, at the middle's heat. A mark that would cover another moves sideways.
 
 On a phone, the takings and Light the oven come straight after the selected tray's panel. The shelves' names and the degrees stay in view as the plan is swiped.
 
@@ -81,6 +81,7 @@ The rules below are proved of the game's calculations, unless one of them panics
 - **Cold trays and opened doors steal warmth.** Each loss is a share of the heat above the glow. As a quarter begins, each tray that goes in takes its share, and the door takes one if any of the oven's own trays go in or come out. A propped door takes 12% more. Then the walls take theirs. Each drop is those shares and no others, to within a degree.
 - **A theft from a hot oven shows.** At 200° or more above the glow, the heat drops by at least a degree whenever trays go in. At 100° or more, it does whenever the door opens. Nearer the glow, a small theft may not show.
 - **A tray is judged by the temperatures that it passed through.** It has one reading for each quarter hour inside, taken once that quarter's trays and door have had their shares. In the loft, a reading is 20° plus two fifths of the oven's heat above that. A reading misses only the walls' leak in that quarter, which is at most 5% of the heat above the glow, plus a degree.
+- **A recipe on the menu has a mark whenever the curve passes the middle of its range,** at a heat within that range. Just where the mark goes is only tested.
 - **A tray gets the best grade that it qualifies for** in the table below, or else is ruined. A recipe's time in the middle of its range makes a perfect tray, and half or twice that time ruins it. At other heats and times, working out the percentage baked is only tested.
 
 | Grade | Every reading is | It's baked |
@@ -139,7 +140,7 @@ A save is checked as it's read. If its trays overlap, or use a space or a recipe
 - That the chart's label stays on the chart, and covers none of the selected tray's dots. It's proved to keep 9% of the chart's height from every dot at 13:00 or later. That this is room enough is measured in Chromium, for every recipe in three ovens, at 390 and 1280 wide.
 - That Refit takes the turns and the moves that are described above. It's compared with a slow model that forecasts every move in every set of spaces.
 - That sixty trays are refitted in under two seconds. That's timed in Chromium, where they take about a third of a second.
-- That no recipe's mark covers another. They're proved to keep 5% of the chart's width or 14% of its height apart. That this is room enough is measured in Chromium, at 390 and 1280 wide. That each recipe gets its mark isn't proved, and REVIEWS.md has a case where one doesn't.
+- That no recipe's mark covers another. They're proved to keep 5% of the chart's width or 14% of its height apart. That this is room enough is measured in Chromium, at 390 and 1280 wide.
 - That a press on a tray selects it and moves nothing, and that a drag follows only the pointer. That's tried in Chromium, by mouse and emulated touch, in windows from 360 to 1280 wide that are scrolled to several places. No real phone has been tried.
 - The order of the panels on a phone, and that the shelves' names and the degrees stay in view.
 - That quick clicks on a sack all count, and that buying one doesn't move its button, even as the purse falls short of the day's costs. That's measured in Chromium, in windows from 320 to 1280 wide.

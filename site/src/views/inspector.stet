@@ -75,7 +75,8 @@ fn advice(sale: Sale) -> Text {
     some(:give_up) => "Today’s oven is never hot enough for this."
     some(:move_to_oven) => "The loft is never hot enough for this today. Move it into the oven."
     some(:smaller_meal) => "It starts {sale.verdict.too_hot}° too hot. Feed the salamander less."
-    some(:later_and_shorter) => "It starts {sale.verdict.too_hot}° too hot. Put it in later, and for less time."
+    some(:later_and_shorter) =>
+      "It starts {sale.verdict.too_hot}° too hot. Put it in later, and for less time."
     some(:less_heat) => "It starts {sale.verdict.too_hot}° too hot. Prop the door before it, or feed the salamander less."
     some(:prop_door) => "It starts {sale.verdict.too_hot}° too hot. Prop the door before it."
     some(:more_heat) => "It ends {sale.verdict.too_cool}° too cool. It needs a hotter dawn, or an oven that loses less heat."

@@ -18,7 +18,7 @@ pub data Mark { key recipe: Recipe, tenths: Int, degrees: Int }
 // Each is where the curve passes the middle of a recipe's range, if it does, or else beside that.
 pub fn marks_for(menu: [Recipe], curve: Curve, top: Int) -> List<Mark> {
   claim every recipe in menu {
-    if 2 * curve.before(quarters_in_day) <= recipe.low + recipe.high <= 2 * curve.before(0) {
+    if passes_middle(curve, recipe) {
       any mark in result { mark.recipe == recipe }
     }
   }
@@ -27,13 +27,35 @@ pub fn marks_for(menu: [Recipe], curve: Curve, top: Int) -> List<Mark> {
 
   wanted =
     Recipe.all.filter(recipe => menu.has(recipe)).filter_map(recipe => mark_for(recipe, curve))
-  spread(wanted.sorted_by(mark => (mark.tenths, -mark.degrees)), top)
+  prove every recipe in menu {
+    if passes_middle(curve, recipe) {
+      any mark in wanted { mark.recipe == recipe }
+    }
+  }
+
+  in_order = wanted.sorted_by(mark => (mark.tenths, -mark.degrees))
+  prove every recipe in menu {
+    if passes_middle(curve, recipe) {
+      any mark in in_order { mark.recipe == recipe }
+    }
+  }
+
+  spread(in_order, top)
+}
+
+spec fn passes_middle(curve: Curve, recipe: Recipe) -> Bool {
+  2 * curve.before(quarters_in_day) <= recipe.low + recipe.high <= 2 * curve.before(0)
 }
 
 fn mark_for(recipe: Recipe, curve: Curve) -> Mark? {
-  step = curve.readings.find_where(degrees => degrees <= (recipe.low + recipe.high) / 2)
-    else curve.readings.size - 1
-  degrees = curve.readings[step]
+  claim if passes_middle(curve, recipe) { result is some(mark) and mark.recipe == recipe }
+
+  step =
+    curve.readings.find_where(degrees => degrees <= recipe.middle()) else curve.readings.size - 1
+
+  // A drop that passes the middle and ends below the range has the mark part of the way down.
+  reading = curve.readings[step]
+  degrees = if step > 0 and reading < recipe.low { recipe.middle() } else { reading }
   if not (recipe.low <= degrees <= recipe.high) { return none }
   Mark { recipe, tenths: step / 2 * 10, degrees }
 }
