@@ -16,7 +16,7 @@ It's a web page of HTML and SVG, written in Stet. Stet's pages are experimental,
 3. Watch the stars. Cold trays and the door steal heat from all that follows, and trays that move together share one opening. The door's row shows each loss at its time, with alternate quarters on two lines. Click it to let heat out on purpose.
 4. **Light the oven,** and spend the profit next morning on recipes, walls, shelves, a loft and scales.
 
-The chart has a band for the chosen recipe's range, unless that's off its top, and a dot for each of the selected tray's readings. The band's label moves up when the dots are in its way. Each recipe has a mark where the curve passes the middle of its range. If one drop passes the middle and ends below the range, the mark is on that drop, at the middle's heat. A mark that would cover another moves sideways.
+The chart has a band for the chosen recipe's range, unless that's off its top, and a dot for each of the selected tray's readings. The band's label moves up when the dots are in its way, and to the nearest clear place when a mark is. Each recipe has a mark where the curve passes the middle of its range. If one drop passes the middle and ends below the range, the mark is on that drop, at the middle's heat. A mark that would cover another moves sideways.
 
 On a phone, the takings and Light the oven come straight after the selected tray's panel. The shelves' names and the degrees stay in view as the plan is swiped.
 
@@ -137,7 +137,7 @@ A save is checked as it's read. If its trays overlap, or use a space or a recipe
 - That a game that was saved before there were scales opens as it was, without them.
 - That every order can be filled, and that the game can be won, but not without growing the bakery.
 - That no figure on the door's row touches another, even with one in every quarter. That's measured in Chromium, at 390, 1021 and 1280 wide.
-- That the chart's label stays on the chart, and covers none of the selected tray's dots. It's proved to keep 9% of the chart's height from every dot at 13:00 or later. That this is room enough is measured in Chromium, for every recipe in three ovens, at 390 and 1280 wide.
+- That the chart's label stays on the chart, and covers no mark and none of the selected tray's dots. It's proved to keep 9% of the chart's height from every dot at 13:00 or later, and to be 4% below or 21% above every mark from 12:42 until just before 17:45. That this is room enough is measured in Chromium, for every recipe in several ovens, at 390 and 1280 wide.
 - That Refit takes the turns and the moves that are described above. It's compared with a slow model that forecasts every move in every set of spaces.
 - That sixty trays are refitted in under two seconds. That's timed in Chromium, where they take about a third of a second.
 - That no recipe's mark covers another. They're proved to keep 5% of the chart's width or 14% of its height apart. That this is room enough is measured in Chromium, at 390 and 1280 wide.

@@ -27,7 +27,7 @@
   transition: bottom 0.2s, height 0.2s;
 }
 
-/* label.stet keeps this clear of the dots, and relies on the sizes of both. */
+/* label.stet keeps this clear of the dots and the marks, and relies on the sizes of all three. */
 .band span { position: absolute; z-index: 1; right: 36px; padding: 0 8px; border-radius: 9px; translate: 0 50%; background: #271612e0; line-height: 18px }
 
 .dot { width: 9px; height: 9px; border: 2px solid var(--soot); border-radius: 50%; translate: -50% 50%; background: #fff; box-shadow: 0 0 0 1px #fff }

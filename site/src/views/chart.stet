@@ -13,6 +13,7 @@ pub view Chart(oven: Oven, curve: Curve, menu: [Recipe], chosen: Recipe, selecte
   // The scale suits the hottest meal, so that changing the fuel visibly moves the curve.
   live top = oven.age.dawn_heat(Meal { fuel: :charcoal, bundles: oven.age.appetite }) + 10
   live dots: List<Dot> = if selected is some(tray) { dots_of(tray, curve) } else { [] }
+  live marks = marks_for(menu, curve, @top)
 
   <div class="chart">
     <div class="pinned">
@@ -44,20 +45,20 @@ pub view Chart(oven: Oven, curve: Curve, menu: [Recipe], chosen: Recipe, selecte
         <polyline class="curve" points={points(curve.readings)}/>
       </g>
     </svg>
-    <Band recipe={chosen} dots={@dots} top={@top}/>
+    <Band recipe={chosen} dots={@dots} marks={@marks} top={@top}/>
     <Labels oven={oven} curve={curve} top={@top}/>
-    for mark in marks_for(menu, curve, @top) { <Landmark mark={mark} top={@top}/> }
+    for mark in @marks { <Landmark mark={mark} top={@top}/> }
     if selected is some(tray) {
       <Readings recipe={tray.recipe} dots={@dots} top={@top}/>
     }
   </div>
 }
 
-view Band(recipe: Recipe, dots: [Dot], top: Int) {
+view Band(recipe: Recipe, dots: [Dot], marks: [Mark], top: Int) {
   if recipe.low >= top { return }
 
   depth = min(recipe.high, top) - recipe.low
-  label_degrees = label_height(recipe.low + depth / 2, dots, top)
+  label_degrees = label_height(recipe.low + depth / 2, dots, marks, top)
 
   <div
     class="band recipe-{recipe.name}"

@@ -10,7 +10,7 @@ const height_percent = 14
 
 // Marks are placed in tenths of a quarter, so that one needn't move further than it has to.
 const tenths_in_day = 10 * quarters_in_day
-const last_place = tenths_in_day - 10
+pub const last_place = tenths_in_day - 10
 const mark_width = tenths_in_day * width_percent / 100
 
 pub data Mark { key recipe: Recipe, tenths: Int, degrees: Int }
