@@ -1,5 +1,7 @@
+import json
 import test_tabs { css, open_tab }
 import ./helpers { open_saved, purse }
+import ./rules/helpers as samples { plan_of, six_trays }
 
 with test_tabs
 
@@ -55,4 +57,28 @@ test "every tab fits a phone" {
     tab.click(name)
     expect not tab.overflows_horizontally(css("html"))
   }
+}
+
+fn with_purse(coins: Int) -> Text {
+  json.fill(
+    `{"coins": ?, "pantry": {"measures": [["flour", 8]]}, "plan": ?}`,
+    coins,
+    plan_of(six_trays),
+  )
+}
+
+test "a save with a huge purse is reported, and its text is kept" {
+  save = with_purse(each(72_057_594_037_927_916, 1_000_000_000_001))
+  tab = open_saved(save)
+  expect tab.is_visible("Your saved bakery couldn’t be read, so this is a new one.")
+  expect purse(tab) == "70" and tab.count(css(".tray")) == 0
+  tab.click("Add Loaves")
+  expect tab.stored(:local, "bakery.unread") == save
+}
+
+test "a purse of a million opens, and can be baked" {
+  tab = open_saved(with_purse(1_000_000))
+  tab.click("Light the oven")
+  tab.reload()
+  expect purse(tab) == "1,000,097"
 }
