@@ -82,3 +82,22 @@ test "a purse of a million opens, and can be baked" {
   tab.reload()
   expect purse(tab) == "1,000,097"
 }
+
+// These are all of a save's numbers that no rule of the game bounds, and one that it doesn't know.
+const saves_with_a_hole = [
+  `{"coins": ?}`,
+  `{"day": ?}`,
+  `{"pantry": {"measures": [["flour", 1], ["cheese", ?]]}}`,
+  `{"day": 1, "ledger": [{"day": 0, "takings": ?, "costs": 0}]}`,
+  `{"day": 1, "ledger": [{"day": 0, "takings": 0, "costs": ?}]}`,
+  `{"building": {"cellar": [?]}}`,
+]
+
+test "a save is read just if no number in it is over a trillion, and can then be baked" {
+  number = each(999_999_999_999, 1_000_000_000_000, 1_000_000_000_001, 72_057_594_037_927_916)
+  tab = open_saved(each(saves_with_a_hole).replace("?", "{number}"))
+  expect tab.count(css(".alert.warning")) == if number > 1_000_000_000_000 { 1 } else { 0 }
+  tab.click("Add Loaves")
+  tab.click("Light the oven")
+  expect tab.is_visible("Skip to dusk")
+}
