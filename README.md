@@ -128,12 +128,13 @@ These hold for every change that the page asks to save, including Undo and any b
 
 These proofs rest on Stet's experimental model of a page, and stop at the browser's storage. That a change is stored as it was made, and read back, is only tested. Progress can still be lost to a killed browser, to two tabs that save at the same moment, or to a save that can't be read. And if the site is put back to a version from before the scales, its first save drops them, with no refund.
 
-A save is checked as it's read. If its trays overlap, or use a space or a recipe that it hasn't got, or its meal is too large, or its ledger has a day twice or one that's still to be baked, the page says that it couldn't be read and starts a new bakery. The old text stays in the browser, under `bakery.unread`. A save whose purse or day has been edited to about 2⁵⁶ is read, but the next bake can panic.
+A save is checked as it's read. If its trays overlap, or use a space or a recipe that it hasn't got, or its meal is too large, or its ledger has a day twice or one that's still to be baked, or any number in it is above 1,000,000,000,000, the page says that it couldn't be read and starts a new bakery. The old text stays in the browser, under `bakery.unread`.
 
 ### Only tested
 
 - The figures in the tables, such as prices, orders and the size of each share of heat. The tests try only some of them.
 - Which advice a tray gets within the limits above, and its wording. Whether an overbaked or underbaked tray is told to move is compared with the preview of a quarter more and less, on drawn plans. Advice doesn't say if another tray is in the way, or promise that the tray can be made perfect.
+- That a save with a number above 1,000,000,000,000 isn't read, and that one at that limit is, and can be baked.
 - That a game that was saved before there were scales opens as it was, without them.
 - That every order can be filled, and that the game can be won, but not without growing the bakery.
 - That no figure on the door's row touches another, even with one in every quarter. That's measured in Chromium, at 390, 1021 and 1280 wide.
@@ -158,6 +159,7 @@ A save is checked as it's read. If its trays overlap, or use a space or a recipe
 - An evening that was saved under older rules keeps its pay. Its trays and the receipt's lines show what they'd earn now, and the receipt says so if they add up to something else.
 - Whatever the pantry lacks is bought as the oven is lit, and has to be affordable then. The whole day is settled at that moment, so skipping it or reloading changes nothing.
 - When advice tries a quarter more, a tray that's in the way is left out altogether, along with the heat that it would steal.
+- **An open question for the owner:** a save that's been edited to just under 1,000,000,000,000 can be played past that limit. The bake pays in full and the game goes on, but after a reload the save counts as one that can't be read.
 - **An open question for the owner:** the "coins short" line says "Use less fuel, or bake fewer trays" even with no bundles. It isn't a tray's advice, and the ticket that mended that asked for no other words to change.
 - **An open question for the owner:** the scales' ticket doesn't say what a quarter less of 1, 2, 3 or 5 measures is. The need is rounded up, since the pantry gives only whole measures, and rounding down would bake a lone flatbread from no flour. No part of a measure is carried to another ingredient or another day.
 - The plan is kept for the next day. When the salamander grows, its breakfast grows to fill it. It's hungrier, so its old breakfast may give a cooler dawn: on four bundles of oak, a kindler gives 311° and a hatchling 330°.
