@@ -68,7 +68,7 @@ Every tray has to stay between 6:00 and 18:00, last at least a quarter, and over
 
 The Builder's last card is **Baker's scales**, which has one stage and costs 250. From the moment that they're bought, the day's plan needs a quarter less of each ingredient than its trays' recipes add up to. That's what the bake uses, and the grocer sells only what the pantry lacks of it. A recipe's card still lists a tray's full ingredients.
 
-Ingredients come in whole measures, so the day's need of each is rounded up: the scales save one measure in every full four. A plan whose recipes add up to 1, 2 or 3 needs them all, 4 needs 3, 5 needs 4, and 8 needs 6.
+Ingredients come in whole measures, so the day's need of each is rounded up: the scales save one measure in every full four. A plan whose recipes add up to 1, 2 or 3 needs them all, 4 needs 3, 5 needs 4, and 8 needs 6. No part of a measure is carried to another ingredient or another day.
 
 ## The rules that it keeps
 
@@ -161,7 +161,6 @@ A save is checked as it's read. If its trays overlap, or use a space or a recipe
 - When advice tries a quarter more, a tray that's in the way is left out altogether, along with the heat that it would steal.
 - **An open question for the owner:** a save that's been edited to just under 1,000,000,000,000 can be played past that limit. The bake pays in full and the game goes on, but after a reload the save counts as one that can't be read.
 - **An open question for the owner:** the "coins short" line says "Use less fuel, or bake fewer trays" even with no bundles. It isn't a tray's advice, and the ticket that mended that asked for no other words to change.
-- **An open question for the owner:** the scales' ticket doesn't say what a quarter less of 1, 2, 3 or 5 measures is. The need is rounded up, since the pantry gives only whole measures, and rounding down would bake a lone flatbread from no flour. No part of a measure is carried to another ingredient or another day.
 - The plan is kept for the next day. When the salamander grows, its breakfast grows to fill it. It's hungrier, so its old breakfast may give a cooler dawn: on four bundles of oak, a kindler gives 311° and a hatchling 330°.
 - A tray that's still being dragged as the oven is lit is baked where it's shown. Any other change to the plan calls off the drag.
 - A dragged batch stops at dawn, at dusk and at a quarter's length, as soon as any of its trays does, however far the pointer has gone. With Whole batch on, a drag never changes a tray's space, even if it's alone in its batch.
@@ -171,6 +170,6 @@ A save is checked as it's read. If its trays overlap, or use a space or a recipe
 
 ## The code
 
-In site/src, rules/ has the plain functions and their claims, state/ has the page's vars, and views/ draws them. Start at rules/bakery.stet. Refit's rounds are in rules/refit.stet, and its search is in rules/moves.stet. The claims on every handler are at the top of app.stet, and rules/turn.stet says what a save may do.
+In site/src, rules/ has the plain functions and their claims, state/ has the page's vars, and views/ draws them. Start at rules/bakery.stet, and see rules/saving.stet for how a save is read. Refit's rounds are in rules/refit.stet, and its search is in rules/moves.stet. The claims on every handler are at the top of app.stet, and rules/turn.stet says what a save may do. views/footing.stet keeps the timeline still under a press.
 
 The page uses Stet's look, icons, dialogs, toasts, tabs, tooltips, undo, shortcuts and data table. It leaves out extra/sortable, since a tray is placed at a time and isn't a row in an order. Only B goes through widgets/shortcuts, since the other keys belong to the tray or the door that has the focus.
