@@ -199,3 +199,14 @@ test "with the plan at the top of a phone, what's pressed stays put on either si
     expect (target, (tab.bounding_box(target).y - box.y).abs() < 1.0) == (target, true)
   }
 }
+
+test "a tablet that's turned after a press isn't left scrolled past the page's end" {
+  set_time_limit(120s)
+  tab = open_mixed(820, 1180)
+  scroll_shelves_to(tab, 0.0)
+  tab.click(css("#tray-1"))
+  tab.resize(1180, 820)
+  wait(1s)
+  page = tab.bounding_box(css(".game"))
+  expect page.y == 0.0 or page.y + page.height > 819.0
+}

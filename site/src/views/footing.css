@@ -1,1 +1,1 @@
-.strut { position: absolute; top: 0; width: 1px; overflow-anchor: none; pointer-events: none }
+.strut { position: absolute; width: 1px; height: 100dvh; overflow-anchor: none; pointer-events: none }
