@@ -8,7 +8,8 @@ import ../rules/turn { replace_if_unchanged }
 // This counts the times that another tab has changed the game.
 pub var outside_changes = 0
 
-live saved = storage.slot("bakery", Bakery(), from_text: read_save, on.outside_change: @outside_changes += 1)
+live saved =
+  storage.slot("bakery", Bakery(), from_text: read_save, on.outside_change: @outside_changes += 1)
 
 pub live bakery = @saved.value
 pub live is_unreadable = @saved.is_unreadable
