@@ -159,8 +159,8 @@ A save is checked as it's read. If its trays overlap, or use a space or a recipe
 - An evening that was saved under older rules keeps its pay. Its trays and the receipt's lines show what they'd earn now, and the receipt says so if they add up to something else.
 - Whatever the pantry lacks is bought as the oven is lit, and has to be affordable then. The whole day is settled at that moment, so skipping it or reloading changes nothing.
 - When advice tries a quarter more, a tray that's in the way is left out altogether, along with the heat that it would steal.
-- **An open question for the owner:** a save that's been edited to just under 1,000,000,000,000 can be played past that limit. The bake pays in full and the game goes on, but after a reload the save counts as one that can't be read.
-- **An open question for the owner:** the "coins short" line says "Use less fuel, or bake fewer trays" even with no bundles. It isn't a tray's advice, and the ticket that mended that asked for no other words to change.
+- A save that's been edited to just under 1,000,000,000,000 can be played past that limit. The bake pays in full and the game goes on, but after a reload the save counts as one that can't be read.
+- The "coins short" line says "Use less fuel, or bake fewer trays" even with no bundles.
 - The plan is kept for the next day. When the salamander grows, its breakfast grows to fill it. It's hungrier, so its old breakfast may give a cooler dawn: on four bundles of oak, a kindler gives 311° and a hatchling 330°.
 - A tray that's still being dragged as the oven is lit is baked where it's shown. Any other change to the plan calls off the drag.
 - A dragged batch stops at dawn, at dusk and at a quarter's length, as soon as any of its trays does, however far the pointer has gone. With Whole batch on, a drag never changes a tray's space, even if it's alone in its batch.
