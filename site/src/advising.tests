@@ -1,25 +1,17 @@
-import json
 import test_tabs { BrowserTab, css }
-import ./helpers { open_saved }
-import ./rules/building { Space }
-import ./rules/helpers as samples { at, plan_of, tray }
+import ./helpers { Save, open_game }
+import ./rules/building { Building, Space }
+import ./rules/helpers as samples { at, tray }
 import ./rules/plan { Tray }
 import ./rules/salamander { Age, Meal }
 
 with test_tabs
 
-// Opens a spring morning that has just this tray, and selects it. The meal is of oak, and is a full
-// one unless `bundles` is given.
-fn inspect(age: Age, only: Tray, loft: Int = 0, bundles: Int? = none) -> BrowserTab {
-  tab = open_saved(
-    json.fill(
-      `{"coins": 500, "age": ?, "meal": ?, "building": {"loft": ?}, "plan": ?}`,
-      age.name,
-      Meal { fuel: :oak, bundles: bundles else age.appetite },
-      loft,
-      plan_of([only]),
-    )
-  )
+// Selects the only tray of a spring morning. The meal is of oak, and is a full one unless `bundles`
+// is given.
+fn select_alone(age: Age, only: Tray, loft: Int = 0, bundles: Int? = none) -> BrowserTab {
+  meal = Meal { fuel: :oak, bundles: bundles else age.appetite }
+  tab = open_game(Save { coins: 500, age, meal, building: Building { loft }, trays: [only] })
   tab.focus(css(".tray"))
   tab
 }
@@ -27,7 +19,7 @@ fn inspect(age: Age, only: Tray, loft: Int = 0, bundles: Int? = none) -> Browser
 fn advice(tab: BrowserTab) -> Text { tab.texts(css(".advice")).join("") }
 
 test "an outgrown tray is sent to the loft as soon as there is one" {
-  tab = inspect(:hearthling, tray(:dried_fruit, :low, at(13, 30), at(16, 30)))
+  tab = select_alone(:hearthling, tray(:dried_fruit, :low, at(13, 30), at(16, 30)))
   expect advice(tab) == "The salamander has outgrown this. Build a loft for it."
   tab.click("Builder")
   tab.click("Build Drying loft for 200")
@@ -39,30 +31,30 @@ test "an outgrown tray is sent to the loft as soon as there is one" {
 }
 
 test "an outgrown tray that's already in the loft is told to wait" {
-  tab = inspect(:hearthling, tray(:dried_fruit, :loft, at(11, 0), at(14, 0)), loft: 1)
+  tab = select_alone(:hearthling, tray(:dried_fruit, :loft, at(11, 0), at(14, 0)), loft: 1)
   expect advice(tab) == "It starts 17° too hot. Put it in later."
 }
 
 test "a tray that the loft is never hot enough for is sent to the oven" {
   (space, loft) = each((Space.loft, 1), (Space.rafters, 2))
-  tab = inspect(:hearthling, tray(:flatbread, space, at(7, 0), at(7, 30)), loft: loft)
+  tab = select_alone(:hearthling, tray(:flatbread, space, at(7, 0), at(7, 30)), loft: loft)
   expect advice(tab) == "The loft is never hot enough for this today. Move it into the oven."
 }
 
 test "a tray that's too cool in the loft goes in earlier, unless the meal is too small for that" {
-  tab = inspect(:hearthling, tray(:custards, :loft, at(10, 0), at(11, 15)), loft: 1)
+  tab = select_alone(:hearthling, tray(:custards, :loft, at(10, 0), at(11, 15)), loft: 1)
   expect advice(tab) == "It ends 4° too cool. Put it in earlier, or steal less heat before it."
   tab.type("Bundles", "0")
   expect advice(tab) == "The loft is never hot enough for this today. Move it into the oven."
 }
 
 test "a tray in the loft isn't sent to an oven that's too cool as well" {
-  tab = inspect(:hearthling, tray(:flatbread, :loft, at(7, 0), at(7, 30)), loft: 1, bundles: 0)
+  tab = select_alone(:hearthling, tray(:flatbread, :loft, at(7, 0), at(7, 30)), loft: 1, bundles: 0)
   expect advice(tab) == "Today’s oven is never hot enough for this."
 }
 
 test "a tray that's too hot isn't told to go in later once it comes out at dusk" {
-  tab = inspect(:kindler, tray(:dried_fruit, :hearth, at(15, 0), at(18, 0)))
+  tab = select_alone(:kindler, tray(:dried_fruit, :hearth, at(15, 0), at(18, 0)))
   expect advice(tab)
     == "It starts 32° too hot. Prop the door before it, or feed the salamander less."
   tab.press("left")
@@ -70,7 +62,7 @@ test "a tray that's too hot isn't told to go in later once it comes out at dusk"
 }
 
 test "a tray that's too cool isn't told to go in before dawn" {
-  tab = inspect(:hatchling, tray(:custards, :hearth, at(6, 0), at(7, 15)), bundles: 0)
+  tab = select_alone(:hatchling, tray(:custards, :hearth, at(6, 0), at(7, 15)), bundles: 0)
   expect advice(tab)
     == "It ends 6° too cool. It needs a hotter dawn, or an oven that loses less heat."
   tab.press("right")
@@ -78,7 +70,7 @@ test "a tray that's too cool isn't told to go in before dawn" {
 }
 
 test "an underbaked tray isn't told to stay in after dusk, and its advice follows a drag" {
-  tab = inspect(:hatchling, tray(:dried_fruit, :hearth, at(16, 30), at(18, 0)))
+  tab = select_alone(:hatchling, tray(:dried_fruit, :hearth, at(16, 30), at(18, 0)))
   expect tab.texts(css(".readings b")) == ["53% baked"]
   expect advice(tab) == "It’s underbaked. Put it in earlier, and leave it in longer."
 
@@ -90,14 +82,14 @@ test "an underbaked tray isn't told to stay in after dusk, and its advice follow
 }
 
 test "loaves that stay far too long aren't sent later and then back" {
-  tab = inspect(:hatchling, tray(:loaves, :hearth, at(7, 30), at(10, 0)))
+  tab = select_alone(:hatchling, tray(:loaves, :hearth, at(7, 30), at(10, 0)))
   expect advice(tab) == "It starts 10° too hot. Put it in later."
   tab.press("right")
   expect advice(tab) == "It’s overbaked. Take it out sooner."
 }
 
 test "an overbaked tray that goes in at dawn isn't told that it needs more heat" {
-  tab = inspect(:hatchling, tray(:flatbread, :hearth, at(6, 0), at(9, 0)))
+  tab = select_alone(:hatchling, tray(:flatbread, :hearth, at(6, 0), at(9, 0)))
   expect advice(tab) == "It’s overbaked. Take it out sooner."
 }
 
@@ -110,7 +102,7 @@ test "a tray that ends too cool is told to come out sooner once it's over 112% b
       "It ends 79° too cool. Put it in earlier, or steal less heat before it.",
     ),
   )
-  tab = inspect(:hatchling, flawed)
+  tab = select_alone(:hatchling, flawed)
   expect tab.texts(css(".readings b")) == ["{baked}% baked"]
   expect advice(tab) == expected
 }
@@ -120,7 +112,7 @@ test "a tray that's too hot isn't told to prop the door before dawn" {
     (at(6, 0), "It starts 218° too hot. Feed the salamander less."),
     (at(6, 15), "It starts 206° too hot. Prop the door before it, or feed the salamander less."),
   )
-  expect advice(inspect(:hatchling, tray(:dried_fruit, :hearth, start, at(18, 0)))) == expected
+  expect advice(select_alone(:hatchling, tray(:dried_fruit, :hearth, start, at(18, 0)))) == expected
 }
 
 test "flatbread that a quarter would take past perfect is told to move, and no other is" {
@@ -132,14 +124,14 @@ test "flatbread that a quarter would take past perfect is told to move, and no o
     (at(6, 15), at(6, 30), 57, "It’s underbaked. Leave it in longer."),
     (at(6, 0), at(6, 45), 172, "It’s overbaked. Take it out sooner."),
   )
-  tab = inspect(:hatchling, tray(:flatbread, :hearth, start, end))
+  tab = select_alone(:hatchling, tray(:flatbread, :hearth, start, end))
   expect tab.texts(css(".readings b")) == ["{baked}% baked"]
   expect advice(tab) == expected
 }
 
 test "flatbread that's moved as it's told is perfect" {
   (start, key, way) = each((at(6, 0), "right", "later"), (at(7, 15), "left", "earlier"))
-  tab = inspect(:hatchling, tray(:flatbread, :hearth, start, start + 2))
+  tab = select_alone(:hatchling, tray(:flatbread, :hearth, start, start + 2))
   expect advice(tab).ends_with("Put it in {way}.")
   tab.press(key)
   expect advice(tab) == "Just right."
@@ -151,6 +143,6 @@ test "a salamander with no bundles isn't to be fed less" {
     (0, at(6, 15), "It starts 25° too hot. Prop the door before it."),
     (1, at(6, 0), "It starts 76° too hot. Feed the salamander less."),
   )
-  tab = inspect(:hatchling, tray(:dried_fruit, :hearth, start, at(18, 0)), bundles: bundles)
+  tab = select_alone(:hatchling, tray(:dried_fruit, :hearth, start, at(18, 0)), bundles: bundles)
   expect advice(tab) == expected
 }

@@ -1,7 +1,8 @@
-import json
 import test_tabs { css, open_tab }
-import ./helpers { open_saved, purse }
-import ./rules/helpers as samples { plan_of, six_trays }
+import ./helpers { Save, new_game, open_game, open_text, purse, saved }
+import ./rules/building { Building }
+import ./rules/helpers as samples { six_trays, tray }
+import ./rules/salamander { Meal }
 
 with test_tabs
 
@@ -16,7 +17,7 @@ test "the first morning shows the purse, the goal and an empty oven's curve" {
 }
 
 test "starting over asks first" {
-  tab = open_saved(`{"coins": 900}`)
+  tab = open_game(Save { coins: 900 })
   tab.click("Add Loaves")
   for (answer, coins) in [("Cancel", "900"), ("Start over", "70")] {
     tab.click("How to play")
@@ -29,22 +30,20 @@ test "starting over asks first" {
 }
 
 test "a damaged save is reported" {
-  tab = open_saved(`{"coins": -5}`)
+  tab = open_game(Save { coins: -5 })
   expect tab.is_visible("Your saved bakery couldn’t be read, so this is a new one.")
   expect purse(tab) == "70"
 }
 
 test "a saved plan with a recipe that hasn't been learned is reported, and isn't forecast" {
-  tab = open_saved(
-    `{"plan": {"propped": [], "trays": [{"recipe": "pretzels", "space": "low", "start": 4, "end": 7}]}}`
-  )
+  tab = open_game(Save { trays: [tray(:pretzels, :low, 4, 7)] })
   expect tab.is_visible("Your saved bakery couldn’t be read, so this is a new one.")
   expect tab.count(css(".tray")) == 0 and tab.texts(css(".estimate dd")).first() == "0"
 }
 
 test "random play never panics" {
   set_time_limit(120s)
-  tab = open_saved(`{"coins": 5000}`)
+  tab = open_game(Save { coins: 5000 })
   for recipe in ["Flatbread", "Loaves", "Custards"] { tab.click("Add {recipe}") }
   tab.run_random_steps(80)
 }
@@ -59,25 +58,18 @@ test "every tab fits a phone" {
   }
 }
 
-fn with_purse(coins: Int) -> Text {
-  json.fill(
-    `{"coins": ?, "pantry": {"measures": [["flour", 8]]}, "plan": ?}`,
-    coins,
-    plan_of(six_trays),
-  )
-}
-
 test "a save with a huge purse is reported, and its text is kept" {
-  save = with_purse(each(72_057_594_037_927_916, 1_000_000_000_001))
-  tab = open_saved(save)
+  coins = each(72_057_594_037_927_916, 1_000_000_000_001)
+  save = Save { ..new_game, coins, trays: six_trays }
+  tab = open_game(save)
   expect tab.is_visible("Your saved bakery couldn’t be read, so this is a new one.")
   expect purse(tab) == "70" and tab.count(css(".tray")) == 0
   tab.click("Add Loaves")
-  expect tab.stored(:local, "bakery.unread") == save
+  expect tab.stored(:local, "bakery.unread") == save.text()
 }
 
 test "a purse of a million opens, and can be baked" {
-  tab = open_saved(with_purse(1_000_000))
+  tab = open_game(Save { ..new_game, coins: 1_000_000, trays: six_trays })
   tab.click("Light the oven")
   tab.reload()
   expect purse(tab) == "1,000,097"
@@ -95,9 +87,22 @@ const saves_with_a_hole = [
 
 test "a save is read just if no number in it is over a trillion, and can then be baked" {
   number = each(999_999_999_999, 1_000_000_000_000, 1_000_000_000_001, 72_057_594_037_927_916)
-  tab = open_saved(each(saves_with_a_hole).replace("?", "{number}"))
+  tab = open_text(each(saves_with_a_hole).replace("?", "{number}"))
   expect tab.count(css(".alert.warning")) == if number > 1_000_000_000_000 { 1 } else { 0 }
   tab.click("Add Loaves")
   tab.click("Light the oven")
   expect tab.is_visible("Skip to dusk")
+}
+
+test "a save may leave out any field, or any part of the building" {
+  (text, whole) = each(
+    (`{}`, Save {}),
+    (`{"coins": 900}`, Save { coins: 900 }),
+    (`{"day": 3, "age": "kindler"}`, Save { day: 3, age: :kindler }),
+    (`{"building": {"loft": 1}}`, Save { building: Building { loft: 1 } }),
+  )
+  tab = open_text(text)
+  expect tab.count(css(".alert.warning")) == 0
+  tab.click("Charcoal")
+  expect saved(tab) == Save { ..whole, meal: Meal { fuel: :charcoal, bundles: 4 } }.bakery()
 }

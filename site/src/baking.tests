@@ -1,6 +1,7 @@
-import json
 import test_tabs { BrowserTab, becomes_true, css, open_tab, wait }
-import ./helpers { open_saved, purse }
+import ./helpers { Save, open_game, purse }
+import ./rules/bakery { Entry }
+import ./rules/salamander { Age }
 
 with test_tabs
 
@@ -12,14 +13,8 @@ fn planned_morning() -> BrowserTab {
   tab
 }
 
-fn winter_evening(age: Str, takings: Int) -> BrowserTab {
-  open_saved(
-    json.fill(
-      `{"day": 3, "is_baked": true, "age": ?, "ledger": [{"day": 3, "takings": ?, "costs": 0}]}`,
-      age,
-      takings,
-    )
-  )
+fn winter_evening(age: Age, takings: Int) -> BrowserTab {
+  open_game(Save { day: 3, is_baked: true, age, ledger: [Entry { day: 3, takings, costs: 0 }] })
 }
 
 test "the day pays what the estimate promised, as each tray comes out" {
@@ -66,7 +61,7 @@ test "the meal sets the dawn's heat and the fuel bill" {
 }
 
 test "an empty purse stops the fire but not the game" {
-  tab = open_saved(`{"coins": 3}`)
+  tab = open_game(Save { coins: 3 })
   expect tab.is_disabled("Light the oven")
   expect tab.is_visible("You’re 13 coins short. Use less fuel, or bake fewer trays.")
   tab.type("Bundles", "0")
@@ -82,7 +77,7 @@ test "an empty purse stops the fire but not the game" {
 test "a good year grows the salamander, and a lean one doesn't" {
   (takings, heading, heat) =
     each((600, "A good year! Meet your Kindler", "390°"), (599, "A lean year", "330°"))
-  tab = winter_evening("hatchling", takings)
+  tab = winter_evening(:hatchling, takings)
   tab.click("Close the year")
   expect tab.is_visible(heading)
   tab.click("Begin year 2")
@@ -90,7 +85,7 @@ test "a good year grows the salamander, and a lean one doesn't" {
 }
 
 test "the last good year makes a legend, and the bakery goes on" {
-  tab = winter_evening("old_inferno", 5800)
+  tab = winter_evening(:old_inferno, 5800)
   tab.click("Close the year")
   expect tab.is_visible("A legend of the valley")
   tab.click("Begin year 2")
@@ -109,14 +104,14 @@ test "the picture follows the day, from the woodpile to the counter" {
 }
 
 test "the order says what's wanted, and by when" {
-  tab = open_saved(`{"day": 3}`)
+  tab = open_game(Save { day: 3 })
   expect tab.texts(css(".order p")) == [
     "The choirmaster will tip 35 for 2 perfect trays of honey buns by 10:00. You’d need the recipe.",
   ]
 }
 
 test "a good year's end says how the salamander has changed" {
-  tab = winter_evening("hatchling", 640)
+  tab = winter_evening(:hatchling, 640)
   tab.click("Close the year")
   expect tab.is_visible("Year 1 took 640, and a good year needs 600.")
   expect tab.texts(css(".year-end dd")) == ["330° → 390°", "30° → 55°", "4 → 6"]

@@ -1,5 +1,6 @@
 import test_tabs { BrowserTab, css }
-import ./helpers { open_plan, places, point, save_unheard, saved }
+import ./helpers { Save, open_game, places, point, save_unheard, saved }
+import ./rules/building { Building }
 import ./rules/helpers as samples { at, tray }
 
 with test_tabs
@@ -10,11 +11,14 @@ const flatbread = "Flatbread, Low shelf, 8:00 to 8:30"
 const custards = "Custards, Low shelf, 8:30 to 9:45"
 
 fn with_loaves_selected() -> BrowserTab {
-  tab = open_plan([
-    tray(:loaves, :hearth, at(8, 0), at(9, 0)),
-    tray(:flatbread, :low, at(8, 0), at(8, 30)),
-    tray(:custards, :low, at(8, 30), at(9, 45)),
-  ])
+  tab = open_game(Save {
+    trays: [
+      tray(:loaves, :hearth, at(8, 0), at(9, 0)),
+      tray(:flatbread, :low, at(8, 0), at(8, 30)),
+      tray(:custards, :low, at(8, 30), at(9, 45)),
+    ],
+  })
+
   tab.click(css("#tray-0"))
   tab
 }
@@ -54,10 +58,11 @@ test "the keys act on a whole batch, but Up moves one tray" {
   tab.press("delete")
   expect places(tab) == [custards]
 
-  shelved = open_plan(
-    [tray(:loaves, :hearth, 8, 12), tray(:loaves, :low, 8, 12)],
-    fields: `"building": {"shelves": 2}`,
-  )
+  shelved = open_game(Save {
+    building: Building { shelves: 2 },
+    trays: [tray(:loaves, :hearth, 8, 12), tray(:loaves, :low, 8, 12)],
+  })
+
   shelved.press_in(css("#tray-0"), "b")
   shelved.press("up")
   expect places(shelved) == ["Loaves, Mid shelf, 8:00 to 9:00", "Loaves, Low shelf, 8:00 to 9:00"]
@@ -128,14 +133,15 @@ fn take_hold(tab: BrowserTab, time: F64, row: Int) {
 
 test "a dragged batch keeps its shelves, leaves the loft's trays, and is one step of Undo" {
   set_time_limit(120s)
-  tab = open_plan(
-    [
+  tab = open_game(Save {
+    building: Building { loft: 1 },
+    trays: [
       tray(:loaves, :hearth, at(8, 0), at(9, 0)),
       tray(:loaves, :low, at(8, 0), at(9, 0)),
       tray(:custards, :loft, at(8, 0), at(9, 15)),
     ],
-    fields: `"building": {"loft": 1}`,
-  )
+  })
+
   before = places(tab)
   tab.press_in(css("#tray-0"), "b")
   take_hold(tab, 9.5, 2)
@@ -153,15 +159,16 @@ test "a dragged batch keeps its shelves, leaves the loft's trays, and is one ste
 
 test "a dragged batch waits where it last fitted, and picks up no trays on the way" {
   set_time_limit(120s)
-  tab = open_plan(
-    [
+  tab = open_game(Save {
+    building: Building { shelves: 1 },
+    trays: [
       tray(:loaves, :hearth, 8, 12),
       tray(:flatbread, :low, 8, 10),
       tray(:custards, :middle, 10, 15),
       tray(:custards, :low, 14, 19),
     ],
-    fields: `"building": {"shelves": 1}`,
-  )
+  })
+
   tab.press_in(css("#tray-0"), "b")
   take_hold(tab, 9.5, 2)
 

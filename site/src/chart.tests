@@ -1,29 +1,15 @@
-import json
 import test_tabs { BoundingBox, BrowserTab, css, wait }
-import ./helpers { open_plan, open_saved }
+import ./helpers { Save, open_game }
 import ./rules/building { Building }
-import ./rules/heat { Oven }
-import ./rules/helpers as samples { at, first_oven, on_both_shelves, plan_of, tray }
+import ./rules/helpers as samples { at, on_both_shelves, tray }
 import ./rules/plan { Tray }
-import ./rules/recipes { Recipe }
+import ./rules/recipes { Recipe, first_recipes }
 import ./rules/salamander { Age, Meal }
 
 with test_tabs
 
-// The save of a bakery that knows every recipe.
-fn save_of(oven: Oven, trays: [Tray], propped: [Int] = []) -> Text {
-  var plan = plan_of(trays)
-  for time in propped { plan.toggle_door(time) }
-  json.fill(
-    `{"day": ?, "age": ?, "meal": ?, "building": ?, "recipes": ?, "plan": ?}`,
-    Int(oven.season),
-    oven.age.name,
-    oven.meal,
-    oven.building,
-    Recipe.all.map(it => it.name),
-    plan,
-  )
-}
+// A first morning on which every recipe is known.
+const full_menu = Save { recipes: Recipe.all }
 
 // A dot has a ring of one pixel outside its box.
 fn with_ring(dot: BoundingBox) -> BoundingBox {
@@ -36,7 +22,11 @@ fn covered_dots(tab: BrowserTab) -> Int {
 }
 
 test "the label of a late tray of dried fruit touches none of its twelve dots" {
-  tab = open_saved(save_of(first_oven, [tray(:dried_fruit, :hearth, at(14, 45), at(17, 45))]))
+  tab = open_game(Save {
+    ..full_menu,
+    trays: [tray(:dried_fruit, :hearth, at(14, 45), at(17, 45))],
+  })
+
   tab.resize(each(1280, 390), 800)
   tab.click(css(".tray"))
   wait(1s)
@@ -59,13 +49,14 @@ fn expect_clear_labels(tab: BrowserTab, trays: [Tray]) {
   }
 }
 
-// The hottest dawn and the slowest cooling leave the least room above the curve.
-fn hottest_oven(age: Age) -> Oven {
-  Oven {
-    building: Building { walls: 4, shelves: 2, door: 2, loft: 2, cupboard: 1 },
+// The hottest dawn, and the slow cooling of summer, leave the least room above the curve.
+fn hottest(age: Age) -> Save {
+  Save {
+    ..full_menu,
+    day: 1,
     age,
     meal: Meal { fuel: :charcoal, bundles: age.appetite },
-    season: :summer,
+    building: Building { walls: 4, shelves: 2, door: 2, loft: 2, cupboard: 1 },
   }
 }
 
@@ -73,18 +64,18 @@ fn hottest_oven(age: Age) -> Oven {
 // least height.
 test "no recipe's label covers a dot or a mark, at any time, in the oven or the loft" {
   set_time_limit(120s)
-  oven = each(
-    Oven { ..first_oven, building: Building { loft: 1 } },
-    hottest_oven(:hatchling),
-    hottest_oven(:old_inferno),
+  save = each(
+    Save { ..full_menu, building: Building { loft: 1 } },
+    hottest(:hatchling),
+    hottest(:old_inferno),
   )
-  tab = open_saved(save_of(oven, []))
+  tab = open_game(save)
   tab.resize(each(1280, 390), 600)
 
   // Dragon glass is off the top of a hatchling's chart, and has no band there.
-  for recipe in Recipe.all.filter(it => it != :dragon_glass or oven.age != :hatchling) {
+  for recipe in Recipe.all.filter(it => it != :dragon_glass or save.age != :hatchling) {
     trays = [tray(recipe, :hearth, 0, 48), tray(recipe, :loft, 0, 48)]
-    tab.store(:local, "bakery", save_of(oven, trays))
+    tab.store(:local, "bakery", Save { ..save, trays }.text())
     wait(50ms)
     expect_clear_labels(tab, trays)
   }
@@ -93,17 +84,17 @@ test "no recipe's label covers a dot or a mark, at any time, in the oven or the 
 // A propped door makes the curve so steep that the marks crowd together, at dawn or at dusk.
 test "no recipe's mark covers another, or leaves the timeline" {
   set_time_limit(120s)
-  inferno = Oven { ..first_oven, age: :old_inferno, meal: Meal { fuel: :oak, bundles: 18 } }
+  inferno = Save { ..full_menu, age: :old_inferno, meal: Meal { fuel: :oak, bundles: 18 } }
   (from_dawn, till_dusk) = (List.filled_by(48, time => time), List.filled_by(8, i => 40 + i))
-  tab = open_saved(save_of(inferno, []))
+  tab = open_game(inferno)
   tab.resize(each(1280, 390), 600)
   for (save, count) in [
-    (save_of(inferno, []), 8),
-    (save_of(inferno, [], propped: from_dawn), 9),
-    (save_of(hottest_oven(:old_inferno), [], propped: till_dusk), 7),
-    (save_of(hottest_oven(:kindler), [], propped: from_dawn), 11),
+    (inferno, 8),
+    (Save { ..inferno, propped: from_dawn }, 9),
+    (Save { ..hottest(:old_inferno), propped: till_dusk }, 7),
+    (Save { ..hottest(:kindler), propped: from_dawn }, 11),
   ] {
-    tab.store(:local, "bakery", save)
+    tab.store(:local, "bakery", save.text())
     wait(50ms)
     (chart, marks) = (tab.bounding_box(css(".chart")), tab.bounding_boxes(css(".landmark")))
     expect marks.size == count
@@ -115,7 +106,7 @@ test "no recipe's mark covers another, or leaves the timeline" {
 }
 
 test "flatbread keeps its mark when a drop passes its whole range" {
-  tab = open_plan(on_both_shelves(:loaves, at(7, 0), at(8, 0)))
+  tab = open_game(Save { trays: on_both_shelves(:loaves, at(7, 0), at(8, 0)) })
   tab.click("Prop the door open at 7:00")
   expect (tab.attribute(css(".curve"), "points") else "").contains(" 4,284 4,231 ")
   marks = tab.bounding_boxes(css(".landmark"))
@@ -128,10 +119,9 @@ test "flatbread keeps its mark when a drop passes its whole range" {
 }
 
 test "pretzels keep their mark when four trays of loaves go in" {
-  tab = open_plan(
-    Building { shelves: 2 }.spaces().map(space => tray(:loaves, space, at(8, 0), at(9, 0))),
-    fields: `"building": {"shelves": 2}, "recipes": ["flatbread", "loaves", "custards", "dried_fruit", "pretzels"]`,
-  )
+  building = Building { shelves: 2 }
+  trays = building.spaces().map(space => tray(:loaves, space, at(8, 0), at(9, 0)))
+  tab = open_game(Save { building, recipes: first_recipes + [:pretzels], trays })
   expect tab.count(css(".landmark")) == 5
 }
 
@@ -147,7 +137,7 @@ fn is_label_on_chart(tab: BrowserTab) -> Bool {
 
 test "the custards' label doesn't cover their mark, behind a clay jacket" {
   set_time_limit(120s)
-  tab = open_saved(`{"building": {"walls": 2}}`)
+  tab = open_game(Save { building: Building { walls: 2 } })
   tab.resize(each(390, 1280), 800)
   tab.click("Choose Custards")
   wait(1s)
@@ -158,14 +148,14 @@ test "the custards' label doesn't cover their mark, behind a clay jacket" {
 // Thick walls bring the marks within the label's reach, and a door that's propped then crowds them.
 test "no recipe's label covers a mark, with no tray selected" {
   set_time_limit(120s)
-  (oven, propped) = each(
-    (Oven { ..first_oven, building: Building { walls: 2 } }, 0),
-    (hottest_oven(:kindler), 0),
-    (hottest_oven(:firedrake), 12),
+  (save, quarters) = each(
+    (Save { ..full_menu, building: Building { walls: 2 } }, 0),
+    (hottest(:kindler), 0),
+    (hottest(:firedrake), 12),
   )
-  tab = open_saved(save_of(oven, [], propped: List.filled_by(propped, i => 31 + i)))
+  tab = open_game(Save { ..save, propped: List.filled_by(quarters, i => 31 + i) })
   tab.resize(each(1280, 390), 600)
-  for recipe in Recipe.all.filter(it => it != :dragon_glass or oven.age == :firedrake) {
+  for recipe in Recipe.all.filter(it => it != :dragon_glass or save.age == :firedrake) {
     tab.press_in("Choose {recipe.label}", "enter")
     wait(250ms)
     expect (recipe, covered_marks(tab), is_label_on_chart(tab)) == (recipe, 0, true)

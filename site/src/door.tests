@@ -1,10 +1,9 @@
-import json
 import test_tabs { BoundingBox, BrowserTab, css, open_tab, wait }
-import ./helpers { open_bakery }
-import ./rules/bakery { Bakery }
-import ./rules/building { Space }
-import ./rules/helpers as samples { plan_of, tray }
-import ./rules/plan { Tray }
+import ./helpers { Save, open_game }
+import ./rules/building { Building, Space }
+import ./rules/helpers as samples { tray }
+import ./rules/recipes { first_recipes }
+import ./rules/salamander { Meal }
 
 with test_tabs
 
@@ -49,19 +48,22 @@ test "a propped door has a figure, like any other opening" {
 }
 
 // The hottest dawn, the slowest cooling and the leakiest door give the largest figures there are.
-fn hottest_bakery(trays: [Tray]) -> Bakery {
-  json.decode<Bakery>(
-    json.fill(
-      `{"day": 1, "age": "old_inferno", "meal": {"fuel": "charcoal", "bundles": 18}, "building": {"walls": 4, "shelves": 2, "loft": 2}, "recipes": ["flatbread", "loaves", "custards", "dried_fruit", "meringues"], "plan": ?}`,
-      plan_of(trays),
-    )
-  )
+const hottest = Save {
+  day: 1,
+  age: :old_inferno,
+  meal: Meal { fuel: :charcoal, bundles: 18 },
+  building: Building { walls: 4, shelves: 2, loft: 2 },
+  recipes: first_recipes + [:meringues],
 }
+
+// Custards are the coldest trays.
+const custards_everywhere =
+  Space.all.flat_map(space => List.filled_by(12, time => tray(:custards, space, time, time + 1)))
 
 // Each drop in the curve has a figure that's centered on its time, within the row's height, and
 // clear of the row's label and of every other figure.
-fn expect_readable_figures(tab: BrowserTab, bakery: Bakery) {
-  curve = bakery.preview().curve
+fn expect_readable_figures(tab: BrowserTab, save: Save) {
+  curve = save.bakery().preview().curve
   times = List.filled_by(48, time => time).filter(time => curve.during(time) < curve.before(time))
   expect tab.texts(css(".stolen"))
     == times.map(time => "−{curve.before(time) - curve.during(time)}")
@@ -79,39 +81,33 @@ fn expect_readable_figures(tab: BrowserTab, bakery: Bakery) {
 const widths = [1280, 1021, 390]
 
 test "every figure is readable when heat is stolen in every quarter" {
-  bakery = hottest_bakery(List.filled_by(24, i => tray(:meringues, :hearth, 2 * i, 2 * i + 1)))
-  tab = open_bakery(bakery)
+  trays = List.filled_by(24, i => tray(:meringues, :hearth, 2 * i, 2 * i + 1))
+  save = Save { ..hottest, trays }
+  tab = open_game(save)
   tab.resize(each(widths), 800)
   expect tab.count(css(".stolen")) == 48
-  expect_readable_figures(tab, bakery)
+  expect_readable_figures(tab, save)
 }
 
 test "wide figures are readable, with the coldest trays in every space at every quarter" {
-  trays =
-    Space.all.flat_map(space => List.filled_by(12, time => tray(:custards, space, time, time + 1)))
-  bakery = hottest_bakery(trays)
-  tab = open_bakery(bakery)
+  save = Save { ..hottest, trays: custards_everywhere }
+  tab = open_game(save)
   tab.resize(each(widths), 800)
   expect tab.texts(css(".stolen")).first() == "−100"
-  expect_readable_figures(tab, bakery)
+  expect_readable_figures(tab, save)
 }
 
 test "the figures are still readable with the door propped all day as well" {
-  var plan = plan_of(
-    Space.all.flat_map(space => List.filled_by(12, time => tray(:custards, space, time, time + 1)))
-  )
-  for time in 0..48 { plan.toggle_door(time) }
-  var bakery = hottest_bakery([])
-  bakery.set_plan(plan)
-  tab = open_bakery(bakery)
+  save = Save { ..hottest, trays: custards_everywhere, propped: List.filled_by(48, time => time) }
+  tab = open_game(save)
   tab.resize(each(widths), 800)
   expect tab.texts(css(".stolen")).first() == "−155"
-  expect_readable_figures(tab, bakery)
+  expect_readable_figures(tab, save)
 }
 
 test "a click or a touch on a figure reaches the door beneath it" {
   (figure, time) = each(("−100", "6:00"), ("−12", "6:15"))
-  tab = open_bakery(hottest_bakery(Space.all.map(space => tray(:custards, space, 0, 1))))
+  tab = open_game(Save { ..hottest, trays: Space.all.map(space => tray(:custards, space, 0, 1)) })
   tab.resize(each(1280, 390), 800)
   (row, box) = (tab.bounding_box(css(".door-row")), tab.bounding_box(css(".stolen", text: figure)))
   (x, y) = (box.x + box.width * 0.75 - row.x, box.y + box.height / 2.0 - row.y)

@@ -1,24 +1,65 @@
 import json
 import test_tabs { BrowserTab, css, open_blank_tab }
-import ./rules/bakery { Bakery }
+import ./rules/bakery { Bakery, Entry }
+import ./rules/building { Building }
 import ./rules/helpers as samples { plan_of }
+import ./rules/pantry { Pantry }
 import ./rules/plan { Tray }
+import ./rules/recipes { Recipe, first_recipes }
+import ./rules/salamander { Age, Meal }
 
-pub fn open_saved(saved: Str) -> BrowserTab {
+// What a test starts from. It can hold what the game would refuse, such as a purse of -5.
+pub data Save {
+  day: Int = 0,
+  is_baked: Bool = false,
+  coins: Int = 70,
+  age: Age = :hatchling,
+  meal: Meal = Meal { fuel: :oak, bundles: 4 },
+  building: Building = Building {},
+  recipes: List<Recipe> = first_recipes,
+  flour: Int = 0,
+  trays: List<Tray> = [],
+  propped: List<Int> = [],
+  ledger: List<Entry> = [],
+}
+
+// A Save's pantry is empty unless it says otherwise, but a new game has a sack of flour.
+pub const new_game = Save { flour: 8 }
+
+pub fn Save.text(self) -> Text {
+  var plan = plan_of(@trays), pantry = Pantry()
+  for time in @propped { plan.toggle_door(time) }
+  if @flour > 0 { pantry.add(:flour, @flour) }
+  json.fill(
+    `{"day": ?, "is_baked": ?, "coins": ?, "age": ?, "meal": ?, "building": ?, "recipes": ?, "pantry": ?, "plan": ?, "ledger": ?}`,
+    @day,
+    @is_baked,
+    @coins,
+    @age.name,
+    @meal,
+    @building,
+    @recipes.map(it => it.name),
+    pantry,
+    plan,
+    @ledger.map(
+      it => json.fill_raw(`{"day": ?, "takings": ?, "costs": ?}`, it.day, it.takings, it.costs)
+    ),
+  )
+}
+
+pub fn Save.bakery(self) -> Bakery { json.decode<Bakery>(@text()) }
+
+pub fn open_game(save: Save) -> BrowserTab { open_text(save.text()) }
+
+// This is for the tests of a save's very text, such as one that's damaged or from an older version.
+pub fn open_text(text: Str) -> BrowserTab {
   tab = open_blank_tab()
-  tab.store(:local, "bakery", saved)
+  tab.store(:local, "bakery", text)
   tab.visit("/")
   tab
 }
 
-pub fn open_bakery(bakery: Bakery) -> BrowserTab { open_saved(json.encode(bakery)) }
-
 pub fn purse(tab: BrowserTab) -> Text { tab.texts(css(".purse .coins")).join("") }
-
-// Opens a new game with these trays, after any other `fields` of its save.
-pub fn open_plan(trays: [Tray], fields: Str = `"coins": 70`) -> BrowserTab {
-  open_saved("\{{fields}, \"plan\": {json.encode(plan_of(trays))}}")
-}
 
 // Each tray that's drawn, as in "Loaves, Hearth, 8:00 to 9:00".
 pub fn places(tab: BrowserTab) -> List<Text> {

@@ -2,9 +2,9 @@
 import json
 import random
 import test_tabs { BrowserTab, css, open_tab, wait }
-import ./helpers { open_bakery, open_saved, purse, save_unheard, saved }
+import ./helpers { Save, new_game, open_game, open_text, purse, save_unheard, saved }
 import ./rules/bakery { Bakery }
-import ./rules/helpers as samples { plan_of, tray }
+import ./rules/helpers as samples { tray }
 
 with test_tabs
 
@@ -31,7 +31,7 @@ test "Undo in a tab that missed a bake doesn't touch the plan" {
 }
 
 test "a tab that missed a purchase doesn't buy the next stage at a price that it never showed" {
-  tab = open_saved(`{"coins": 500}`)
+  tab = open_game(Save { coins: 500 })
   tab.click("Builder")
   var newest = saved(tab)
   newest.improve(:walls)
@@ -61,7 +61,7 @@ fn ask_to_start_over(tab: BrowserTab) {
 }
 
 test "starting over doesn't erase what another tab has done unseen" {
-  tab = open_saved(`{"coins": 500}`)
+  tab = open_game(Save { coins: 500 })
   ask_to_start_over(tab)
   var newest = saved(tab)
   newest.improve(:walls)
@@ -75,7 +75,7 @@ test "starting over doesn't erase what another tab has done unseen" {
 }
 
 test "the text of a save that couldn't be read outlasts starting over and playing on" {
-  tab = open_saved("damaged")
+  tab = open_text("damaged")
   ask_to_start_over(tab)
   tab.click("Start over")
   tab.click("Add Loaves")
@@ -84,7 +84,7 @@ test "the text of a save that couldn't be read outlasts starting over and playin
 
 // The loaves would be ruined where they were, and are perfect where the finger holds them.
 fn holding_loaves() -> BrowserTab {
-  tab = open_saved(json.fill(`{"plan": ?}`, plan_of([tray(:loaves, :hearth, 0, 4)])))
+  tab = open_game(Save { trays: [tray(:loaves, :hearth, 0, 4)] })
   quarter = tab.bounding_box(css("#shelves")).width / 48.0
   tab.finger_down(css("#shelves"), 1.0 * quarter, 66.0)
   tab.finger_move(css("#shelves"), 9.0 * quarter, 66.0)
@@ -112,7 +112,7 @@ test "a drag that's refused doesn't leave some other plan to be baked" {
 // An erased save is a new bakery, which refuses the first click. A damaged one is written over.
 test "a tab goes on playing if its save is erased or damaged unheard" {
   (text, coins, trays) = each((some("damaged"), "500", 2), (none, "70", 1))
-  tab = open_saved(`{"coins": 500}`)
+  tab = open_game(Save { coins: 500 })
   tab.store(:local, "bakery", text, is_heard: false)
   for _ in 0..2 { tab.click("Add Loaves") }
   expect purse(tab) == coins and saved(tab).plan.trays.size == trays
@@ -133,7 +133,7 @@ test "a bake that can't be saved still takes its flour once" {
 }
 
 test "a tray, a recipe and a show are all let go when another tab starts over" {
-  tab = open_saved(`{"coins": 500}`)
+  tab = open_game(Save { coins: 500 })
   for button in [
     "New recipes",
     "Learn Honey buns for 90",
@@ -153,7 +153,7 @@ test "a tray, a recipe and a show are all let go when another tab starts over" {
 }
 
 fn lit_in_winter() -> BrowserTab {
-  tab = open_saved(`{"day": 3, "coins": 500}`)
+  tab = open_game(Save { day: 3, coins: 500 })
   tab.click("Add Loaves")
   tab.click("Light the oven")
   tab
@@ -237,7 +237,7 @@ fn take_turn(tab: BrowserTab, which: Int, deed: Deed, edit tally: Tally) {
 }
 
 fn play_in_two_tabs(turns: [Turn]) {
-  tabs = [open_bakery(Bakery()), open_tab("/")]
+  tabs = [open_game(new_game), open_tab("/")]
   var tally = Tally {}
   for turn in turns {
     which = if turn.in_second_tab { 1 } else { 0 }

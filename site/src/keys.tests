@@ -1,18 +1,21 @@
 // Playing with only a keyboard.
-import json
 import test_tabs { BrowserTab, css }
-import ./helpers { open_saved }
-import ./rules/building { Space }
-import ./rules/helpers as samples { plan_of, tray }
+import ./helpers { Save, open_game }
+import ./rules/building { Building, Space }
+import ./rules/helpers as samples { tray }
 import ./rules/recipes { first_recipes }
+import ./rules/salamander { Meal }
 
 with test_tabs
 
 // These walls keep the oven too hot for fruit all day, until the door is propped.
 test "the keys can put in a tray that Add refuses, as a click on a shelf can" {
-  tab = open_saved(
-    `{"age": "kindler", "meal": {"fuel": "oak", "bundles": 6}, "building": {"walls": 1}}`
-  )
+  tab = open_game(Save {
+    age: :kindler,
+    meal: Meal { fuel: :oak, bundles: 6 },
+    building: Building { walls: 1 },
+  })
+
   tab.press_in("Add Dried fruit", "enter")
   expect tab.is_visible("No free shelf has the right heat for dried fruit.")
   tab.click(css(".lane-low"))
@@ -23,7 +26,7 @@ test "the keys can put in a tray that Add refuses, as a click on a shelf can" {
 
 test "the keys put each recipe in each space, whether it suits or not" {
   space = each(Space.all)
-  tab = open_saved(`{"age": "old_inferno", "building": {"shelves": 2, "loft": 2}}`)
+  tab = open_game(Save { age: :old_inferno, building: Building { shelves: 2, loft: 2 } })
   for recipe in first_recipes {
     tab.press_in("Choose {recipe.label}", "enter")
     tab.press_in("{space.label}: put in {recipe.label.lower_ascii()}", "enter")
@@ -33,14 +36,14 @@ test "the keys put each recipe in each space, whether it suits or not" {
 }
 
 test "a shelf's label finds its last free quarter, and then says that it's full" {
-  tab = open_saved(json.fill(`{"plan": ?}`, plan_of([tray(:custards, :hearth, 0, 47)])))
+  tab = open_game(Save { trays: [tray(:custards, :hearth, 0, 47)] })
   for _ in 0..2 { tab.press_in("Hearth: put in flatbread", "enter") }
   expect tab.is_visible("Flatbread, Hearth, 17:45 to 18:00, Ruined")
   expect tab.is_visible("There’s no room left there.") and tab.count(css(".tray")) == 2
 }
 
 fn with_loaves_in_focus() -> BrowserTab {
-  tab = open_saved(json.fill(`{"plan": ?}`, plan_of([tray(:loaves, :hearth, 8, 12)])))
+  tab = open_game(Save { trays: [tray(:loaves, :hearth, 8, 12)] })
   tab.focus(css(".tray"))
   tab
 }

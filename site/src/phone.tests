@@ -1,7 +1,6 @@
 // What can be seen in a narrow window.
-import json
 import test_tabs { BoundingBox, BrowserTab, css, wait }
-import ./helpers { open_plan }
+import ./helpers { Save, open_game }
 import ./rules/helpers as samples { six_trays, tray }
 import ./rules/recipes { Recipe, first_recipes }
 
@@ -10,7 +9,7 @@ with test_tabs
 fn bottom(box: BoundingBox) -> F64 { box.y + box.height }
 
 test "the takings and Light the oven come straight after the selected tray's panel" {
-  tab = open_plan(six_trays)
+  tab = open_game(Save { trays: six_trays })
   tab.resize(each(390, 1020), 800)
   tab.click(css("#tray-0"))
   (panel, estimate) = (tab.bounding_box(css(".inspector")), tab.bounding_box(css(".estimate")))
@@ -24,7 +23,7 @@ const labels = css(".degrees, .row-label")
 
 // Trays run under the shelves' names wherever the plan is swiped to.
 fn with_full_shelves() -> BrowserTab {
-  tab = open_plan([tray(:loaves, :hearth, 0, 48), tray(:custards, :low, 0, 48)])
+  tab = open_game(Save { trays: [tray(:loaves, :hearth, 0, 48), tray(:custards, :low, 0, 48)] })
   tab.resize(390, 1400)
   tab
 }
@@ -67,11 +66,11 @@ test "18:00 can be reached, and a shelf's name is still a button there" {
 }
 
 test "Refit stays beside Undo, however long the menu is" {
-  tab = open_plan(six_trays)
+  tab = open_game(Save { trays: six_trays })
   tab.resize(390, 800)
   for count in 4..=12 {
-    menu = (first_recipes + Recipe.all.filter(it => it.fee > 0))[..count].map(it => it.name)
-    tab.store(:local, "bakery", json.fill(`{"recipes": ?}`, menu))
+    recipes = (first_recipes + Recipe.all.filter(it => it.fee > 0))[..count]
+    tab.store(:local, "bakery", Save { recipes }.text())
     wait(50ms)
     expect tab.count(css(".palette button")) == count
     expect tab.bounding_box("Refit").y == tab.bounding_box("Undo").y

@@ -1,5 +1,8 @@
 import test_tabs { BrowserTab, becomes_true, css, open_tab }
-import ./helpers { open_saved, point, purse }
+import ./helpers { Save, open_game, point, purse }
+import ./rules/building { Building }
+import ./rules/helpers as samples { tray }
+import ./rules/salamander { Meal }
 
 with test_tabs
 
@@ -44,7 +47,7 @@ test "the door can be propped and shut again from the keyboard" {
 }
 
 test "a recipe is paid for once, even on a double click, and joins the menu" {
-  tab = open_saved(`{"coins": 300}`)
+  tab = open_game(Save { coins: 300 })
   tab.click("New recipes")
   expect tab.is_disabled("Learn Ember naan for 420")
   tab.double_click("Learn Honey buns for 90")
@@ -54,11 +57,7 @@ test "a recipe is paid for once, even on a double click, and joins the menu" {
 }
 
 fn with_loaves() -> BrowserTab {
-  open_saved(
-    `{"plan": {"propped": [], "trays": [`
-      + `{"recipe": "loaves", "space": "hearth", "start": 8, "end": 12},`
-      + `{"recipe": "custards", "space": "hearth", "start": 16, "end": 21}]}}`
-  )
+  open_game(Save { trays: [tray(:loaves, :hearth, 8, 12), tray(:custards, :hearth, 16, 21)] })
 }
 
 fn begin_drag(tab: BrowserTab, from: F64, to: F64, row: Int) {
@@ -148,10 +147,7 @@ test "the palette counts what's still wanted, and lights the shelves where the h
 }
 
 test "a recipe that the salamander has outgrown says so" {
-  tab = open_saved(
-    `{"age": "hearthling", "plan": {"propped": [], "trays": [`
-      + `{"recipe": "dried_fruit", "space": "low", "start": 36, "end": 48}]}}`
-  )
+  tab = open_game(Save { age: :hearthling, trays: [tray(:dried_fruit, :low, 36, 48)] })
   expect tab.has_text(css(".hint"), "Today’s heat would ruin 1 tray.")
   expect tab.texts(css(".recipe-dried_fruit .obstacle")) == ["Outgrown! It needs a loft now."]
   tab.click("Dried fruit, Low shelf, 15:00 to 18:00, Ruined")
@@ -237,10 +233,11 @@ fn degrees_at(tab: BrowserTab, y: F64) -> F64 {
 }
 
 test "the chart puts the recipe's band and a scorching reading where they belong" {
-  tab = open_saved(
-    `{"plan": {"propped": [], "trays": [{"recipe": "flatbread", "space": "low", "start": 1, "end": 3}]},`
-      + `"meal": {"fuel": "charcoal", "bundles": 4}}`
-  )
+  tab = open_game(Save {
+    meal: Meal { fuel: :charcoal, bundles: 4 },
+    trays: [tray(:flatbread, :low, 1, 3)],
+  })
+
   tab.click(css(".tray"))
   tab.click("Later")
   expect tab.texts(css(".readings span")) == ["324°", "312°"]
@@ -253,7 +250,7 @@ test "the chart puts the recipe's band and a scorching reading where they belong
 }
 
 test "a tray that the village doesn't want is striped, and sells for less" {
-  tab = open_saved(`{"building": {"shelves": 1}}`)
+  tab = open_game(Save { building: Building { shelves: 1 } })
   for _ in 0..3 { tab.click("Add Loaves") }
   expect tab.count(css(".tray.surplus")) == 1
   expect tab.texts(css(".judgment .coins")) == ["5"]

@@ -1,15 +1,16 @@
 // A press acts on what was pressed, wherever the page is scrolled.
 import test_tabs { BrowserTab, css, open_blank_tab, wait }
-import ./helpers { open_plan, open_saved, places, saved }
+import ./helpers { Save, open_game, places, saved }
+import ./rules/building { Building }
 import ./rules/helpers as samples { tray }
 
 with test_tabs
 
-fn open_phone(width: Int, save: Str) -> BrowserTab {
+fn open_phone(width: Int, save: Save) -> BrowserTab {
   tab = open_blank_tab()
   tab.add_touch_screen()
   tab.resize(width, 844)
-  tab.store(:local, "bakery", save)
+  tab.store(:local, "bakery", save.text())
   tab.visit("/")
   tab
 }
@@ -26,7 +27,7 @@ fn selected(tab: BrowserTab) -> Text { tab.name_of(css(".tray[aria-pressed=true]
 
 test "a tap on a first morning's tray selects it, and doesn't prop the door" {
   set_time_limit(120s)
-  tab = open_phone(390, "\{}")
+  tab = open_phone(390, Save {})
   for recipe in ["Flatbread", "Loaves", "Custards"] {
     for _ in 0..2 { tab.tap("Add {recipe}") }
     wait(1s)
@@ -40,10 +41,11 @@ test "a tap on a first morning's tray selects it, and doesn't prop the door" {
 }
 
 fn with_summer_loaves(width: Int) -> BrowserTab {
-  tab = open_phone(
-    width,
-    `{"building": {"shelves": 2}, "plan": {"propped": [], "trays": [{"recipe": "loaves", "space": "top", "start": 8, "end": 12}]}}`,
-  )
+  tab = open_phone(width, Save {
+    building: Building { shelves: 2 },
+    trays: [tray(:loaves, :top, 8, 12)],
+  })
+
   for button in ["Light the oven", "Skip to dusk", "On to summer"] { tab.tap(button) }
   reload_at(tab, 800.0)
   tab
@@ -81,7 +83,7 @@ fn move_to(tab: BrowserTab, x: F64, y: F64) {
 
 test "a click that slips a pixel, at the bottom of the page, leaves the loaves on their shelf" {
   set_time_limit(120s)
-  tab = open_saved(`{"coins": 300}`)
+  tab = open_game(Save { coins: 300 })
   tab.resize(each(1280, 1100), 800)
   for button in ["Builder", "Build Drying loft for 200", "Menu"] { tab.click(button) }
   for recipe in ["Loaves", "Loaves", "Dried fruit"] { tab.click("Add {recipe}") }
@@ -106,7 +108,7 @@ const mixed_trays = [
 ]
 
 fn open_mixed(width: Int, height: Int) -> BrowserTab {
-  tab = open_plan(mixed_trays, fields: `"building": {"shelves": 2, "loft": 1}`)
+  tab = open_game(Save { building: Building { shelves: 2, loft: 1 }, trays: mixed_trays })
   tab.resize(width, height)
   tab.click("Ledger")
   tab
@@ -186,7 +188,7 @@ test "a finger that slides a short tray from under itself presses nothing else" 
 test "with the plan at the top of a phone, what's pressed stays put on either side of the panel" {
   set_time_limit(120s)
   is_finger = each(true, false)
-  tab = open_plan([tray(:dried_fruit, :hearth, 0, 16)])
+  tab = open_game(Save { trays: [tray(:dried_fruit, :hearth, 0, 16)] })
   tab.resize(390, 1100)
   tab.scroll_by(css("h1"), 0.0, 690.0)
   for target in [css("#tray-0"), "Add Flatbread", "Undo", "Add Flatbread", css("#tray-0")] {

@@ -1,6 +1,7 @@
 import test_tabs { BrowserTab, css, open_tab, role }
-import ./helpers { open_plan, places, point, save_unheard, saved }
+import ./helpers { Save, open_game, places, point, save_unheard, saved }
 import ./rules/helpers as samples { at, six_trays, tray }
+import ./rules/salamander { Meal }
 
 with test_tabs
 
@@ -9,7 +10,7 @@ const burnt_loaves = tray(:loaves, :hearth, at(7, 30), at(10, 0))
 fn takings(tab: BrowserTab) -> Text? { tab.texts(css(".estimate dd")).first() }
 
 test "Refit is saved as one step of Undo, and a second adds none" {
-  tab = open_plan([burnt_loaves])
+  tab = open_game(Save { trays: [burnt_loaves] })
   expect tab.has_text(css(".hint"), "Today’s heat would ruin 1 tray. Try Refit")
   tab.click("Refit")
   expect places(tab) == ["Loaves, Hearth, 8:00 to 9:00"] and takings(tab) == "19"
@@ -23,16 +24,19 @@ test "Refit is saved as one step of Undo, and a second adds none" {
 }
 
 test "Refit waits to be pressed, and counts only the trays that it moved" {
-  tab = open_plan(six_trays, fields: `"coins": 200`)
+  tab = open_game(Save { coins: 200, trays: six_trays })
   for button in ["Builder", "Build Double brick for 110"] { tab.click(button) }
   expect takings(tab) == "109" and saved(tab).plan.trays == six_trays
   tab.click("Refit")
   expect tab.is_visible("Refit moved 2 trays. Takings went from 109 to 121.")
 
-  grown = open_plan(
-    six_trays,
-    fields: `"day": 4, "age": "kindler", "meal": {"fuel": "oak", "bundles": 6}`,
-  )
+  grown = open_game(Save {
+    day: 4,
+    age: :kindler,
+    meal: Meal { fuel: :oak, bundles: 6 },
+    trays: six_trays,
+  })
+
   grown.click("Refit")
   expect grown.is_visible("Refit moved 6 trays. Takings went from 0 to 103.")
   grown.click("Undo")
@@ -51,7 +55,7 @@ test "Refit is disabled with no trays, and once the oven is lit" {
 }
 
 test "a refit that's refused doesn't say that it moved anything" {
-  tab = open_plan([burnt_loaves])
+  tab = open_game(Save { trays: [burnt_loaves] })
   var newest = saved(tab)
   newest.buy_sack(:milk)
   save_unheard(tab, newest)
@@ -62,7 +66,7 @@ test "a refit that's refused doesn't say that it moved anything" {
 }
 
 test "Refit calls off a drag, and starts from the plan as it was" {
-  tab = open_plan([burnt_loaves])
+  tab = open_game(Save { trays: [burnt_loaves] })
   point(tab, 8.0, 1)
   tab.pointer_down()
   point(tab, 20.0, 0)

@@ -1,6 +1,6 @@
 // The baker's scales, and all that follows from needing less.
 import test_tabs { BrowserTab, css }
-import ./helpers { open_plan, open_saved, places, purse, saved }
+import ./helpers { Save, new_game, open_game, open_text, places, purse, saved }
 import ./rules/helpers as samples { at, on_both_shelves, tray }
 import ./rules/plan { Tray }
 
@@ -16,16 +16,9 @@ const sweets = on_both_shelves(:custards, at(10, 15), at(11, 15))
   + on_both_shelves(:custards, at(11, 15), at(12, 45))
   + on_both_shelves(:dried_fruit, at(13, 0), at(16, 0))
 
-// A new game, with its sack of flour, on the Pantry's tab.
-fn morning(trays: [Tray], coins: Int) -> BrowserTab {
-  tab = open_plan(trays, "\"coins\": {coins}, " + `"pantry": {"measures": [["flour", 8]]}`)
-  tab.click("Pantry")
-  tab
-}
-
-// The same, with `coins` left once the scales have been bought.
-fn morning_with_scales(trays: [Tray], coins: Int) -> BrowserTab {
-  tab = morning(trays, coins + 250)
+// A new game on the Pantry's tab, with `coins` left once the scales have been bought.
+fn with_scales(trays: [Tray], coins: Int) -> BrowserTab {
+  tab = open_game(Save { ..new_game, coins: coins + 250, trays })
   build_scales(tab)
   tab
 }
@@ -47,7 +40,7 @@ fn stock(tab: BrowserTab, name: Str) -> Text { tab.texts(css(".stock-{name} smal
 fn estimate(tab: BrowserTab) -> List<Text> { tab.texts(css(".estimate dd")) }
 
 test "the scales are the Builder's last card, and can't be built with 249 coins" {
-  tab = morning([], 249)
+  tab = open_game(Save { ..new_game, coins: 249 })
   tab.click("Builder")
   expect tab.texts(css(".cards h3"))[4..] == ["Warming cupboard", "Baker's scales"]
   expect tab.texts(css(".part-scales .benefit"))
@@ -56,7 +49,7 @@ test "the scales are the Builder's last card, and can't be built with 249 coins"
 }
 
 test "the scales cost 250, and are still built after a reload and the next morning" {
-  tab = morning(bread, 300)
+  tab = open_game(Save { ..new_game, coins: 300, trays: bread })
   tab.click("Builder")
   tab.click(build_label)
   expect purse(tab) == "50" and tab.is_visible("Baker's scales ✓")
@@ -70,7 +63,8 @@ test "the scales cost 250, and are still built after a reload and the next morni
 }
 
 test "the scales cut the flour that's needed at once, and what's saved is there in the summer" {
-  tab = morning(bread, 320)
+  tab = open_game(Save { ..new_game, coins: 320, trays: bread })
+  tab.click("Pantry")
   expect stock(tab, "flour") == "Have 8, need 8" and estimate(tab) == ["66", "-16", "0", "50"]
   build_scales(tab)
   expect stock(tab, "flour") == "Have 8, need 6" and estimate(tab) == ["66", "-16", "0", "50"]
@@ -83,7 +77,8 @@ test "the scales cut the flour that's needed at once, and what's saved is there 
 
 test "the scales cut the groceries in the estimate, the receipt and the ledger, but no recipe" {
   set_time_limit(120s)
-  tab = morning(sweets, 320)
+  tab = open_game(Save { ..new_game, coins: 320, trays: sweets })
+  tab.click("Pantry")
   expect estimate(tab) == ["74", "-16", "-28", "30"]
   build_scales(tab)
   expect estimate(tab) == ["74", "-16", "-21", "37"]
@@ -98,19 +93,19 @@ test "the scales cut the groceries in the estimate, the receipt and the ledger, 
 }
 
 test "with the scales, the oven can be lit with 37 coins" {
-  tab = morning_with_scales(sweets, 37)
+  tab = with_scales(sweets, 37)
   bake(tab)
   expect purse(tab) == "74"
 }
 
 test "with the scales, the oven can't be lit with 36 coins" {
-  tab = morning_with_scales(sweets, 36)
+  tab = with_scales(sweets, 36)
   expect tab.is_disabled("Light the oven")
   expect tab.has_text(css(".short"), "You’re 1 coin short.")
 }
 
 test "a sack still holds eight measures, and what the scales save of it stays in the pantry" {
-  tab = morning_with_scales(sweets, 70)
+  tab = with_scales(sweets, 70)
   tab.click("Sack of eggs for 6")
   expect stock(tab, "eggs") == "Have 8, need 6" and estimate(tab)[2] == "-15"
   bake(tab)
@@ -119,7 +114,7 @@ test "a sack still holds eight measures, and what the scales save of it stays in
 
 // The recipes add up to 1 flour, 3 milk and 6 eggs. Tray by tray, nothing would be saved.
 test "the day's need is rounded up to whole measures, so a lone flatbread still takes its flour" {
-  tab = morning_with_scales(sweets[..3] + [tray(:flatbread, :hearth, at(6, 15), at(6, 45))], 70)
+  tab = with_scales(sweets[..3] + [tray(:flatbread, :hearth, at(6, 15), at(6, 45))], 70)
   expect ["flour", "milk", "eggs"].map(name => stock(tab, name))
     == ["Have 8, need 1", "Have 0, need 3", "Have 0, need 5"]
   expect estimate(tab)[2] == "-11"
@@ -142,7 +137,7 @@ const older_morning =
     + `"ledger":[],"is_legend":false}`
 
 test "a game that was saved before there were scales opens as it was, and has them for sale" {
-  tab = open_saved(older_morning)
+  tab = open_text(older_morning)
   expect purse(tab) == "360" and estimate(tab)[2] == "-28"
   expect places(tab) == [
     "Custards, Hearth, 10:15 to 11:15",

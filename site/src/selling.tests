@@ -1,17 +1,9 @@
+// Which trays the village buys. On the first day, it wants two trays of loaves.
 import test_tabs { BrowserTab, css, wait }
-import ./helpers { open_bakery, open_saved, purse }
-import ./rules/bakery { Bakery }
-import ./rules/helpers as samples { at, plan_of, tray }
-import ./rules/plan { Tray }
+import ./helpers { Save, new_game, open_game, open_text, purse }
+import ./rules/helpers as samples { at, tray }
 
 with test_tabs
-
-// The village wants two trays of loaves on the first day.
-fn first_morning(trays: [Tray]) -> BrowserTab {
-  var bakery = Bakery()
-  bakery.set_plan(plan_of(trays))
-  open_bakery(bakery)
-}
 
 // Selects each tray in the order that they were added, and reads what the page says of it.
 fn shown_sales(tab: BrowserTab) -> List<Text> {
@@ -32,17 +24,18 @@ test "the same three trays earn the same in all six orders of adding" {
   ]
   sales: List<Text> = ["★☆☆ Fair 8", "★☆☆ Fair 2 striped", "★★★ Perfect 19"]
   order = each([0, 1, 2], [0, 2, 1], [1, 0, 2], [1, 2, 0], [2, 0, 1], [2, 1, 0])
-  tab = first_morning(order.map(i => trays[i]))
+  tab = open_game(Save { ..new_game, trays: order.map(i => trays[i]) })
   expect shown_sales(tab) == order.map(i => sales[i])
   expect estimated_takings(tab) == "29"
 }
 
 test "a fair tray is surplus though it's first out, in the preview, the show and the receipt" {
-  tab = first_morning([
+  trays = [
     tray(:loaves, :hearth, at(7, 15), at(8, 0)),
     tray(:loaves, :hearth, at(8, 0), at(9, 0)),
     tray(:loaves, :low, at(8, 0), at(9, 0)),
-  ])
+  ]
+  tab = open_game(Save { ..new_game, trays })
   expect shown_sales(tab) == ["★☆☆ Fair 2 striped", "★★★ Perfect 19", "★★★ Perfect 19"]
   expect estimated_takings(tab) == "55"
 
@@ -58,26 +51,28 @@ test "a fair tray is surplus though it's first out, in the preview, the show and
 }
 
 test "within a grade, the sooner tray sells first, and then the one on the hearth" {
-  tab = first_morning([
+  trays = [
     tray(:loaves, :hearth, at(7, 30), at(8, 15)),
     tray(:loaves, :low, at(8, 15), at(9, 15)),
     tray(:loaves, :hearth, at(8, 15), at(9, 15)),
-  ])
+  ]
+  tab = open_game(Save { ..new_game, trays })
   expect shown_sales(tab) == ["★★☆ Good 14", "★★☆ Good 4 striped", "★★☆ Good 14"]
 }
 
 test "a ruined tray earns nothing, uses up no demand and isn't surplus" {
-  tab = first_morning([
+  trays = [
     tray(:loaves, :hearth, at(7, 0), at(7, 45)),
     tray(:loaves, :hearth, at(7, 45), at(8, 45)),
     tray(:loaves, :low, at(7, 45), at(8, 45)),
-  ])
+  ]
+  tab = open_game(Save { ..new_game, trays })
   expect shown_sales(tab) == ["✕ Ruined 0", "★★★ Perfect 19", "★★★ Perfect 19"]
   expect estimated_takings(tab) == "53"
 }
 
 test "How to play says which trays sell first" {
-  tab = first_morning([])
+  tab = open_game(new_game)
   tab.click("How to play")
   expect tab.has_text(css(".help"), "The village buys a recipe’s best trays first")
 }
@@ -94,7 +89,7 @@ const older_evening =
     + `"ledger":[{"day":0,"takings":47,"costs":16}],"is_legend":false}`
 
 test "an evening that was saved under the old order of selling keeps its pay, and says so" {
-  tab = open_saved(older_evening)
+  tab = open_text(older_evening)
   expect tab.texts(css(".receipt dd")) == ["47", "-16", "31"] and purse(tab) == "101"
   expect tab.has_text(css(".receipt"), "This day keeps what it was paid under older rules.")
   tab.click("On to summer")

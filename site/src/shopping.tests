@@ -1,11 +1,12 @@
 import test_tabs { BrowserTab, css, open_tab, wait }
-import ./helpers { open_plan, open_saved, purse }
+import ./helpers { Save, open_game, purse }
+import ./rules/bakery { Entry }
 import ./rules/helpers as samples { tray }
 
 with test_tabs
 
 test "thicker walls flatten the curve, and show in the picture" {
-  tab = open_saved(`{"coins": 500}`)
+  tab = open_game(Save { coins: 500 })
   tab.click("Builder")
   expect tab.has_text(
     css(".part-walls"),
@@ -17,7 +18,7 @@ test "thicker walls flatten the curve, and show in the picture" {
 }
 
 test "a shelf and a loft each add a row to the plan" {
-  tab = open_saved(`{"coins": 500}`)
+  tab = open_game(Save { coins: 500 })
   tab.click("Builder")
   tab.click("Build Three shelves for 160")
   tab.click("Build Drying loft for 200")
@@ -55,7 +56,7 @@ test "a double click buys two sacks, or one if the purse covers no more" {
 // purse loses a digit on the way, and the stock gains two.
 test "every quick click on one spot buys a sack, however full the pantry gets" {
   set_time_limit(120s)
-  tab = open_saved(`{"coins": 1020}`)
+  tab = open_game(Save { coins: 1020 })
   tab.resize(each(1280, 1021, 390), 800)
   tab.click("Pantry")
   card = ".stock-{each("flour", "cheese")}"
@@ -71,11 +72,8 @@ test "the ledger lists the days, with the latest first" {
   tab = open_tab("/")
   tab.click("Ledger")
   expect tab.is_visible("Nothing has been baked yet.")
-  tab.store(
-    :local,
-    "bakery",
-    `{"day": 5, "ledger": [{"day": 3, "takings": 90, "costs": 20}, {"day": 4, "takings": 45, "costs": 40}]}`,
-  )
+  ledger = [Entry { day: 3, takings: 90, costs: 20 }, Entry { day: 4, takings: 45, costs: 40 }]
+  tab.store(:local, "bakery", Save { day: 5, ledger }.text())
   wait(1s)
   expect tab.texts(css("tbody td"))
     == ["Spring, year 2", "45", "40", "5", "Winter, year 1", "90", "20", "70"]
@@ -118,10 +116,8 @@ fn press_at(tab: BrowserTab, x: F64, y: F64, is_finger: Bool) {
 test "no sack moves the pantry's buttons, as the purse falls short and recovers" {
   set_time_limit(120s)
   (width, height) = each((320, 640), (390, 844), (1020, 2400), (1021, 420), (1280, 800))
-  tab = open_plan(
-    List.filled_by(24, time => tray(:custards, :hearth, time, time + 1)),
-    fields: `"coins": 120`,
-  )
+  trays = List.filled_by(24, time => tray(:custards, :hearth, time, time + 1))
+  tab = open_game(Save { coins: 120, trays })
   tab.resize(width, height)
   tab.click("Pantry")
   tab.scroll_by("Pantry", 0.0, tab.bounding_box("Light the oven").y)
