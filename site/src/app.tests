@@ -1,5 +1,5 @@
 import test_tabs { css, open_tab }
-import ./helpers { Save, new_game, open_game, open_text, purse, saved }
+import ./helpers { Save, curve_points, new_game, open_game, open_text, purse, saved, takings }
 import ./rules/building { Building }
 import ./rules/helpers as samples { six_trays, tray }
 import ./rules/salamander { Meal }
@@ -8,10 +8,10 @@ with test_tabs
 
 test "the first morning shows the purse, the goal and an empty oven's curve" {
   tab = open_tab("/")
-  expect tab.texts(css(".purse .coins")) == ["70"]
+  expect purse(tab) == "70"
   expect tab.texts(css(".goal strong")) == ["0 of 600"]
   expect tab.texts(css("[aria-current=date]")) == ["Spring"]
-  points = tab.attribute(css(".curve"), "points") else ""
+  points = curve_points(tab)
   expect points.starts_with("0,330 0,330 1,318 1,318 2,306") and points.ends_with(" 48,72")
   expect tab.count(css(".landmark")) == 4
 }
@@ -38,7 +38,7 @@ test "a damaged save is reported" {
 test "a saved plan with a recipe that hasn't been learned is reported, and isn't forecast" {
   tab = open_game(Save { trays: [tray(:pretzels, :low, 4, 7)] })
   expect tab.is_visible("Your saved bakery couldn’t be read, so this is a new one.")
-  expect tab.count(css(".tray")) == 0 and tab.texts(css(".estimate dd")).first() == "0"
+  expect tab.count(css(".tray")) == 0 and takings(tab) == "0"
 }
 
 test "random play never panics" {

@@ -1,5 +1,5 @@
 import test_tabs { BrowserTab, becomes_true, css, open_tab, wait }
-import ./helpers { Save, open_game, purse }
+import ./helpers { Save, curve_points, estimate, open_game, purse }
 import ./rules/bakery { Entry }
 import ./rules/salamander { Age }
 
@@ -19,7 +19,7 @@ fn winter_evening(age: Age, takings: Int) -> BrowserTab {
 
 test "the day pays what the estimate promised, as each tray comes out" {
   tab = planned_morning()
-  expect tab.texts(css(".estimate dd")) == ["87", "-16", "-4", "67"]
+  expect estimate(tab) == ["87", "-16", "-4", "67"]
   expect tab.texts(css(".order.filled strong")) == ["2/2"]
   tab.click("Light the oven")
   expect purse(tab) == "50" and tab.is_disabled("Add Loaves")
@@ -56,8 +56,8 @@ test "the meal sets the dawn's heat and the fuel bill" {
   tab.click("Charcoal")
   tab.type("Bundles", "3")
   expect tab.texts(css(".dawn-heat")) == ["307°"]
-  expect (tab.attribute(css(".curve"), "points") else "").starts_with("0,307 ")
-  expect tab.texts(css(".estimate dd")) == ["0", "-21", "0", "-21"]
+  expect curve_points(tab).starts_with("0,307 ")
+  expect estimate(tab) == ["0", "-21", "0", "-21"]
 }
 
 test "an empty purse stops the fire but not the game" {

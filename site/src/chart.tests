@@ -1,5 +1,5 @@
 import test_tabs { BoundingBox, BrowserTab, css, wait }
-import ./helpers { Save, open_game }
+import ./helpers { Save, curve_points, open_game }
 import ./rules/building { Building }
 import ./rules/helpers as samples { at, on_both_shelves, tray }
 import ./rules/plan { Tray }
@@ -108,7 +108,7 @@ test "no recipe's mark covers another, or leaves the timeline" {
 test "flatbread keeps its mark when a drop passes its whole range" {
   tab = open_game(Save { trays: on_both_shelves(:loaves, at(7, 0), at(8, 0)) })
   tab.click("Prop the door open at 7:00")
-  expect (tab.attribute(css(".curve"), "points") else "").contains(" 4,284 4,231 ")
+  expect curve_points(tab).contains(" 4,284 4,231 ")
   marks = tab.bounding_boxes(css(".landmark"))
   expect marks.size == 4
 

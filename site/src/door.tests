@@ -1,5 +1,5 @@
 import test_tabs { BoundingBox, BrowserTab, css, open_tab, wait }
-import ./helpers { Save, open_game }
+import ./helpers { Save, open_game, takings }
 import ./rules/building { Building, Space }
 import ./rules/helpers as samples { tray }
 import ./rules/recipes { first_recipes }
@@ -35,7 +35,7 @@ test "the figures of a busy first day don't run together" {
 
   expect tab.texts(css(".stolen"))
     == ["−19", "−16", "−14", "−12", "−6", "−5", "−13", "−3", "−5", "−2"]
-  expect tab.texts(css(".estimate dd")).first() == "155"
+  expect takings(tab) == "155"
   expect touching_figures(tab) == []
 }
 

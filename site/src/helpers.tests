@@ -1,3 +1,4 @@
+// What the page tests share: how to open a game, read the page and point at it.
 import json
 import test_tabs { BrowserTab, css, open_blank_tab }
 import ./rules/bakery { Bakery, Entry }
@@ -59,13 +60,6 @@ pub fn open_text(text: Str) -> BrowserTab {
   tab
 }
 
-pub fn purse(tab: BrowserTab) -> Text { tab.texts(css(".purse .coins")).join("") }
-
-// Each tray that's drawn, as in "Loaves, Hearth, 8:00 to 9:00".
-pub fn places(tab: BrowserTab) -> List<Text> {
-  List.filled_by(tab.count(css(".tray")), i => tab.name_of(css("#tray-{i}")).cut_last(',').0)
-}
-
 pub fn saved(tab: BrowserTab) -> Bakery {
   json.decode<Bakery>(tab.stored(:local, "bakery") else panic("nothing is saved"))
 }
@@ -74,6 +68,30 @@ pub fn saved(tab: BrowserTab) -> Bakery {
 pub fn save_unheard(tab: BrowserTab, bakery: Bakery) {
   tab.store(:local, "bakery", json.encode(bakery), is_heard: false)
 }
+
+pub fn purse(tab: BrowserTab) -> Text { tab.texts(css(".purse .coins")).join("") }
+
+// The morning's takings, fuel, groceries and profit.
+pub fn estimate(tab: BrowserTab) -> List<Text> { tab.texts(css(".estimate dd")) }
+
+pub fn takings(tab: BrowserTab) -> Text { estimate(tab)[0] }
+
+// What an ingredient's card says on the Pantry's tab, as in "Have 8, need 2".
+pub fn stock(tab: BrowserTab, name: Str) -> Text { tab.texts(css(".stock-{name} small")).join("") }
+
+// The points of the oven's curve, each of which is a time and its degrees, as in "0,330 1,318".
+pub fn curve_points(tab: BrowserTab) -> Text { tab.attribute(css(".curve"), "points") else "" }
+
+// Each tray that's drawn, as in "Loaves, Hearth, 8:00 to 9:00".
+pub fn places(tab: BrowserTab) -> List<Text> {
+  List.filled_by(tab.count(css(".tray")), i => tab.name_of(css("#tray-{i}")).cut_last(',').0)
+}
+
+// The tray that's drawn as selected, as in "Loaves, Hearth, 8:00 to 9:00, Perfect".
+pub fn selected_tray(tab: BrowserTab) -> Text { tab.name_of(css(".tray[aria-pressed=true]")) }
+
+// The title of the panel under the plan, as in "Loaves, 8:00–9:00".
+pub fn panel_title(tab: BrowserTab) -> Text { tab.texts(css(".judgment strong")).join("") }
 
 // Points at a time on a shelf, counting the shelves from the top.
 pub fn point(tab: BrowserTab, time: F64, row: Int) {

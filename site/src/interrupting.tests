@@ -2,7 +2,7 @@
 import json
 import random
 import test_tabs { BrowserTab, css, open_tab, wait }
-import ./helpers { Save, new_game, open_game, open_text, purse, save_unheard, saved }
+import ./helpers { Save, new_game, open_game, open_text, purse, save_unheard, saved, takings }
 import ./rules/bakery { Bakery }
 import ./rules/helpers as samples { tray }
 
@@ -88,7 +88,7 @@ fn holding_loaves() -> BrowserTab {
   quarter = tab.bounding_box(css("#shelves")).width / 48.0
   tab.finger_down(css("#shelves"), 1.0 * quarter, 66.0)
   tab.finger_move(css("#shelves"), 9.0 * quarter, 66.0)
-  expect tab.texts(css(".estimate dd")).first() == "19"
+  expect takings(tab) == "19"
   tab
 }
 

@@ -12,10 +12,10 @@ test "the takings and Light the oven come straight after the selected tray's pan
   tab = open_game(Save { trays: six_trays })
   tab.resize(each(390, 1020), 800)
   tab.click(css("#tray-0"))
-  (panel, estimate) = (tab.bounding_box(css(".inspector")), tab.bounding_box(css(".estimate")))
-  expect 0.0 <= estimate.y - bottom(panel) <= 12.0
-  expect bottom(estimate) <= tab.bounding_box("Menu").y
-  expect tab.bounding_box("Light the oven").overlaps(estimate)
+  (panel, sheet) = (tab.bounding_box(css(".inspector")), tab.bounding_box(css(".estimate")))
+  expect 0.0 <= sheet.y - bottom(panel) <= 12.0
+  expect bottom(sheet) <= tab.bounding_box("Menu").y
+  expect tab.bounding_box("Light the oven").overlaps(sheet)
   expect not tab.overflows_horizontally(css("html"))
 }
 

@@ -1,5 +1,5 @@
 import test_tabs { BrowserTab, becomes_true, css, open_tab }
-import ./helpers { Save, open_game, point, purse }
+import ./helpers { Save, curve_points, open_game, panel_title, point, purse }
 import ./rules/building { Building }
 import ./rules/helpers as samples { tray }
 import ./rules/salamander { Meal }
@@ -14,9 +14,7 @@ test "added trays share the door, and the curve drops by what they steal" {
   expect tab.is_visible("Flatbread, Low shelf, 6:15 to 6:45, Perfect")
   expect tab.texts(css(".stolen")) == ["−19", "−9"]
   expect tab.texts(css(".recipe-flatbread .demand")) == ["2 of 4 wanted"]
-  expect (tab.attribute(css(".curve"), "points") else "").starts_with(
-    "0,330 0,330 1,318 1,299 2,288 2,288 3,278 3,269"
-  )
+  expect curve_points(tab).starts_with("0,330 0,330 1,318 1,299 2,288 2,288 3,278 3,269")
 }
 
 test "a click on a shelf puts in the tray that was shown under the pointer" {
@@ -41,9 +39,9 @@ test "the door can be propped and shut again from the keyboard" {
   tab = open_tab("/")
   tab.press_in("Prop the door open at 6:00", "right")
   tab.press("enter")
-  expect (tab.attribute(css(".curve"), "points") else "").contains("1,318 1,283 2,273")
+  expect curve_points(tab).contains("1,318 1,283 2,273")
   tab.press("enter")
-  expect (tab.attribute(css(".curve"), "points") else "").contains("1,318 2,306")
+  expect curve_points(tab).contains("1,318 2,306")
 }
 
 test "a recipe is paid for once, even on a double click, and joins the menu" {
@@ -65,8 +63,6 @@ fn begin_drag(tab: BrowserTab, from: F64, to: F64, row: Int) {
   tab.pointer_down()
   point(tab, to, row)
 }
-
-fn selected(tab: BrowserTab) -> Text { tab.texts(css(".judgment strong")).join("") }
 
 test "a selected tray shows the temperatures that it's judged by" {
   tab = with_loaves()
@@ -104,11 +100,11 @@ test "a tray's end is dragged, but not into the next tray" {
 test "Escape calls off a drag" {
   tab = with_loaves()
   begin_drag(tab, 9.0, 3.0, 1)
-  expect selected(tab) == "Loaves, 6:30–7:30"
+  expect panel_title(tab) == "Loaves, 6:30–7:30"
   tab.press("escape")
   point(tab, 2.0, 1)
   tab.pointer_up()
-  expect selected(tab) == "Loaves, 8:00–9:00" and tab.is_disabled("Undo")
+  expect panel_title(tab) == "Loaves, 8:00–9:00" and tab.is_disabled("Undo")
 }
 
 test "the keys move a tray, hop it over another, stretch it and remove it" {
@@ -160,7 +156,7 @@ test "a finger drags a tray, which stops at dawn" {
   tab.finger_down(css("#shelves"), 10.0 * quarter, 66.0)
   tab.finger_move(css("#shelves"), 0.2 * quarter, 66.0)
   tab.finger_up()
-  expect selected(tab) == "Loaves, 6:00–7:00" and not tab.is_disabled("Undo")
+  expect panel_title(tab) == "Loaves, 6:00–7:00" and not tab.is_disabled("Undo")
 }
 
 fn slide_finger(tab: BrowserTab, time: F64) {
@@ -174,7 +170,7 @@ test "a finger that held a removed tray doesn't put it back in place of another"
   tab.focus(css(".tray"))
   slide_finger(tab, 4.0)
   tab.finger_up()
-  expect selected(tab) == "Custards, 10:00–11:15"
+  expect panel_title(tab) == "Custards, 10:00–11:15"
 }
 
 test "a mouse whose tray was taken away by another tab doesn't drag the next that it passes over" {
@@ -185,7 +181,7 @@ test "a mouse whose tray was taken away by another tab doesn't drag the next tha
   tab.pointer_up()
   tab.click("Add Dried fruit")
   tab.hover(css(".tray"))
-  expect selected(tab) == "Dried fruit, 15:00–17:30"
+  expect panel_title(tab) == "Dried fruit, 15:00–17:30"
 }
 
 test "any other change to the plan ends a drag, and the rest of the drag changes nothing" {
@@ -208,9 +204,9 @@ test "any other change to the plan ends a drag, and the rest of the drag changes
   )
   changed = tab.stored(:local, "bakery")
   tab.focus(css(".lane + .tray"))
-  shown = selected(tab)
+  shown = panel_title(tab)
   slide_finger(tab, 30.0)
-  expect selected(tab) == shown
+  expect panel_title(tab) == shown
   tab.finger_up()
   expect tab.stored(:local, "bakery") == changed
 }
@@ -222,7 +218,7 @@ test "a baked tray can be inspected but not moved" {
   begin_drag(tab, 9.0, 3.0, 1)
   tab.pointer_up()
   tab.press("left")
-  expect selected(tab) == "Loaves, 8:00–9:00"
+  expect panel_title(tab) == "Loaves, 8:00–9:00"
   expect tab.is_visible("Today's baking is already done.")
 }
 

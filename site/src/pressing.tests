@@ -1,6 +1,6 @@
 // A press acts on what was pressed, wherever the page is scrolled.
 import test_tabs { BrowserTab, css, open_blank_tab, wait }
-import ./helpers { Save, open_game, places, saved }
+import ./helpers { Save, open_game, places, saved, selected_tray, takings }
 import ./rules/building { Building }
 import ./rules/helpers as samples { tray }
 
@@ -21,10 +21,6 @@ fn reload_at(tab: BrowserTab, pixels: F64) {
   tab.scroll_by(css("h1"), 0.0, pixels)
 }
 
-fn takings(tab: BrowserTab) -> Text { tab.texts(css(".estimate dd"))[0] }
-
-fn selected(tab: BrowserTab) -> Text { tab.name_of(css(".tray[aria-pressed=true]")) }
-
 test "a tap on a first morning's tray selects it, and doesn't prop the door" {
   set_time_limit(120s)
   tab = open_phone(390, Save {})
@@ -37,7 +33,7 @@ test "a tap on a first morning's tray selects it, and doesn't prop the door" {
   target = tab.name_of(css(".tray[aria-label^='{each("Flatbread", "Loaves")}, Hearth']"))
   tab.tap(target)
   expect saved(tab).plan.propped == [] and places(tab).size == 6 and takings(tab) == "121"
-  expect selected(tab) == target
+  expect selected_tray(tab) == target
 }
 
 fn with_summer_loaves(width: Int) -> BrowserTab {
@@ -56,7 +52,7 @@ test "a tap on the top shelf's loaves selects them, and adds no more" {
   tab = with_summer_loaves(each(390, 360, 430))
   tab.tap(css(".tray"))
   expect places(tab) == ["Loaves, Top shelf, 8:00 to 9:00"]
-  expect selected(tab).starts_with("Loaves, Top shelf")
+  expect selected_tray(tab).starts_with("Loaves, Top shelf")
 }
 
 // Slides the finger to a point of the window, however the page has moved.
@@ -96,7 +92,7 @@ test "a click that slips a pixel, at the bottom of the page, leaves the loaves o
   tab.pointer_down()
   move_to(tab, box.x + 21.0, box.y + 5.0)
   tab.pointer_up()
-  expect selected(tab) == loaves and takings(tab) == "74"
+  expect selected_tray(tab) == loaves and takings(tab) == "74"
 }
 
 // The trays' panels are of very different heights, and the ledger leaves little below them.
@@ -141,7 +137,7 @@ test "wherever the page is scrolled, a press on a tray selects it, and moves not
       }
 
       expect tab.bounding_box(css("#shelves")) == shelves and saved(tab) == before
-      expect selected(tab) == tab.name_of(css("#tray-{index}"))
+      expect selected_tray(tab) == tab.name_of(css("#tray-{index}"))
     }
   }
 }

@@ -1,13 +1,11 @@
-import test_tabs { BrowserTab, css, open_tab, role }
-import ./helpers { Save, open_game, places, point, save_unheard, saved }
+import test_tabs { css, open_tab, role }
+import ./helpers { Save, open_game, places, point, save_unheard, saved, takings }
 import ./rules/helpers as samples { at, six_trays, tray }
 import ./rules/salamander { Meal }
 
 with test_tabs
 
 const burnt_loaves = tray(:loaves, :hearth, at(7, 30), at(10, 0))
-
-fn takings(tab: BrowserTab) -> Text? { tab.texts(css(".estimate dd")).first() }
 
 test "Refit is saved as one step of Undo, and a second adds none" {
   tab = open_game(Save { trays: [burnt_loaves] })

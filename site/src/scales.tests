@@ -1,6 +1,6 @@
 // The baker's scales, and all that follows from needing less.
 import test_tabs { BrowserTab, css }
-import ./helpers { Save, new_game, open_game, open_text, places, purse, saved }
+import ./helpers { Save, estimate, new_game, open_game, open_text, places, purse, saved, stock }
 import ./rules/helpers as samples { at, on_both_shelves, tray }
 import ./rules/plan { Tray }
 
@@ -33,11 +33,6 @@ fn bake(tab: BrowserTab) {
   tab.click("Light the oven")
   tab.click("Skip to dusk")
 }
-
-fn stock(tab: BrowserTab, name: Str) -> Text { tab.texts(css(".stock-{name} small")).join("") }
-
-// The takings, fuel, groceries and profit.
-fn estimate(tab: BrowserTab) -> List<Text> { tab.texts(css(".estimate dd")) }
 
 test "the scales are the Builder's last card, and can't be built with 249 coins" {
   tab = open_game(Save { ..new_game, coins: 249 })

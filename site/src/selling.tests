@@ -1,6 +1,6 @@
 // Which trays the village buys. On the first day, it wants two trays of loaves.
 import test_tabs { BrowserTab, css, wait }
-import ./helpers { Save, new_game, open_game, open_text, purse }
+import ./helpers { Save, new_game, open_game, open_text, purse, stock, takings }
 import ./rules/helpers as samples { at, tray }
 
 with test_tabs
@@ -14,8 +14,6 @@ fn shown_sales(tab: BrowserTab) -> List<Text> {
   })
 }
 
-fn estimated_takings(tab: BrowserTab) -> Text { tab.texts(css(".estimate dd"))[0] }
-
 test "the same three trays earn the same in all six orders of adding" {
   trays = [
     tray(:loaves, :hearth, at(7, 15), at(8, 15)),
@@ -26,7 +24,7 @@ test "the same three trays earn the same in all six orders of adding" {
   order = each([0, 1, 2], [0, 2, 1], [1, 0, 2], [1, 2, 0], [2, 0, 1], [2, 1, 0])
   tab = open_game(Save { ..new_game, trays: order.map(i => trays[i]) })
   expect shown_sales(tab) == order.map(i => sales[i])
-  expect estimated_takings(tab) == "29"
+  expect takings(tab) == "29"
 }
 
 test "a fair tray is surplus though it's first out, in the preview, the show and the receipt" {
@@ -37,7 +35,7 @@ test "a fair tray is surplus though it's first out, in the preview, the show and
   ]
   tab = open_game(Save { ..new_game, trays })
   expect shown_sales(tab) == ["★☆☆ Fair 2 striped", "★★★ Perfect 19", "★★★ Perfect 19"]
-  expect estimated_takings(tab) == "55"
+  expect takings(tab) == "55"
 
   tab.click("Light the oven")
   wait(3400ms)
@@ -47,7 +45,7 @@ test "a fair tray is surplus though it's first out, in the preview, the show and
   expect tab.texts(css(".receipt dd")) == ["55", "-16", "39"] and purse(tab) == "109"
   expect not tab.has_text(css(".receipt"), "older rules")
   tab.click("Pantry")
-  expect tab.texts(css(".stock-flour small")) == ["Have 2, need 0"]
+  expect stock(tab, "flour") == "Have 2, need 0"
 }
 
 test "within a grade, the sooner tray sells first, and then the one on the hearth" {
@@ -68,7 +66,7 @@ test "a ruined tray earns nothing, uses up no demand and isn't surplus" {
   ]
   tab = open_game(Save { ..new_game, trays })
   expect shown_sales(tab) == ["✕ Ruined 0", "★★★ Perfect 19", "★★★ Perfect 19"]
-  expect estimated_takings(tab) == "53"
+  expect takings(tab) == "53"
 }
 
 test "How to play says which trays sell first" {

@@ -1,5 +1,5 @@
 import test_tabs { BrowserTab, css, open_tab, wait }
-import ./helpers { Save, open_game, purse }
+import ./helpers { Save, curve_points, open_game, purse, stock }
 import ./rules/bakery { Entry }
 import ./rules/helpers as samples { tray }
 
@@ -14,7 +14,7 @@ test "thicker walls flatten the curve, and show in the picture" {
   )
   tab.double_click("Build Double brick for 110")
   expect purse(tab) == "390" and tab.count(css(".wall")) == 2
-  expect (tab.attribute(css(".curve"), "points") else "").starts_with("0,330 0,330 1,320")
+  expect curve_points(tab).starts_with("0,330 0,330 1,320")
 }
 
 test "a shelf and a loft each add a row to the plan" {
@@ -33,23 +33,23 @@ test "a ruined tray's flour leaves the pantry once, however the day is interrupt
   for _ in 0..4 { tab.click("Longer") }
   tab.click("Pantry")
   tab.click("Sack of flour for 12")
-  expect tab.texts(css(".stock-flour small")) == ["Have 16, need 2"]
+  expect stock(tab, "flour") == "Have 16, need 2"
   tab.click("Light the oven")
   wait(3s)
   tab.reload()
   expect tab.has_text(css(".receipt li"), "Loaves × 1 (1 ruined)")
   tab.click("On to summer")
   tab.click("Pantry")
-  expect tab.texts(css(".stock-flour small")) == ["Have 14, need 2"] and purse(tab) == "42"
+  expect stock(tab, "flour") == "Have 14, need 2" and purse(tab) == "42"
 }
 
 test "a double click buys two sacks, or one if the purse covers no more" {
   tab = open_tab("/")
   tab.click("Pantry")
   tab.double_click("Sack of flour for 12")
-  expect tab.texts(css(".stock-flour small")) == ["Have 24, need 0"] and purse(tab) == "46"
+  expect stock(tab, "flour") == "Have 24, need 0" and purse(tab) == "46"
   tab.double_click("Sack of cheese for 30")
-  expect tab.texts(css(".stock-cheese small")) == ["Have 8, need 0"] and purse(tab) == "16"
+  expect stock(tab, "cheese") == "Have 8, need 0" and purse(tab) == "16"
 }
 
 // The pointer rests near the button's top, so it misses if a purchase moves the button at all. The
@@ -59,12 +59,12 @@ test "every quick click on one spot buys a sack, however full the pantry gets" {
   tab = open_game(Save { coins: 1020 })
   tab.resize(each(1280, 1021, 390), 800)
   tab.click("Pantry")
-  card = ".stock-{each("flour", "cheese")}"
-  tab.point_at(css("{card} button"), 40.0, 2.0)
+  name = each("flour", "cheese")
+  tab.point_at(css(".stock-{name} button"), 40.0, 2.0)
   for sacks in 1..=13 {
     tab.pointer_down()
     tab.pointer_up()
-    expect tab.texts(css("{card} small")) == ["Have {8 * sacks}, need 0"]
+    expect stock(tab, name) == "Have {8 * sacks}, need 0"
   }
 }
 
@@ -94,7 +94,7 @@ test "five presses on one spot buy five sacks, though the third leaves the purse
   tab.scroll_by("Pantry", 0.0, tab.bounding_box(sack).y - 422.0)
   spot = tab.bounding_box(sack)
   for _ in 0..5 { press_at(tab, spot.x + 40.0, spot.y + 13.0, is_finger) }
-  expect tab.texts(css(".stock-flour small")) == ["Have 48, need 0"] and purse(tab) == "10"
+  expect stock(tab, "flour") == "Have 48, need 0" and purse(tab) == "10"
   expect tab.is_visible("You’re 30 coins short. Use less fuel, or bake fewer trays.")
 }
 
