@@ -1,5 +1,5 @@
 import test_tabs { BrowserTab, css }
-import ./helpers { Save, open_game }
+import ./helpers { Save, hold, move_to, open_game }
 import ./rules/building { Building, Space }
 import ./rules/helpers as samples { at, tray }
 import ./rules/plan { Tray }
@@ -74,10 +74,8 @@ test "an underbaked tray isn't told to stay in after dusk, and its advice follow
   expect tab.texts(css(".readings b")) == ["53% baked"]
   expect advice(tab) == "It’s underbaked. Put it in earlier, and leave it in longer."
 
-  quarter = tab.bounding_box(css("#shelves")).width / 48.0
-  tab.point_at(css("#shelves"), 44.0 * quarter, 66.0)
-  tab.pointer_down()
-  tab.point_at(css("#shelves"), 43.0 * quarter, 66.0)
+  hold(tab, :mouse, :shelf(44.0, 1))
+  move_to(tab, :mouse, :shelf(43.0, 1))
   expect advice(tab) == "It’s underbaked. Leave it in longer."
 }
 

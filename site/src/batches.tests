@@ -1,5 +1,5 @@
 import test_tabs { BrowserTab, css }
-import ./helpers { Save, open_game, places, point, save_unheard, saved }
+import ./helpers { Save, hold, let_go, move_to, open_game, places, save_unheard, saved }
 import ./rules/building { Building }
 import ./rules/helpers as samples { at, tray }
 
@@ -126,11 +126,6 @@ test "a change to a batch is refused once the oven is lit, or another tab has ch
   expect places(tab) == [loaves, flatbread, custards]
 }
 
-fn take_hold(tab: BrowserTab, time: F64, row: Int) {
-  point(tab, time, row)
-  tab.pointer_down()
-}
-
 test "a dragged batch keeps its shelves, leaves the loft's trays, and is one step of Undo" {
   set_time_limit(120s)
   tab = open_game(Save {
@@ -144,10 +139,10 @@ test "a dragged batch keeps its shelves, leaves the loft's trays, and is one ste
 
   before = places(tab)
   tab.press_in(css("#tray-0"), "b")
-  take_hold(tab, 9.5, 2)
-  point(tab, 8.5, 2)
-  point(tab, 7.5, each(2, 0))
-  tab.pointer_up()
+  hold(tab, :mouse, :shelf(9.5, 2))
+  move_to(tab, :mouse, :shelf(8.5, 2))
+  move_to(tab, :mouse, :shelf(7.5, each(2, 0)))
+  let_go(tab, :mouse)
   expect places(tab) == [
     "Loaves, Hearth, 7:30 to 8:30",
     "Loaves, Low shelf, 7:30 to 8:30",
@@ -170,13 +165,13 @@ test "a dragged batch waits where it last fitted, and picks up no trays on the w
   })
 
   tab.press_in(css("#tray-0"), "b")
-  take_hold(tab, 9.5, 2)
+  hold(tab, :mouse, :shelf(9.5, 2))
 
   // It goes in with the mid shelf's custards, and later the flatbread meets the low shelf's.
-  point(tab, 11.5, 2)
+  move_to(tab, :mouse, :shelf(11.5, 2))
   expect outlined(tab) == [0, 1]
-  for time in [13.5, 14.5, 18.5] { point(tab, time, 2) }
-  tab.pointer_up()
+  for time in [13.5, 14.5, 18.5] { move_to(tab, :mouse, :shelf(time, 2)) }
+  let_go(tab, :mouse)
   expect saved(tab).plan.trays.map(it => (it.start, it.end))
     == [(12, 16), (12, 14), (10, 15), (14, 19)]
 }
@@ -185,12 +180,12 @@ test "a batch is dragged by its end, and the switch calls off a drag" {
   set_time_limit(120s)
   tab = with_loaves_selected()
   tab.press("b")
-  take_hold(tab, 11.8, 1)
-  for time in [10.8, 14.8] { point(tab, time, 1) }
+  hold(tab, :mouse, :shelf(11.8, 1))
+  for time in [10.8, 14.8] { move_to(tab, :mouse, :shelf(time, 1)) }
   expect places(tab)
     == ["Loaves, Hearth, 8:00 to 8:45", "Flatbread, Low shelf, 8:00 to 8:15", custards]
   tab.press_in(switch, "space")
-  point(tab, 13.8, 1)
-  tab.pointer_up()
+  move_to(tab, :mouse, :shelf(13.8, 1))
+  let_go(tab, :mouse)
   expect places(tab) == [loaves, flatbread, custards] and tab.is_disabled("Undo")
 }

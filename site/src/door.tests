@@ -1,5 +1,5 @@
 import test_tabs { BoundingBox, BrowserTab, css, open_tab, wait }
-import ./helpers { Save, open_game, takings }
+import ./helpers { Save, open_game, press_at, takings }
 import ./rules/building { Building, Space }
 import ./rules/helpers as samples { tray }
 import ./rules/recipes { first_recipes }
@@ -112,12 +112,9 @@ test "a click or a touch on a figure reaches the door beneath it" {
   (row, box) = (tab.bounding_box(css(".door-row")), tab.bounding_box(css(".stolen", text: figure)))
   (x, y) = (box.x + box.width * 0.75 - row.x, box.y + box.height / 2.0 - row.y)
 
-  tab.point_at(css(".door-row"), x, y)
-  tab.pointer_down()
-  tab.pointer_up()
+  press_at(tab, :mouse, :within(css(".door-row"), x, y))
   expect tab.attribute("Prop the door open at {time}", "aria-pressed") == "true"
   wait(1s)
-  tab.finger_down(css(".door-row"), x, y)
-  tab.finger_up()
+  press_at(tab, :finger, :within(css(".door-row"), x, y))
   expect tab.attribute("Prop the door open at {time}", "aria-pressed") == "false"
 }

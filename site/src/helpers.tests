@@ -93,8 +93,58 @@ pub fn selected_tray(tab: BrowserTab) -> Text { tab.name_of(css(".tray[aria-pres
 // The title of the panel under the plan, as in "Loaves, 8:00–9:00".
 pub fn panel_title(tab: BrowserTab) -> Text { tab.texts(css(".judgment strong")).join("") }
 
-// Points at a time on a shelf, counting the shelves from the top.
-pub fn point(tab: BrowserTab, time: F64, row: Int) {
-  box = tab.bounding_box(css("#shelves"))
-  tab.point_at(css("#shelves"), box.width * time / 48.0, F64(row * 44 + 22))
+pub type Pointer = mouse | finger
+
+pub type Spot =
+  // A time, in quarters from dawn, on a shelf that's counted from the top.
+  | shelf(time: F64, row: Int)
+  // Pixels from the top left corner of an element. A press there fails if something covers it.
+  | within(target: Text, x: F64, y: F64)
+  // Pixels from the top left corner of the window, whatever has come to be there.
+  | window(x: F64, y: F64)
+
+fn locate(tab: BrowserTab, spot: Spot) -> (Text, F64, F64) {
+  match spot {
+    :shelf(time, row) => {
+      shelves = tab.bounding_box(css("#shelves"))
+      (css("#shelves"), shelves.width * time / 48.0, F64(row * 44 + 22))
+    }
+    :within(target, x, y) => (target, x, y)
+    :window(x, y) => {
+      page = tab.bounding_box(css(".game"))
+      (css(".game"), x - page.x, y - page.y)
+    }
+  }
+}
+
+pub fn hold(tab: BrowserTab, pointer: Pointer, spot: Spot) {
+  (target, x, y) = locate(tab, spot)
+  match pointer {
+    :mouse => {
+      tab.point_at(target, x, y)
+      tab.pointer_down()
+    }
+    :finger => tab.finger_down(target, x, y)
+  }
+}
+
+pub fn move_to(tab: BrowserTab, pointer: Pointer, spot: Spot) {
+  (target, x, y) = locate(tab, spot)
+  match pointer {
+    :mouse => tab.point_at(target, x, y)
+    :finger => tab.finger_move(target, x, y)
+  }
+}
+
+pub fn let_go(tab: BrowserTab, pointer: Pointer) {
+  match pointer {
+    :mouse => tab.pointer_up()
+    :finger => tab.finger_up()
+  }
+}
+
+// A click, or a tap.
+pub fn press_at(tab: BrowserTab, pointer: Pointer, spot: Spot) {
+  hold(tab, pointer, spot)
+  let_go(tab, pointer)
 }

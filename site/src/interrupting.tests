@@ -2,7 +2,9 @@
 import json
 import random
 import test_tabs { BrowserTab, css, open_tab, wait }
-import ./helpers { Save, new_game, open_game, open_text, purse, save_unheard, saved, takings }
+import ./helpers {
+  Save, hold, let_go, move_to, new_game, open_game, open_text, purse, save_unheard, saved, takings,
+}
 import ./rules/bakery { Bakery }
 import ./rules/helpers as samples { tray }
 
@@ -85,9 +87,8 @@ test "the text of a save that couldn't be read outlasts starting over and playin
 // The loaves would be ruined where they were, and are perfect where the finger holds them.
 fn holding_loaves() -> BrowserTab {
   tab = open_game(Save { trays: [tray(:loaves, :hearth, 0, 4)] })
-  quarter = tab.bounding_box(css("#shelves")).width / 48.0
-  tab.finger_down(css("#shelves"), 1.0 * quarter, 66.0)
-  tab.finger_move(css("#shelves"), 9.0 * quarter, 66.0)
+  hold(tab, :finger, :shelf(1.0, 1))
+  move_to(tab, :finger, :shelf(9.0, 1))
   expect takings(tab) == "19"
   tab
 }
@@ -95,7 +96,7 @@ fn holding_loaves() -> BrowserTab {
 test "lighting the oven in the middle of a drag bakes the plan that's previewed" {
   tab = holding_loaves()
   tab.click("Light the oven")
-  tab.finger_up()
+  let_go(tab, :finger)
   expect saved(tab).ledger.map(entry => entry.takings) == [19]
 }
 
@@ -105,7 +106,7 @@ test "a drag that's refused doesn't leave some other plan to be baked" {
   newest.buy_sack(:milk)
   save_unheard(tab, newest)
   tab.click("Light the oven")
-  tab.finger_up()
+  let_go(tab, :finger)
   expect saved(tab) == newest
 }
 

@@ -1,6 +1,6 @@
 // What can be seen in a narrow window.
 import test_tabs { BoundingBox, BrowserTab, css, wait }
-import ./helpers { Save, open_game }
+import ./helpers { Save, open_game, press_at }
 import ./rules/helpers as samples { six_trays, tray }
 import ./rules/recipes { Recipe, first_recipes }
 
@@ -42,13 +42,8 @@ test "the shelves' names and the degrees stay put and uncovered, out to 18:00" {
   // A press beside a name doesn't reach the tray that has slid under it, but one further on does.
   name = tab.bounding_box(css(".lane-hearth .row-label"))
   for (gap, selected) in [(2.0, 0), (20.0, 1)] {
-    tab.point_at(
-      css(".timeline-scroller"),
-      name.x + name.width + gap - sight.x,
-      name.y + 12.0 - sight.y,
-    )
-    tab.pointer_down()
-    tab.pointer_up()
+    (x, y) = (name.x + name.width + gap - sight.x, name.y + 12.0 - sight.y)
+    press_at(tab, :mouse, :within(css(".timeline-scroller"), x, y))
     expect tab.count(css(".judgment")) == selected
   }
 }

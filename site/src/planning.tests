@@ -1,5 +1,7 @@
 import test_tabs { BrowserTab, becomes_true, css, open_tab }
-import ./helpers { Save, curve_points, open_game, panel_title, point, purse }
+import ./helpers {
+  Save, curve_points, hold, let_go, move_to, open_game, panel_title, press_at, purse,
+}
 import ./rules/building { Building }
 import ./rules/helpers as samples { tray }
 import ./rules/salamander { Meal }
@@ -20,10 +22,9 @@ test "added trays share the door, and the curve drops by what they steal" {
 test "a click on a shelf puts in the tray that was shown under the pointer" {
   tab = open_tab("/")
   tab.click("Choose Loaves")
-  point(tab, 8.5, 0)
+  move_to(tab, :mouse, :shelf(8.5, 0))
   expect tab.texts(css(".proposal")) == ["★★★"]
-  tab.pointer_down()
-  tab.pointer_up()
+  press_at(tab, :mouse, :shelf(8.5, 0))
   expect tab.is_visible("Loaves, Low shelf, 8:00 to 9:00, Perfect")
   expect tab.count(css(".proposal")) == 0
 }
@@ -58,12 +59,6 @@ fn with_loaves() -> BrowserTab {
   open_game(Save { trays: [tray(:loaves, :hearth, 8, 12), tray(:custards, :hearth, 16, 21)] })
 }
 
-fn begin_drag(tab: BrowserTab, from: F64, to: F64, row: Int) {
-  point(tab, from, 1)
-  tab.pointer_down()
-  point(tab, to, row)
-}
-
 test "a selected tray shows the temperatures that it's judged by" {
   tab = with_loaves()
   tab.click("Loaves, Hearth, 8:00 to 9:00, Perfect")
@@ -80,9 +75,10 @@ test "a selected tray shows the temperatures that it's judged by" {
 
 test "a tray is dragged to another shelf and time, and one Undo puts it back" {
   tab = with_loaves()
-  begin_drag(tab, 9.0, 14.0, 0)
-  point(tab, 10.0, 0)
-  tab.pointer_up()
+  hold(tab, :mouse, :shelf(9.0, 1))
+  move_to(tab, :mouse, :shelf(14.0, 0))
+  move_to(tab, :mouse, :shelf(10.0, 0))
+  let_go(tab, :mouse)
   expect tab.is_visible("Loaves, Low shelf, 8:15 to 9:15, Perfect") and tab.count(css(".tray")) == 2
   tab.click("Undo")
   expect tab.is_visible("Loaves, Hearth, 8:00 to 9:00, Perfect") and tab.is_disabled("Undo")
@@ -90,20 +86,22 @@ test "a tray is dragged to another shelf and time, and one Undo puts it back" {
 
 test "a tray's end is dragged, but not into the next tray" {
   tab = with_loaves()
-  begin_drag(tab, 11.8, 13.8, 1)
-  point(tab, 18.8, 1)
-  tab.pointer_up()
+  hold(tab, :mouse, :shelf(11.8, 1))
+  move_to(tab, :mouse, :shelf(13.8, 1))
+  move_to(tab, :mouse, :shelf(18.8, 1))
+  let_go(tab, :mouse)
   tab.reload()
   expect tab.is_visible("Loaves, Hearth, 8:00 to 9:30, Ruined")
 }
 
 test "Escape calls off a drag" {
   tab = with_loaves()
-  begin_drag(tab, 9.0, 3.0, 1)
+  hold(tab, :mouse, :shelf(9.0, 1))
+  move_to(tab, :mouse, :shelf(3.0, 1))
   expect panel_title(tab) == "Loaves, 6:30–7:30"
   tab.press("escape")
-  point(tab, 2.0, 1)
-  tab.pointer_up()
+  move_to(tab, :mouse, :shelf(2.0, 1))
+  let_go(tab, :mouse)
   expect panel_title(tab) == "Loaves, 8:00–9:00" and tab.is_disabled("Undo")
 }
 
@@ -152,33 +150,29 @@ test "a recipe that the salamander has outgrown says so" {
 
 test "a finger drags a tray, which stops at dawn" {
   tab = with_loaves()
-  quarter = tab.bounding_box(css("#shelves")).width / 48.0
-  tab.finger_down(css("#shelves"), 10.0 * quarter, 66.0)
-  tab.finger_move(css("#shelves"), 0.2 * quarter, 66.0)
-  tab.finger_up()
+  hold(tab, :finger, :shelf(10.0, 1))
+  move_to(tab, :finger, :shelf(0.2, 1))
+  let_go(tab, :finger)
   expect panel_title(tab) == "Loaves, 6:00–7:00" and not tab.is_disabled("Undo")
-}
-
-fn slide_finger(tab: BrowserTab, time: F64) {
-  tab.finger_move(css("#shelves"), tab.bounding_box(css("#shelves")).width * time / 48.0, 66.0)
 }
 
 test "a finger that held a removed tray doesn't put it back in place of another" {
   tab = with_loaves()
-  tab.finger_down(css(".tray.recipe-loaves"), 5.0, 20.0)
+  hold(tab, :finger, :within(css(".tray.recipe-loaves"), 5.0, 20.0))
   tab.click("Remove")
   tab.focus(css(".tray"))
-  slide_finger(tab, 4.0)
-  tab.finger_up()
+  move_to(tab, :finger, :shelf(4.0, 1))
+  let_go(tab, :finger)
   expect panel_title(tab) == "Custards, 10:00–11:15"
 }
 
 test "a mouse whose tray was taken away by another tab doesn't drag the next that it passes over" {
   tab = with_loaves()
-  begin_drag(tab, 9.0, 10.0, 1)
+  hold(tab, :mouse, :shelf(9.0, 1))
+  move_to(tab, :mouse, :shelf(10.0, 1))
   open_tab("/").click("Clear")
   expect becomes_true(1s, () => tab.count(css(".tray")) == 0)
-  tab.pointer_up()
+  let_go(tab, :mouse)
   tab.click("Add Dried fruit")
   tab.hover(css(".tray"))
   expect panel_title(tab) == "Dried fruit, 15:00–17:30"
@@ -188,8 +182,8 @@ test "any other change to the plan ends a drag, and the rest of the drag changes
   set_time_limit(120s)
   tab = with_loaves()
   tab.click("Add Flatbread")
-  tab.finger_down(css(".tray.recipe-loaves"), 5.0, 20.0)
-  slide_finger(tab, 10.0)
+  hold(tab, :finger, :within(css(".tray.recipe-loaves"), 5.0, 20.0))
+  move_to(tab, :finger, :shelf(10.0, 1))
   tab.press_in(
     each(
       "Remove",
@@ -205,9 +199,9 @@ test "any other change to the plan ends a drag, and the rest of the drag changes
   changed = tab.stored(:local, "bakery")
   tab.focus(css(".lane + .tray"))
   shown = panel_title(tab)
-  slide_finger(tab, 30.0)
+  move_to(tab, :finger, :shelf(30.0, 1))
   expect panel_title(tab) == shown
-  tab.finger_up()
+  let_go(tab, :finger)
   expect tab.stored(:local, "bakery") == changed
 }
 
@@ -215,8 +209,9 @@ test "a baked tray can be inspected but not moved" {
   tab = with_loaves()
   tab.click("Light the oven")
   tab.reload()
-  begin_drag(tab, 9.0, 3.0, 1)
-  tab.pointer_up()
+  hold(tab, :mouse, :shelf(9.0, 1))
+  move_to(tab, :mouse, :shelf(3.0, 1))
+  let_go(tab, :mouse)
   tab.press("left")
   expect panel_title(tab) == "Loaves, 8:00–9:00"
   expect tab.is_visible("Today's baking is already done.")

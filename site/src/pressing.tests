@@ -1,6 +1,8 @@
 // A press acts on what was pressed, wherever the page is scrolled.
 import test_tabs { BrowserTab, css, open_blank_tab, wait }
-import ./helpers { Save, open_game, places, saved, selected_tray, takings }
+import ./helpers {
+  Pointer, Save, hold, let_go, move_to, open_game, places, press_at, saved, selected_tray, takings,
+}
 import ./rules/building { Building }
 import ./rules/helpers as samples { tray }
 
@@ -55,26 +57,14 @@ test "a tap on the top shelf's loaves selects them, and adds no more" {
   expect selected_tray(tab).starts_with("Loaves, Top shelf")
 }
 
-// Slides the finger to a point of the window, however the page has moved.
-fn slide_to(tab: BrowserTab, x: F64, y: F64) {
-  box = tab.bounding_box(css("#shelves"))
-  tab.finger_move(css("#shelves"), x - box.x, y - box.y)
-}
-
 test "loaves that a finger drags straight sideways keep their shelf" {
   set_time_limit(120s)
   tab = with_summer_loaves(each(390, 360, 430))
   box = tab.bounding_box(css(".tray"))
-  tab.finger_down(css(".tray"), box.width / 2.0, 19.0)
-  slide_to(tab, box.x + box.width, box.y + 19.0)
-  tab.finger_up()
+  hold(tab, :finger, :within(css(".tray"), box.width / 2.0, 19.0))
+  move_to(tab, :finger, :window(box.x + box.width, box.y + 19.0))
+  let_go(tab, :finger)
   expect places(tab) == ["Loaves, Top shelf, 8:30 to 9:30"]
-}
-
-// Moves the mouse to a point of the window, however the page has moved.
-fn move_to(tab: BrowserTab, x: F64, y: F64) {
-  box = tab.bounding_box(css("#shelves"))
-  tab.point_at(css("#shelves"), x - box.x, y - box.y)
 }
 
 test "a click that slips a pixel, at the bottom of the page, leaves the loaves on their shelf" {
@@ -88,10 +78,9 @@ test "a click that slips a pixel, at the bottom of the page, leaves the loaves o
 
   loaves = "Loaves, Low shelf, 8:00 to 9:00, Perfect"
   box = tab.bounding_box(loaves)
-  tab.point_at(loaves, 20.0, 5.0)
-  tab.pointer_down()
-  move_to(tab, box.x + 21.0, box.y + 5.0)
-  tab.pointer_up()
+  hold(tab, :mouse, :within(loaves, 20.0, 5.0))
+  move_to(tab, :mouse, :window(box.x + 21.0, box.y + 5.0))
+  let_go(tab, :mouse)
   expect selected_tray(tab) == loaves and takings(tab) == "74"
 }
 
@@ -119,7 +108,7 @@ fn scroll_shelves_to(tab: BrowserTab, y: F64) {
 test "wherever the page is scrolled, a press on a tray selects it, and moves nothing" {
   set_time_limit(120s)
   (width, height) = each((360, 640), (390, 844), (820, 1180), (1100, 500), (1280, 800))
-  is_finger = each(true, false)
+  pointer = each(Pointer.finger, :mouse)
   tab = open_mixed(width, height)
   before = saved(tab)
   for y in [280.0, 140.0, 0.0] {
@@ -127,15 +116,7 @@ test "wherever the page is scrolled, a press on a tray selects it, and moves not
       scroll_shelves_to(tab, y)
       shelves = tab.bounding_box(css("#shelves"))
       x = if index == 0 { 100.0 } else { 4.0 }
-      if is_finger {
-        tab.finger_down(css("#tray-{index}"), x, 19.0)
-        tab.finger_up()
-      } else {
-        tab.point_at(css("#tray-{index}"), x, 19.0)
-        tab.pointer_down()
-        tab.pointer_up()
-      }
-
+      press_at(tab, pointer, :within(css("#tray-{index}"), x, 19.0))
       expect tab.bounding_box(css("#shelves")) == shelves and saved(tab) == before
       expect selected_tray(tab) == tab.name_of(css("#tray-{index}"))
     }
@@ -156,11 +137,14 @@ test "a dragged tray goes as far as the mouse, even if the page is scrolled unde
     tab.focus(css("#tray-0"))
     scroll_shelves_to(tab, 0.0)
     box = tab.bounding_box(css("#tray-2"))
-    tab.point_at(css("#tray-2"), 10.0, 19.0)
-    tab.pointer_down()
+    hold(tab, :mouse, :within(css("#tray-2"), 10.0, 19.0))
     tab.scroll_by(css("#tray-2"), 0.0, wheel)
-    move_to(tab, box.x + 11.0 + quarters * box.width / 4.0, box.y + 19.0 + rows * 44.0)
-    tab.pointer_up()
+    move_to(
+      tab,
+      :mouse,
+      :window(box.x + 11.0 + quarters * box.width / 4.0, box.y + 19.0 + rows * 44.0),
+    )
+    let_go(tab, :mouse)
     expect places(tab)[2] == expected
   }
 }
@@ -175,9 +159,9 @@ test "a finger that slides a short tray from under itself presses nothing else" 
   tab = open_mixed(390, 844)
   scroll_shelves_to(tab, 280.0)
   box = tab.bounding_box(css("#tray-3"))
-  tab.finger_down(css("#tray-3"), 2.0, 34.0)
-  slide_to(tab, box.x + 2.0 + across, box.y + 34.0 + down)
-  tab.finger_up()
+  hold(tab, :finger, :within(css("#tray-3"), 2.0, 34.0))
+  move_to(tab, :finger, :window(box.x + 2.0 + across, box.y + 34.0 + down))
+  let_go(tab, :finger)
   expect places(tab)[3..] == [expected]
 }
 

@@ -1,5 +1,5 @@
 import test_tabs { css, open_tab, role }
-import ./helpers { Save, open_game, places, point, save_unheard, saved, takings }
+import ./helpers { Save, hold, let_go, move_to, open_game, places, save_unheard, saved, takings }
 import ./rules/helpers as samples { at, six_trays, tray }
 import ./rules/salamander { Meal }
 
@@ -65,12 +65,11 @@ test "a refit that's refused doesn't say that it moved anything" {
 
 test "Refit calls off a drag, and starts from the plan as it was" {
   tab = open_game(Save { trays: [burnt_loaves] })
-  point(tab, 8.0, 1)
-  tab.pointer_down()
-  point(tab, 20.0, 0)
+  hold(tab, :mouse, :shelf(8.0, 1))
+  move_to(tab, :mouse, :shelf(20.0, 0))
   tab.press_in("Refit", "enter")
-  point(tab, 24.0, 0)
-  tab.pointer_up()
+  move_to(tab, :mouse, :shelf(24.0, 0))
+  let_go(tab, :mouse)
   expect places(tab) == ["Loaves, Hearth, 8:00 to 9:00"]
   tab.click("Undo")
   expect saved(tab).plan.trays == [burnt_loaves] and tab.is_disabled("Undo")

@@ -1,5 +1,5 @@
-import test_tabs { BrowserTab, css, open_tab, wait }
-import ./helpers { Save, curve_points, open_game, purse, stock }
+import test_tabs { css, open_tab, wait }
+import ./helpers { Pointer, Save, curve_points, open_game, press_at, purse, stock }
 import ./rules/bakery { Entry }
 import ./rules/helpers as samples { tray }
 
@@ -81,7 +81,7 @@ test "the ledger lists the days, with the latest first" {
 
 test "five presses on one spot buy five sacks, though the third leaves the purse short" {
   set_time_limit(120s)
-  (width, is_finger) = each((390, false), (1000, false), (360, true))
+  (width, pointer) = each((390, Pointer.mouse), (1000, Pointer.mouse), (360, Pointer.finger))
   tab = open_tab("/")
   tab.resize(width, 844)
   for recipe in ["Custards", "Custards", "Custards", "Dried fruit", "Dried fruit"] {
@@ -93,22 +93,12 @@ test "five presses on one spot buy five sacks, though the third leaves the purse
   sack = "Sack of flour for 12"
   tab.scroll_by("Pantry", 0.0, tab.bounding_box(sack).y - 422.0)
   spot = tab.bounding_box(sack)
-  for _ in 0..5 { press_at(tab, spot.x + 40.0, spot.y + 13.0, is_finger) }
+  for _ in 0..5 {
+    press_at(tab, pointer, :window(spot.x + 40.0, spot.y + 13.0))
+  }
+
   expect stock(tab, "flour") == "Have 48, need 0" and purse(tab) == "10"
   expect tab.is_visible("You’re 30 coins short. Use less fuel, or bake fewer trays.")
-}
-
-// Presses a point of the window, whatever has come to be there.
-fn press_at(tab: BrowserTab, x: F64, y: F64, is_finger: Bool) {
-  page = tab.bounding_box(css(".game"))
-  if is_finger {
-    tab.finger_down(css(".game"), x - page.x, y - page.y)
-    tab.finger_up()
-  } else {
-    tab.point_at(css(".game"), x - page.x, y - page.y)
-    tab.pointer_down()
-    tab.pointer_up()
-  }
 }
 
 // The plan costs 112, of which 48 is for eggs. Flour leaves the purse short, and eggs make that up.
