@@ -1,3 +1,4 @@
+// What a flawed tray is told.
 import test_tabs { BrowserTab, css }
 import ./helpers { Save, hold, move_to, open_game }
 import ./rules/building { Building, Space }
@@ -143,4 +144,12 @@ test "a salamander with no bundles isn't to be fed less" {
   )
   tab = select_alone(:hatchling, tray(:dried_fruit, :hearth, start, at(18, 0)), bundles: bundles)
   expect advice(tab) == expected
+}
+
+test "a recipe that the salamander has outgrown says so" {
+  tab = open_game(Save { age: :hearthling, trays: [tray(:dried_fruit, :low, 36, 48)] })
+  expect tab.has_text(css(".hint"), "Today’s heat would ruin 1 tray.")
+  expect tab.texts(css(".recipe-dried_fruit .obstacle")) == ["Outgrown! It needs a loft now."]
+  tab.click("Dried fruit, Low shelf, 15:00 to 18:00, Ruined")
+  expect tab.is_visible("The salamander has outgrown this. Build a loft for it.")
 }

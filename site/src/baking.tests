@@ -1,3 +1,4 @@
+// Feeding the salamander, lighting the oven, and the end of the day and the year.
 import test_tabs { BrowserTab, becomes_true, css, open_tab, wait }
 import ./helpers { Save, curve_points, estimate, open_game, purse }
 import ./rules/bakery { Entry }

@@ -1,3 +1,4 @@
+// The Whole batch switch.
 import test_tabs { BrowserTab, css }
 import ./helpers { Save, hold, let_go, move_to, open_game, places, save_unheard, saved }
 import ./rules/building { Building }

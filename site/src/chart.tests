@@ -1,3 +1,4 @@
+// The chart's scale, and its band, label, dots and marks.
 import test_tabs { BoundingBox, BrowserTab, css, wait }
 import ./helpers { Save, curve_points, open_game }
 import ./rules/building { Building }
@@ -160,4 +161,27 @@ test "no recipe's label covers a mark, with no tray selected" {
     wait(250ms)
     expect (recipe, covered_marks(tab), is_label_on_chart(tab)) == (recipe, 0, true)
   }
+}
+
+// Reads a height in the window against the chart's scale, which is 376° tall for a hatchling.
+fn degrees_at(tab: BrowserTab, y: F64) -> F64 {
+  chart = tab.bounding_box(css(".chart"))
+  ((chart.y + chart.height - y) * 376.0 / chart.height).round()
+}
+
+test "the chart puts the recipe's band and a scorching reading where they belong" {
+  tab = open_game(Save {
+    meal: Meal { fuel: :charcoal, bundles: 4 },
+    trays: [tray(:flatbread, :low, 1, 3)],
+  })
+
+  tab.click(css(".tray"))
+  tab.click("Later")
+  expect tab.texts(css(".readings span")) == ["324°", "312°"]
+
+  band = tab.bounding_box(css(".band"))
+  expect (degrees_at(tab, band.y + band.height), degrees_at(tab, band.y)) == (245.0, 315.0)
+  dot = tab.bounding_box(css(".dot.outside"))
+  expect degrees_at(tab, dot.y + dot.height / 2.0) == 324.0
+  expect ((dot.x + dot.width / 2.0 - band.x) * 48.0 / band.width).round() == 2.0
 }

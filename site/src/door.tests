@@ -1,3 +1,4 @@
+// The door's row, and its figures.
 import test_tabs { BoundingBox, BrowserTab, css, open_tab, wait }
 import ./helpers { Save, open_game, press_at, takings }
 import ./rules/building { Building, Space }

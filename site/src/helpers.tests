@@ -3,7 +3,7 @@ import json
 import test_tabs { BrowserTab, css, open_blank_tab }
 import ./rules/bakery { Bakery, Entry }
 import ./rules/building { Building }
-import ./rules/helpers as samples { plan_of }
+import ./rules/helpers as samples { plan_of, tray }
 import ./rules/pantry { Pantry }
 import ./rules/plan { Tray }
 import ./rules/recipes { Recipe, first_recipes }
@@ -26,6 +26,11 @@ pub data Save {
 
 // A Save's pantry is empty unless it says otherwise, but a new game has a sack of flour.
 pub const new_game = Save { flour: 8 }
+
+// The loaves are in from 8:00 to 9:00, and the custards from 10:00 to 11:15.
+pub const loaves_and_custards = Save {
+  trays: [tray(:loaves, :hearth, 8, 12), tray(:custards, :hearth, 16, 21)],
+}
 
 pub fn Save.text(self) -> Text {
   var plan = plan_of(@trays), pantry = Pantry()

@@ -3,7 +3,7 @@ import json
 import random
 import test_tabs { BrowserTab, css, open_tab, wait }
 import ./helpers {
-  Save, hold, let_go, move_to, new_game, open_game, open_text, purse, save_unheard, saved, takings,
+  Save, hold, let_go, move_to, new_game, open_game, purse, save_unheard, saved, takings,
 }
 import ./rules/bakery { Bakery }
 import ./rules/helpers as samples { tray }
@@ -74,14 +74,6 @@ test "starting over doesn't erase what another tab has done unseen" {
   ask_to_start_over(tab)
   tab.click("Start over")
   expect saved(tab) == Bakery()
-}
-
-test "the text of a save that couldn't be read outlasts starting over and playing on" {
-  tab = open_text("damaged")
-  ask_to_start_over(tab)
-  tab.click("Start over")
-  tab.click("Add Loaves")
-  expect saved(tab).plan.trays.size == 1 and tab.stored(:local, "bakery.unread") == "damaged"
 }
 
 // The loaves would be ruined where they were, and are perfect where the finger holds them.

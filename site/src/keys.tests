@@ -1,6 +1,6 @@
 // Playing with only a keyboard.
-import test_tabs { BrowserTab, css }
-import ./helpers { Save, open_game }
+import test_tabs { BrowserTab, css, open_tab }
+import ./helpers { Save, curve_points, loaves_and_custards, open_game }
 import ./rules/building { Building, Space }
 import ./rules/helpers as samples { tray }
 import ./rules/recipes { first_recipes }
@@ -76,4 +76,25 @@ test "the door's row leaves the browser's shortcuts alone too" {
   expect tab.is_focused("Prop the door open at 7:00")
   tab.press("left")
   expect tab.is_focused("Prop the door open at 6:45")
+}
+
+test "the keys move a tray, hop it over another, stretch it and remove it" {
+  tab = open_game(loaves_and_custards)
+  tab.focus("Loaves, Hearth, 8:00 to 9:00, Perfect")
+  for _ in 0..5 { tab.press("right") }
+  tab.press("shift+right")
+  tab.press("up")
+  expect tab.is_focused("Loaves, Low shelf, 11:15 to 12:30, Ruined")
+  tab.press("delete")
+  tab.press("delete")
+  expect tab.count(css(".tray")) == 1 and tab.count(css(".tray.recipe-custards")) == 1
+}
+
+test "the door can be propped and shut again from the keyboard" {
+  tab = open_tab("/")
+  tab.press_in("Prop the door open at 6:00", "right")
+  tab.press("enter")
+  expect curve_points(tab).contains("1,318 1,283 2,273")
+  tab.press("enter")
+  expect curve_points(tab).contains("1,318 2,306")
 }

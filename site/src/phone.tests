@@ -1,5 +1,5 @@
 // What can be seen in a narrow window.
-import test_tabs { BoundingBox, BrowserTab, css, wait }
+import test_tabs { BoundingBox, BrowserTab, css, open_tab, wait }
 import ./helpers { Save, open_game, press_at }
 import ./rules/helpers as samples { six_trays, tray }
 import ./rules/recipes { Recipe, first_recipes }
@@ -69,5 +69,15 @@ test "Refit stays beside Undo, however long the menu is" {
     wait(50ms)
     expect tab.count(css(".palette button")) == count
     expect tab.bounding_box("Refit").y == tab.bounding_box("Undo").y
+  }
+}
+
+test "every tab fits a phone" {
+  tab = open_tab("/")
+  tab.resize(390, 800)
+  tab.click("Add Dried fruit")
+  for name in ["New recipes", "Builder", "Pantry", "Ledger", "Menu"] {
+    tab.click(name)
+    expect not tab.overflows_horizontally(css("html"))
   }
 }

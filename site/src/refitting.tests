@@ -1,3 +1,4 @@
+// The Refit button. rules/refit.tests checks the moves that it makes.
 import test_tabs { css, open_tab, role }
 import ./helpers { Save, hold, let_go, move_to, open_game, places, save_unheard, saved, takings }
 import ./rules/helpers as samples { at, six_trays, tray }

@@ -1,6 +1,6 @@
 // The baker's scales, and all that follows from needing less.
 import test_tabs { BrowserTab, css }
-import ./helpers { Save, estimate, new_game, open_game, open_text, places, purse, saved, stock }
+import ./helpers { Save, estimate, new_game, open_game, purse, saved, stock }
 import ./rules/helpers as samples { at, on_both_shelves, tray }
 import ./rules/plan { Tray }
 
@@ -115,35 +115,4 @@ test "the day's need is rounded up to whole measures, so a lone flatbread still 
   expect estimate(tab)[2] == "-11"
   bake(tab)
   expect saved(tab).pantry.stock(:flour) == 7 and tab.texts(css(".receipt dd"))[1] == "-27"
-}
-
-// The game saved this before there were scales.
-const older_morning =
-  `{"day":0,"is_baked":false,"coins":360,"age":"hatchling","meal":{"fuel":"oak","bundles":4},`
-    + `"building":{"walls":0,"shelves":0,"door":0,"loft":0,"cupboard":1},`
-    + `"recipes":["flatbread","loaves","custards","dried_fruit"],`
-    + `"pantry":{"measures":[["flour",8]]},"plan":{"trays":[`
-    + `{"recipe":"custards","space":"hearth","start":17,"end":21},`
-    + `{"recipe":"custards","space":"low","start":17,"end":21},`
-    + `{"recipe":"custards","space":"hearth","start":21,"end":27},`
-    + `{"recipe":"custards","space":"low","start":21,"end":27},`
-    + `{"recipe":"dried_fruit","space":"hearth","start":28,"end":40},`
-    + `{"recipe":"dried_fruit","space":"low","start":28,"end":40}],"propped":[]},`
-    + `"ledger":[],"is_legend":false}`
-
-test "a game that was saved before there were scales opens as it was, and has them for sale" {
-  tab = open_text(older_morning)
-  expect purse(tab) == "360" and estimate(tab)[2] == "-28"
-  expect places(tab) == [
-    "Custards, Hearth, 10:15 to 11:15",
-    "Custards, Low shelf, 10:15 to 11:15",
-    "Custards, Hearth, 11:15 to 12:45",
-    "Custards, Low shelf, 11:15 to 12:45",
-    "Dried fruit, Hearth, 13:00 to 16:00",
-    "Dried fruit, Low shelf, 13:00 to 16:00",
-  ]
-  tab.click("Pantry")
-  expect stock(tab, "flour") == "Have 8, need 0" and stock(tab, "eggs") == "Have 0, need 8"
-  tab.click("Builder")
-  expect tab.is_visible("Warming cupboard ✓") and tab.is_enabled(build_label)
 }

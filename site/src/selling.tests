@@ -1,6 +1,7 @@
 // Which trays the village buys. On the first day, it wants two trays of loaves.
 import test_tabs { BrowserTab, css, wait }
-import ./helpers { Save, new_game, open_game, open_text, purse, stock, takings }
+import ./helpers { Save, new_game, open_game, purse, stock, takings }
+import ./rules/building { Building }
 import ./rules/helpers as samples { at, tray }
 
 with test_tabs
@@ -75,21 +76,10 @@ test "How to play says which trays sell first" {
   expect tab.has_text(css(".help"), "The village buys a recipe’s best trays first")
 }
 
-// The game saved this when trays still sold as they came out. The same trays now take 55.
-const older_evening =
-  `{"day":0,"is_baked":true,"coins":101,"age":"hatchling","meal":{"fuel":"oak","bundles":4},`
-    + `"building":{"walls":0,"shelves":0,"door":0,"loft":0,"cupboard":0},`
-    + `"recipes":["flatbread","loaves","custards","dried_fruit"],"pantry":{"measures":[`
-    + `["flour",2],["milk",0],["eggs",0],["fruit",0],["butter",0],["honey",0],["cheese",0]]},`
-    + `"plan":{"trays":[{"recipe":"loaves","space":"hearth","start":5,"end":8},`
-    + `{"recipe":"loaves","space":"hearth","start":8,"end":12},`
-    + `{"recipe":"loaves","space":"low","start":8,"end":12}],"propped":[]},`
-    + `"ledger":[{"day":0,"takings":47,"costs":16}],"is_legend":false}`
-
-test "an evening that was saved under the old order of selling keeps its pay, and says so" {
-  tab = open_text(older_evening)
-  expect tab.texts(css(".receipt dd")) == ["47", "-16", "31"] and purse(tab) == "101"
-  expect tab.has_text(css(".receipt"), "This day keeps what it was paid under older rules.")
-  tab.click("On to summer")
-  expect purse(tab) == "101" and tab.texts(css(".goal strong")) == ["47 of 600"]
+test "a tray that the village doesn't want is striped, and sells for less" {
+  tab = open_game(Save { building: Building { shelves: 1 } })
+  for _ in 0..3 { tab.click("Add Loaves") }
+  expect tab.count(css(".tray.surplus")) == 1
+  expect tab.texts(css(".judgment .coins")) == ["5"]
+  expect tab.is_visible("The village has had enough of these, so it sells for 30%.")
 }

@@ -1,3 +1,4 @@
+// New recipes, the Builder, the Pantry and the Ledger.
 import test_tabs { css, open_tab, wait }
 import ./helpers { Pointer, Save, curve_points, open_game, press_at, purse, stock }
 import ./rules/bakery { Entry }
@@ -119,4 +120,14 @@ test "no sack moves the pantry's buttons, as the purse falls short and recovers"
     expect tab.count(css(".short")) == warnings
     expect tab.bounding_boxes(css(".cards footer")) == cards
   }
+}
+
+test "a recipe is paid for once, even on a double click, and joins the menu" {
+  tab = open_game(Save { coins: 300 })
+  tab.click("New recipes")
+  expect tab.is_disabled("Learn Ember naan for 420")
+  tab.double_click("Learn Honey buns for 90")
+  expect purse(tab) == "210"
+  tab.click("Menu")
+  expect tab.texts(css(".recipe-honey_buns .ingredients")) == ["1 flour, 1 honey"]
 }
