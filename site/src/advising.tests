@@ -1,9 +1,10 @@
 // What a flawed tray is told.
-import test_tabs { BrowserTab, css }
+import test_tabs { BrowserTab, css, open_tab }
 import ./helpers { Save, hold, move_to, open_game }
 import ./rules/building { Building, Space }
 import ./rules/helpers as samples { at, tray }
 import ./rules/plan { Tray }
+import ./rules/recipes { first_recipes }
 import ./rules/salamander { Age, Meal }
 
 with test_tabs
@@ -152,4 +153,16 @@ test "a recipe that the salamander has outgrown says so" {
   expect tab.texts(css(".recipe-dried_fruit .obstacle")) == ["Outgrown! It needs a loft now."]
   tab.click("Dried fruit, Low shelf, 15:00 to 18:00, Ruined")
   expect tab.is_visible("The salamander has outgrown this. Build a loft for it.")
+}
+
+test "a recipe's card says when the meal is too small for it" {
+  (bundles, dawn, too_hot) =
+    each(("1", "180°", "Flatbread, Loaves"), ("2", "230°", "Flatbread"), ("3", "280°", ""))
+  tab = open_tab("/")
+  tab.type("Bundles", bundles)
+  expect tab.texts(css(".dawn-heat")) == [dawn]
+  warned = first_recipes.filter(
+    it => tab.has_text(css(".recipe.recipe-{it.name}"), "Today’s oven is never this hot.")
+  )
+  expect warned.map(it => it.label).join(", ") == too_hot
 }

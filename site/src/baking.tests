@@ -1,6 +1,6 @@
 // Feeding the salamander, lighting the oven, and the end of the day and the year.
 import test_tabs { BrowserTab, becomes_true, css, open_tab, wait }
-import ./helpers { Save, curve_points, estimate, open_game, purse }
+import ./helpers { Save, curve_points, estimate, new_game, open_game, purse }
 import ./rules/bakery { Entry }
 import ./rules/salamander { Age }
 
@@ -16,6 +16,20 @@ fn planned_morning() -> BrowserTab {
 
 fn winter_evening(age: Age, takings: Int) -> BrowserTab {
   open_game(Save { day: 3, is_baked: true, age, ledger: [Entry { day: 3, takings, costs: 0 }] })
+}
+
+test "the first day goes as README.md shows it" {
+  tab = open_tab("/")
+  for recipe in ["Flatbread", "Loaves", "Custards"] {
+    for _ in 0..2 { tab.click("Add {recipe}") }
+  }
+
+  expect tab.count(css(".tray")) == 6 and tab.count(css(".tray.grade-perfect")) == 6
+  expect tab.has_text(css(".order"), "The miller") and tab.texts(css(".order > strong")) == ["2/2"]
+  expect estimate(tab) == ["121", "-16", "-8", "97"]
+  tab.click("Light the oven")
+  tab.click("Skip to dusk")
+  expect purse(tab) == "167" and tab.is_visible("On to summer")
 }
 
 test "the day pays what the estimate promised, as each tray comes out" {
@@ -73,6 +87,18 @@ test "an empty purse stops the fire but not the game" {
   wait(12s)
   tab.click("On to summer")
   expect purse(tab) == "40"
+}
+
+test "the neighbors speak up only if they add to the purse" {
+  (coins, is_gift) = each((55, true), (56, false))
+  tab = open_game(Save { ..new_game, coins })
+  for button in ["Light the oven", "Light it anyway", "Skip to dusk", "On to summer"] {
+    tab.click(button)
+  }
+
+  expect purse(tab) == "40"
+  expect tab.is_visible("The neighbors miss your bread. They’ve made your purse up to 40.")
+    == is_gift
 }
 
 test "a good year grows the salamander, and a lean one doesn't" {

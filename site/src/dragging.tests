@@ -1,6 +1,10 @@
-// Dragging a lone tray, and what ends a drag. batches.tests drags whole batches.
+// Dragging a lone tray, and what ends a drag. batches.tests drags whole batches, and
+// test/middle-button.py tries the button that a page test can't press.
 import test_tabs { becomes_true, css, open_tab }
-import ./helpers { hold, let_go, loaves_and_custards, move_to, open_game, panel_title }
+import ./helpers {
+  Save, hold, let_go, loaves_and_custards, move_to, new_game, open_game, panel_title, places,
+}
+import ./rules/helpers as samples { at, tray }
 
 with test_tabs
 
@@ -23,6 +27,20 @@ test "a tray's end is dragged, but not into the next tray" {
   let_go(tab, :mouse)
   tab.reload()
   expect tab.is_visible("Loaves, Hearth, 8:00 to 9:30, Ruined")
+}
+
+test "a dragged tray stops at dusk, at a quarter's length and at the highest shelf" {
+  set_time_limit(120s)
+  (from, to, row, expected) = each(
+    (10.0, 49.0, 1, "Loaves, Hearth, 17:00 to 18:00"),
+    (11.8, 0.0, 1, "Loaves, Hearth, 8:00 to 8:15"),
+    (10.0, 10.0, -3, "Loaves, Low shelf, 8:00 to 9:00"),
+  )
+  tab = open_game(Save { ..new_game, trays: [tray(:loaves, :hearth, at(8, 0), at(9, 0))] })
+  hold(tab, :mouse, :shelf(from, 1))
+  move_to(tab, :mouse, :shelf(to, row))
+  let_go(tab, :mouse)
+  expect places(tab) == [expected]
 }
 
 test "a finger drags a tray, which stops at dawn" {

@@ -1,8 +1,8 @@
 // Playing with only a keyboard.
 import test_tabs { BrowserTab, css, open_tab }
-import ./helpers { Save, curve_points, loaves_and_custards, open_game }
+import ./helpers { Save, curve_points, loaves_and_custards, new_game, open_game, places }
 import ./rules/building { Building, Space }
-import ./rules/helpers as samples { tray }
+import ./rules/helpers as samples { at, tray }
 import ./rules/recipes { first_recipes }
 import ./rules/salamander { Meal }
 
@@ -88,6 +88,30 @@ test "the keys move a tray, hop it over another, stretch it and remove it" {
   tab.press("delete")
   tab.press("delete")
   expect tab.count(css(".tray")) == 1 and tab.count(css(".tray.recipe-custards")) == 1
+}
+
+test "Down hops over a shelf that's taken and stops at the hearth, and Undo retraces each step" {
+  set_time_limit(120s)
+  trays = [
+    tray(:loaves, :top, at(8, 0), at(9, 0)),
+    tray(:custards, :middle, at(8, 30), at(9, 45)),
+    tray(:flatbread, :low, at(7, 30), at(8, 0)),
+  ]
+  tab = open_game(Save { ..new_game, building: Building { shelves: 2 }, trays })
+  others = places(tab)[1..]
+  tab.click(css(".tray.recipe-loaves"))
+  for space in ["Low shelf", "Hearth", "Hearth"] {
+    tab.press("down")
+    expect places(tab) == ["Loaves, {space}, 8:00 to 9:00"] + others
+    expect tab.is_disabled("Down a shelf") == (space == "Hearth")
+  }
+
+  tab.press("backspace")
+  expect places(tab) == others
+  for space in ["Hearth", "Low shelf", "Top shelf"] {
+    tab.click("Undo")
+    expect places(tab) == ["Loaves, {space}, 8:00 to 9:00"] + others
+  }
 }
 
 test "the door can be propped and shut again from the keyboard" {

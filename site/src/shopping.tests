@@ -1,8 +1,10 @@
 // New recipes, the Builder, the Pantry and the Ledger.
 import test_tabs { css, open_tab, wait }
-import ./helpers { Pointer, Save, curve_points, open_game, press_at, purse, stock }
+import ./helpers {
+  Pointer, Save, curve_points, estimate, new_game, open_game, press_at, purse, stock,
+}
 import ./rules/bakery { Entry }
-import ./rules/helpers as samples { tray }
+import ./rules/helpers as samples { at, tray }
 
 with test_tabs
 
@@ -16,6 +18,21 @@ test "thicker walls flatten the curve, and show in the picture" {
   tab.double_click("Build Double brick for 110")
   expect purse(tab) == "390" and tab.count(css(".wall")) == 2
   expect curve_points(tab).starts_with("0,330 0,330 1,320")
+}
+
+test "each of the door's stages says what it saves, until the mason can do no better" {
+  tab = open_game(Save { ..new_game, coins: 600 })
+  tab.click("Builder")
+  for (button, benefit) in [
+    ("Build Iron door for 70", "Each opening steals 2.2% of the warmth, down from 3.6%."),
+    ("Build Brass hatch for 450", "Each opening steals 1.0% of the warmth, down from 2.2%."),
+  ] {
+    expect tab.texts(css(".part-door .benefit")) == [benefit]
+    tab.click(button)
+  }
+
+  expect tab.texts(css(".part-door > *")) == ["Brass hatch ✓", "The mason can do no better."]
+  expect tab.count(css(".part-door button")) == 0 and purse(tab) == "80"
 }
 
 test "a shelf and a loft each add a row to the plan" {
@@ -42,6 +59,24 @@ test "a ruined tray's flour leaves the pantry once, however the day is interrupt
   tab.click("On to summer")
   tab.click("Pantry")
   expect stock(tab, "flour") == "Have 14, need 2" and purse(tab) == "42"
+}
+
+test "milk and eggs are dear in winter, and cheese is cheap" {
+  tab = open_game(Save {
+    ..new_game,
+    day: 3,
+    trays: [tray(:custards, :hearth, at(10, 0), at(11, 15))],
+  })
+
+  expect estimate(tab) == ["17", "-20", "-9", "-12"]
+  tab.click("Pantry")
+  expect tab.count(css(".cards .badge")) == 3
+  for (name, badge, price) in [
+    ("milk", "Dear", 18), ("eggs", "Dear", 18), ("cheese", "Cheap", 24),
+  ] {
+    expect tab.texts(css(".stock-{name} .badge")) == [badge]
+    expect tab.is_visible("Sack of {name} for {price}")
+  }
 }
 
 test "a double click buys two sacks, or one if the purse covers no more" {
@@ -130,4 +165,19 @@ test "a recipe is paid for once, even on a double click, and joins the menu" {
   expect purse(tab) == "210"
   tab.click("Menu")
   expect tab.texts(css(".recipe-honey_buns .ingredients")) == ["1 flour, 1 honey"]
+}
+
+test "the shops are shut in the evening, but the Menu and the Ledger aren't shops" {
+  tab = open_game(Save { ..new_game, coins: 500 })
+  for button in ["Add Loaves", "Light the oven", "Skip to dusk"] { tab.click(button) }
+  expect tab.texts(css(".hint"))
+    == ["Select a tray to see the temperatures that it passed through."]
+  for name in ["New recipes", "Builder", "Pantry", "Menu", "Ledger"] {
+    tab.click(name)
+    is_shop = name is not "Menu" | "Ledger"
+    expect tab.is_visible("The shops open again in the morning.") == is_shop
+    if is_shop {
+      expect tab.count(css(".cards button:disabled")) == tab.count(css(".cards button")) > 0
+    }
+  }
 }
