@@ -3,7 +3,10 @@
 
 A page test can't do this, since its clock is simulated.
 """
-import http.server, json, os, queue, shutil, signal, subprocess, sys, tempfile, threading
+import sys
+
+sys.dont_write_bytecode = True
+import browser
 
 SPACES = ["hearth", "low", "middle", "top", "loft", "rafters"]
 RECIPES = (
@@ -27,7 +30,7 @@ def save(age, bundles, recipes, count):
     }
 
 
-# Each has a name, a save, how its message begins, and its limit in milliseconds. The ticket's limit
+# Each has a name, a save, how its message begins, and its limit in milliseconds. README.md's limit
 # is for sixty trays, so the fullest plan there can be only has to finish.
 CASES = [
     ("sixty of every recipe", save("firedrake", 13, RECIPES, 60), "Refit moved", 2000),
@@ -36,72 +39,15 @@ CASES = [
     ("a tray in every quarter", save("firedrake", 13, RECIPES, 288), "Refit found nothing", None),
 ]
 
-PROBE = """
-localStorage.setItem("bakery", %s);
-const waiting = setInterval(() => {
-  const button = [...document.querySelectorAll("button")].find(it => it.textContent == "Refit");
-  if (!button) return;
-  clearInterval(waiting);
-  const began = performance.now();
-  button.click();
-  requestAnimationFrame(() => setTimeout(() => {
-    const said = document.querySelector(".toast")?.textContent ?? "";
-    fetch("/", { method: "POST", body: JSON.stringify([performance.now() - began, said]) });
-  }));
-}, 200);
+PRESS_REFIT = """
+const began = performance.now();
+[...document.querySelectorAll("button")].find(it => it.textContent == "Refit").click();
+await drawn();
+return [performance.now() - began, document.querySelector(".toast")?.textContent ?? ""];
 """
 
-answers = queue.Queue()
-
-
-class Site(http.server.SimpleHTTPRequestHandler):
-    """Serves the built site, with the probe added to its page."""
-
-    def __init__(self, *args):
-        super().__init__(*args, directory=os.environ["SITE"])
-
-    def reply(self, kind, text):
-        self.send_response(200)
-        self.send_header("content-type", f"{kind}; charset=utf-8")
-        self.send_header("cache-control", "no-store")
-        self.end_headers()
-        self.wfile.write(text.encode())
-
-    def do_GET(self):
-        if self.path == "/":
-            with open(os.path.join(os.environ["SITE"], "index.html")) as page:
-                self.reply("text/html", page.read().replace("<title>", '<script src="/probe.js"></script><title>'))
-        elif self.path == "/probe.js":
-            self.reply("text/javascript", PROBE % json.dumps(json.dumps(self.server.save)))
-        else:
-            super().do_GET()
-
-    def do_POST(self):
-        answers.put(json.loads(self.rfile.read(int(self.headers["content-length"]))))
-        self.reply("text/plain", "")
-
-    def log_message(self, *args):
-        pass
-
-
-def press_refit(server):
-    chromium = os.environ.get("CHROME_PATH") or shutil.which("chromium") or sys.exit("Chromium is missing.")
-    with tempfile.TemporaryDirectory(ignore_cleanup_errors=True) as profile:
-        # Chromium's sandbox can't start as root, and this opens only our own page.
-        flags = ["--headless", f"--user-data-dir={profile}"] + ["--no-sandbox"] * (os.geteuid() == 0)
-        address = f"http://127.0.0.1:{server.server_port}/"
-        browser = subprocess.Popen([chromium, *flags, address], stderr=subprocess.DEVNULL, start_new_session=True)
-        try:
-            return answers.get(timeout=60)
-        finally:
-            os.killpg(browser.pid, signal.SIGKILL)
-            browser.wait()
-
-
-server = http.server.ThreadingHTTPServer(("127.0.0.1", 0), Site)
-threading.Thread(target=server.serve_forever, daemon=True).start()
-for name, server.save, expected, limit in CASES:
-    took, said = press_refit(server)
+for name, bakery, expected, limit in CASES:
+    took, said = browser.run(bakery, PRESS_REFIT)
     print(f"{name}: {took:.0f} ms. {said}")
     assert said.startswith(expected), "Refit said something else."
     assert limit is None or took < limit, "Refit is too slow."
