@@ -5,8 +5,9 @@ import ../rules/advice { best_in, find_place, timed }
 import ../rules/bakery { Bakery }
 import ../rules/batch { are_one_batch, with_batch_dragged, with_batch_nudged, without_batch }
 import ../rules/building { Space }
-import ../rules/calendar { Time, quarters_in_day }
-import ../rules/plan { Plan, Tray, tray_at }
+import ../rules/calendar { Time }
+import ../rules/lone_tray { Nudge, with_tray_at, with_tray_nudged }
+import ../rules/plan { Plan, Tray }
 import ../rules/recipes { Recipe }
 import ../rules/refit { refit, trays_moved }
 import ./game
@@ -178,38 +179,13 @@ pub fn remove_selected() {
   @selected = none
 }
 
-// Returns the plan with `tray` in place of the selected one, or none if another is in the way.
-fn with_selected_at(tray: Tray) -> Plan? {
-  var plan = game.bakery.plan
-  if plan.move(try @selected, tray) { plan } else { none }
-}
-
-// Each column says how far the nudge shifts that part of a tray.
-pub table Nudge | label: Str     | start: Int | end: Int | row: Int {
-  earlier       | "Earlier"      | -1         | -1       | 0
-  later         | "Later"        | 1          | 1        | 0
-  up            | "Up a shelf"   | 0          | 0        | -1
-  down          | "Down a shelf" | 0          | 0        | 1
-  shorter       | "Shorter"      | 0          | -1       | 0
-  longer        | "Longer"       | 0          | 1        | 0
-}
-
-// A tray hops over any that are in its way, so that the keys can reach every free place.
+// The plan that a nudge would make, or none if there's no room for it.
 pub fn nudged(nudge: Nudge) -> Plan? {
   if nudge.row == 0 and @batch_leader is some(leader) {
     return with_batch_nudged(game.bakery.plan, leader, nudge.start, nudge.end)
   }
 
-  tray = try game.bakery.plan.trays.get(try @selected)
-  spaces = game.bakery.building.spaces()
-  row = try spaces.find(tray.space)
-  for steps in 1..=quarters_in_day {
-    space = try spaces.get(row + nudge.row * steps)
-    (start, end) = (tray.start + nudge.start * steps, tray.end + nudge.end * steps)
-    if with_selected_at(try tray_at(tray.recipe, space, start, end)) is some(plan) { return plan }
-  }
-
-  none
+  with_tray_nudged(game.bakery.plan, game.bakery.building, try @selected, nudge)
 }
 
 pub fn nudge_selected(nudge: Nudge) {
@@ -224,7 +200,7 @@ pub fn drag_to(tray: Tray) {
   if @draft is none { return }
   dragged = match @batch_leader {
     some(leader) => with_batch_dragged(game.bakery.plan, leader, tray)
-    none => with_selected_at(tray)
+    none => with_tray_at(game.bakery.plan, @selected else return, tray)
   }
 
   if dragged is some(plan) { @draft = plan }

@@ -3,8 +3,9 @@ import icons { Icon }
 import ../rules/advice { remedy_for }
 import ../rules/calendar { clock }
 import ../rules/forecast { Sale }
+import ../rules/lone_tray { Nudge }
 import ../rules/market { surplus_percent }
-import ../state/planner { Nudge }
+import ../state/planner
 import ./coins { Coins }
 import ./food { FoodIcon }
 import ./stars { Stars }

@@ -5,6 +5,7 @@ import ../rules/building { Space }
 import ../rules/calendar { clock, quarters_in_day }
 import ../rules/forecast { Sale }
 import ../rules/judging { Grade }
+import ../rules/lone_tray { Nudge, slid, stretched }
 import ../rules/plan { Tray }
 import ../state/planner
 import ./axis { across }
@@ -162,7 +163,8 @@ fn follow(event: PointerEvent) {
   held = @grip else return
   if held.pointer != event.id or planner.selected != held.index { return }
   box = page.rect("#shelves") else return
-  quarters = ((event.client_x - held.x) / box.width * F64(quarters_in_day)).round()
+  share = (event.client_x - held.x) / box.width
+  quarters = (share * F64(quarters_in_day)).round().to_int_clamped(-quarters_in_day, quarters_in_day)
   spaces = planner.bakery.building.spaces()
   depth = held.depth + event.client_y - held.y
   row = (depth / F64(row_pixels)).to_int_clamped(0, spaces.size - 1)
@@ -173,15 +175,6 @@ fn follow(event: PointerEvent) {
       slid(held.tray, quarters, spaces[row])
     }
   )
-}
-
-fn stretched(tray: Tray, quarters: F64) -> Tray {
-  Tray { ..tray, end: (F64(tray.end) + quarters).to_int_clamped(tray.start + 1, quarters_in_day) }
-}
-
-fn slid(tray: Tray, quarters: F64, space: Space) -> Tray {
-  shift = quarters.to_int_clamped(-tray.start, quarters_in_day - tray.end)
-  Tray { ..tray, space, start: tray.start + shift, end: tray.end + shift }
 }
 
 fn let_go(event: PointerEvent) {
@@ -197,7 +190,7 @@ fn cancel_drag() {
   planner.cancel_drag()
 }
 
-table nudge_for(key: Str, shift: Bool) -> planner.Nudge? {
+table nudge_for(key: Str, shift: Bool) -> Nudge? {
   "ArrowLeft"  | false => :earlier
   "ArrowRight" | false => :later
   "ArrowLeft"  | true  => :shorter
