@@ -2,7 +2,9 @@
 import json
 import random
 import test_tabs { BrowserTab, css, open_tab, wait }
-import ./helpers { Save, hold, let_go, move_to, new_game, open_game, purse, save_unheard, saved, takings }
+import ./helpers {
+  Save, hold, let_go, move_to, new_game, open_game, purse, save_unheard, saved, takings,
+}
 import ./rules/bakery { Bakery }
 import ./rules/helpers as samples { tray }
 

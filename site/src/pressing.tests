@@ -1,6 +1,8 @@
 // A press acts on what was pressed, wherever the page is scrolled.
 import test_tabs { BrowserTab, css, open_blank_tab, wait }
-import ./helpers { Pointer, Save, hold, let_go, move_to, open_game, places, press_at, saved, selected_tray, takings }
+import ./helpers {
+  Pointer, Save, hold, let_go, move_to, open_game, places, press_at, saved, selected_tray, takings,
+}
 import ./rules/building { Building }
 import ./rules/helpers as samples { tray }
 

@@ -3,6 +3,7 @@
 import widgets/dialog
 import widgets/toasts
 import ../rules/calendar { quarters_in_day }
+import ./drag
 import ./game
 import ./planner
 
@@ -36,7 +37,7 @@ pub action light_oven() {
 
   // A finger may still be holding a tray, which is baked where the preview shows it.
   seen = copy planner.bakery
-  planner.drop()
+  drag.drop()
   if seen.plan.trays.is_empty() {
     detail = "The day will pass, and you’ll have nothing to sell."
     if not await dialog.confirm(

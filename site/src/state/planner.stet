@@ -10,6 +10,7 @@ import ../rules/lone_tray { Nudge, with_tray_at, with_tray_nudged }
 import ../rules/plan { Plan, Tray }
 import ../rules/recipes { Recipe }
 import ../rules/refit { refit, trays_moved }
+import ./drag
 import ./game
 
 // This is the recipe that a click on a shelf puts in.
@@ -23,11 +24,7 @@ pub var is_whole_batch = false
 
 var history = undo.History<Plan>.new()
 
-// While a tray is held, this is the plan that dropping it would make. Any other change to the plan
-// clears this, and so ends the drag.
-var draft: Plan? = none
-
-pub live bakery = with_draft(game.bakery, @draft)
+pub live bakery = with_draft(game.bakery, drag.draft)
 pub live can_undo = @history.can_undo() and not game.bakery.is_baked
 pub live preview = @bakery.preview()
 pub live selected_sale = if @selected is some(index) { @preview.sales.get(index) } else { none }
@@ -43,13 +40,8 @@ live batch_leader: Tray? = if @is_whole_batch
 }
 
 // Once the oven is lit, by this tab or another, there's nothing left to undo or to drop.
-tested claim if game.bakery.is_baked { not @history.can_undo() and @draft is none }
+tested claim if game.bakery.is_baked { not @history.can_undo() and drag.draft is none }
 tested claim if @selected is some(index) { index < game.bakery.plan.trays.size }
-
-// A drag only moves trays, and never adds one, loses one or turns it into another.
-tested claim if @draft is some(plan) {
-  plan.trays.map(it => it.recipe) == game.bakery.plan.trays.map(it => it.recipe)
-}
 
 fn with_draft(take bakery: Bakery, draft: Plan?) -> Bakery {
   // A draft can be refused only if another tab has just changed the game, and is then ignored.
@@ -69,14 +61,14 @@ task forget_when_the_game_moves_on {
 
 pub fn forget() {
   @history.clear()
-  @draft = none
+  drag.call_off()
   @selected = none
   if not game.bakery.recipes.has(@chosen) { @chosen = :flatbread }
 }
 
-// Returns whether the plan was changed.
-fn commit(plan: Plan) -> ignorable Bool {
-  @draft = none
+// Saves the plan as one step of Undo, and returns whether it was changed.
+pub fn commit(plan: Plan) -> ignorable Bool {
+  drag.call_off()
   before = copy game.bakery.plan
   if plan == before or not game.change(it => it.set_plan(plan)) { return false }
   @history.record(before)
@@ -88,7 +80,7 @@ pub fn undo_last() {
   if not @can_undo { return }
   @history.undo(edit plan)
   game.change(it => it.set_plan(plan))
-  @draft = none
+  drag.call_off()
   @selected = none
 }
 
@@ -105,7 +97,7 @@ pub fn select(index: Size) {
 
 pub fn toggle_whole_batch() {
   @is_whole_batch = not @is_whole_batch
-  @draft = none
+  drag.call_off()
 }
 
 pub fn is_in_batch(index: Size) -> Bool {
@@ -192,22 +184,8 @@ pub fn nudge_selected(nudge: Nudge) {
   if nudged(nudge) is some(plan) { commit(plan) }
 }
 
-pub fn begin_drag() { @draft = game.bakery.plan }
-
-// Where another tray is in the way, the dragged tray or batch waits in the last place that it
-// fitted.
-pub fn drag_to(tray: Tray) {
-  if @draft is none { return }
-  dragged = match @batch_leader {
-    some(leader) => with_batch_dragged(game.bakery.plan, leader, tray)
-    none => with_tray_at(game.bakery.plan, @selected else return, tray)
-  }
-
-  if dragged is some(plan) { @draft = plan }
+// The plan with the selected tray dragged to `wanted`, or none if another is in the way.
+pub fn dragged(wanted: Tray) -> Plan? {
+  if @batch_leader is some(leader) { return with_batch_dragged(game.bakery.plan, leader, wanted) }
+  with_tray_at(game.bakery.plan, try @selected, wanted)
 }
-
-pub fn drop() {
-  if @draft is some(plan) { commit(plan) }
-}
-
-pub fn cancel_drag() { @draft = none }
