@@ -1,11 +1,11 @@
 // Plays whole games, to check that the goals are in reach and that the bakery has to grow.
-import ./advice { find_place }
 import ./bakery { Bakery }
 import ./building { Building, Part }
 import ./calendar { Season, quarters_in_day }
 import ./forecast { forecast }
 import ./heat { Oven }
 import ./market { order_for }
+import ./placing { find_place }
 import ./plan { Plan }
 import ./recipes { Recipe }
 import ./salamander { Age, Fuel, Meal }

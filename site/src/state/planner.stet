@@ -1,12 +1,12 @@
 // What the player is doing to the plan.
 import extra/undo
 import widgets/toasts
-import ../rules/advice { best_in, find_place, timed }
 import ../rules/bakery { Bakery }
 import ../rules/batch { are_one_batch, with_batch_dragged, with_batch_nudged, without_batch }
 import ../rules/building { Space }
 import ../rules/calendar { Time }
 import ../rules/lone_tray { Nudge, with_tray_at, with_tray_nudged }
+import ../rules/placing { best_in, find_place, timed }
 import ../rules/plan { Plan, Tray }
 import ../rules/recipes { Recipe }
 import ../rules/refit { refit, trays_moved }

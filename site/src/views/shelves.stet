@@ -1,9 +1,9 @@
 // The plan, as a row of trays for each space in the building.
-import ../rules/advice { timed }
 import ../rules/building { Space }
 import ../rules/calendar { clock, quarters_in_day }
 import ../rules/forecast { Sale }
 import ../rules/judging { Grade }
+import ../rules/placing { timed }
 import ../rules/plan { Tray }
 import ../state/drag
 import ../state/planner
