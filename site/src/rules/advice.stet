@@ -15,23 +15,28 @@ pub fn obstacle(oven: Oven, recipe: Recipe) -> Obstacle? {
 }
 
 // What to do about a flawed tray. The columns say which way it asks the tray's times to move.
-pub table Remedy     | start: Int | end: Int {
-  build_loft         | 0          | 0
-  move_to_loft       | 0          | 0
-  give_up            | 0          | 0
-  move_to_oven       | 0          | 0
-  smaller_meal       | 0          | 0
-  later_and_shorter  | 1          | 0
-  less_heat          | 0          | 0
-  prop_door          | 0          | 0
-  more_heat          | 0          | 0
-  earlier_and_longer | -1         | 0
-  later              | 1          | 1
-  earlier            | -1         | -1
-  bake_slower        | 1          | 1
-  bake_faster        | -1         | -1
-  shorter            | 0          | -1
-  longer             | 0          | 1
+pub table Remedy            | start: Int | end: Int {
+  // Its heat is out of reach in this space, at any time.
+  build_loft                | 0          | 0
+  move_to_loft              | 0          | 0
+  dawn_too_cool             | 0          | 0
+  move_to_oven              | 0          | 0
+  // It's too hot.
+  later_as_too_hot          | 1          | 1
+  later_and_shorter         | 1          | 0
+  smaller_meal              | 0          | 0
+  prop_door                 | 0          | 0
+  prop_door_or_smaller_meal | 0          | 0
+  // It's too cool.
+  earlier_as_too_cool       | -1         | -1
+  more_heat                 | 0          | 0
+  // It's overbaked.
+  shorter                   | 0          | -1
+  later_as_overbaked        | 1          | 1
+  // It's underbaked.
+  longer                    | 0          | 1
+  earlier_and_longer        | -1         | 0
+  earlier_as_underbaked     | -1         | -1
 }
 
 pub fn remedy_for(oven: Oven, plan: Plan, tray: Tray, verdict: Verdict) -> Remedy? {
@@ -48,30 +53,61 @@ pub fn remedy_for(oven: Oven, plan: Plan, tray: Tray, verdict: Verdict) -> Remed
   }
 
   // Advice speaks of what comes before a tray only if something can.
-  claim if result is some(:less_heat | :prop_door | :earlier) { tray.start > 0 }
-
-  out_of_reach = obstacle(oven, tray.recipe)
-  loft_at_dawn = in_loft(oven.age.dawn_heat(oven.meal))
-  is_fed = oven.meal.bundles > 0
-  is_in_all_day = tray.start == 0 and tray.end == quarters_in_day
-  match try verdict.flaw() {
-    _ if out_of_reach == :outgrown => :build_loft
-    _ if not tray.space.is_in_loft and oven.age.glow > tray.recipe.high => :move_to_loft
-    _ if out_of_reach == :too_hot_to_reach => :give_up
-    _ if tray.space.is_in_loft and loft_at_dawn < tray.recipe.low => :move_to_oven
-    :scorched if is_in_all_day => if is_fed { :smaller_meal } else { :later_and_shorter }
-    :scorched if tray.end == quarters_in_day => if is_fed { :less_heat } else { :prop_door }
-    :chilled if verdict.baked > 100 + Grade.perfect.slack => :shorter
-    :chilled if tray.start == 0 => :more_heat
-    :underbaked if tray.end == quarters_in_day => :earlier_and_longer
-    :scorched => :later
-    :chilled => :earlier
-    :overbaked if tray.end < quarters_in_day and should_bake_slower(oven, plan, tray) =>
-      :bake_slower
-    :underbaked if tray.start > 0 and should_bake_faster(oven, plan, tray) => :bake_faster
-    :overbaked => :shorter
-    :underbaked => :longer
+  claim if result is some(:prop_door_or_smaller_meal | :prop_door | :earlier_as_too_cool) {
+    tray.start > 0
   }
+
+  flaw = try verdict.flaw()
+
+  // No change of time can help a tray whose heat is out of reach, so that comes before its flaw.
+  if remedy_if_out_of_reach(oven, tray) is some(remedy) { return remedy }
+
+  (is_from_dawn, is_till_dusk) = (tray.start == 0, tray.end == quarters_in_day)
+  match flaw {
+    :scorched => remedy_for_too_hot(is_from_dawn, is_till_dusk, oven.meal.bundles > 0)
+    :chilled => remedy_for_too_cool(verdict.baked > 100 + Grade.perfect.slack, is_from_dawn)
+    :overbaked => if not is_till_dusk and should_bake_slower(oven, plan, tray) {
+      :later_as_overbaked
+    } else {
+      :shorter
+    }
+    :underbaked => {
+      if is_till_dusk { return :earlier_and_longer }
+      if not is_from_dawn and should_bake_faster(oven, plan, tray) {
+        :earlier_as_underbaked
+      } else {
+        :longer
+      }
+    }
+  }
+}
+
+// The order matters here. Each move is tried after the obstacle that would make it useless, so a
+// tray is sent to the loft only if there is one, and to the oven only if that's hot enough at dawn.
+fn remedy_if_out_of_reach(oven: Oven, tray: Tray) -> Remedy? {
+  in_the_way = obstacle(oven, tray.recipe)
+  if in_the_way == :outgrown { return :build_loft }
+  if not tray.space.is_in_loft and oven.age.glow > tray.recipe.high { return :move_to_loft }
+  if in_the_way == :too_hot_to_reach { return :dawn_too_cool }
+  loft_at_dawn = in_loft(oven.age.dawn_heat(oven.meal))
+  if tray.space.is_in_loft and loft_at_dawn < tray.recipe.low { :move_to_oven } else { none }
+}
+
+// A tray that comes out at dusk can't just move later, and no door can be propped before dawn. No
+// two rows overlap, here or in the next table, so their order doesn't matter.
+table remedy_for_too_hot(is_from_dawn: Bool, is_till_dusk: Bool, is_fed: Bool) -> Remedy {
+  _     | false | _     => :later_as_too_hot
+  false | true  | true  => :prop_door_or_smaller_meal
+  false | true  | false => :prop_door
+  true  | true  | true  => :smaller_meal
+  true  | true  | false => :later_and_shorter
+}
+
+// A tray that's overbaked as well would only bake more with more heat.
+table remedy_for_too_cool(is_overbaked: Bool, is_from_dawn: Bool) -> Remedy {
+  true  | _     => :shorter
+  false | true  => :more_heat
+  false | false => :earlier_as_too_cool
 }
 
 // One quarter can take a quick recipe from underbaked to overbaked. It then needs another heat,
@@ -101,7 +137,7 @@ pub proof fn advice_can_be_followed(oven: Oven, plan: Plan, tray: Tray, remedy: 
   claim tray.end + remedy.end <= quarters_in_day
 
   // Nobody is asked for less of a meal that has no bundles.
-  claim if remedy is :smaller_meal | :less_heat { oven.meal.bundles > 0 }
+  claim if remedy is :smaller_meal | :prop_door_or_smaller_meal { oven.meal.bundles > 0 }
 
   // No tray is asked to change its time in a space where no time would do.
   claim if not tray.space.is_in_loft and oven.age.glow > tray.recipe.high {

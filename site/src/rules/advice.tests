@@ -14,7 +14,7 @@ test "a hatchling can't reach dragon glass, and a hearthling outgrows dried frui
 
 // Meringues want 85°. One bundle gives 184° at dawn, which is just that in the loft.
 test "a tray leaves the loft only if the dawn there is below its range" {
-  (bundles, expected) = each((1, Remedy.earlier), (0, Remedy.move_to_oven))
+  (bundles, expected) = each((1, Remedy.earlier_as_too_cool), (0, Remedy.move_to_oven))
   meal = Meal { fuel: :brushwood, bundles }
   oven = Oven { building: Building { loft: 1 }, age: :kindler, meal, season: :spring }
   plan = plan_of([tray(:meringues, :loft, 4, 12)])
@@ -24,12 +24,12 @@ test "a tray leaves the loft only if the dawn there is below its range" {
 
 test "dawn and dusk change only the advice that would cross them" {
   (flawed, expected) = each(
-    (tray(:loaves, :hearth, 0, 4), Remedy.later),
+    (tray(:loaves, :hearth, 0, 4), Remedy.later_as_too_hot),
     (tray(:flatbread, :hearth, 0, 1), Remedy.longer),
-    (tray(:loaves, :hearth, 44, 48), Remedy.earlier),
+    (tray(:loaves, :hearth, 44, 48), Remedy.earlier_as_too_cool),
     (tray(:custards, :hearth, 0, 48), Remedy.smaller_meal),
-    (tray(:custards, :hearth, 1, 48), Remedy.less_heat),
-    (tray(:custards, :hearth, 0, 47), Remedy.later),
+    (tray(:custards, :hearth, 1, 48), Remedy.prop_door_or_smaller_meal),
+    (tray(:custards, :hearth, 0, 47), Remedy.later_as_too_hot),
     (tray(:flatbread, :hearth, 0, 48), Remedy.shorter),
   )
   plan = plan_of([flawed])

@@ -10,12 +10,7 @@ pub table Grade | label: Str | stars: Int | leeway: Int | slack: Int | pay: Int 
   ruined        | "Ruined"   | 0          | 0           | 0          | 0
 }
 
-pub table Flaw | label: Str {
-  scorched     | "Scorched"
-  chilled      | "Too cool"
-  overbaked    | "Overbaked"
-  underbaked   | "Underbaked"
-}
+pub type Flaw = scorched | chilled | overbaked | underbaked
 
 // `baked` is a percentage. `too_hot` and `too_cool` are the most degrees by which the tray was ever
 // outside its range.

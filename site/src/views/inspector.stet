@@ -73,22 +73,22 @@ fn advice(sale: Sale) -> Text {
   match remedy_for(planner.bakery.oven(), planner.bakery.plan, sale.tray, sale.verdict) {
     some(:build_loft) => "The salamander has outgrown this. Build a loft for it."
     some(:move_to_loft) => "The salamander has outgrown this. Move it to the loft."
-    some(:give_up) => "Today’s oven is never hot enough for this."
+    some(:dawn_too_cool) => "Today’s oven is never hot enough for this."
     some(:move_to_oven) => "The loft is never hot enough for this today. Move it into the oven."
-    some(:smaller_meal) => "It starts {sale.verdict.too_hot}° too hot. Feed the salamander less."
+    some(:later_as_too_hot) => "It starts {sale.verdict.too_hot}° too hot. Put it in later."
     some(:later_and_shorter) =>
       "It starts {sale.verdict.too_hot}° too hot. Put it in later, and for less time."
-    some(:less_heat) => "It starts {sale.verdict.too_hot}° too hot. Prop the door before it, or feed the salamander less."
+    some(:smaller_meal) => "It starts {sale.verdict.too_hot}° too hot. Feed the salamander less."
     some(:prop_door) => "It starts {sale.verdict.too_hot}° too hot. Prop the door before it."
-    some(:more_heat) => "It ends {sale.verdict.too_cool}° too cool. It needs a hotter dawn, or an oven that loses less heat."
-    some(:earlier_and_longer) => "It’s underbaked. Put it in earlier, and leave it in longer."
-    some(:later) => "It starts {sale.verdict.too_hot}° too hot. Put it in later."
-    some(:earlier) =>
+    some(:prop_door_or_smaller_meal) => "It starts {sale.verdict.too_hot}° too hot. Prop the door before it, or feed the salamander less."
+    some(:earlier_as_too_cool) =>
       "It ends {sale.verdict.too_cool}° too cool. Put it in earlier, or steal less heat before it."
-    some(:bake_slower) => "It’s overbaked. Put it in later."
-    some(:bake_faster) => "It’s underbaked. Put it in earlier."
+    some(:more_heat) => "It ends {sale.verdict.too_cool}° too cool. It needs a hotter dawn, or an oven that loses less heat."
     some(:shorter) => "It’s overbaked. Take it out sooner."
+    some(:later_as_overbaked) => "It’s overbaked. Put it in later."
     some(:longer) => "It’s underbaked. Leave it in longer."
+    some(:earlier_and_longer) => "It’s underbaked. Put it in earlier, and leave it in longer."
+    some(:earlier_as_underbaked) => "It’s underbaked. Put it in earlier."
     none if sale.is_surplus =>
       "The village has had enough of these, so it sells for {surplus_percent}%."
     none => "Just right."
