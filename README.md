@@ -170,6 +170,6 @@ A save is checked as it's read. If its trays overlap, or use a space or a recipe
 
 ## The code
 
-In site/src, rules/ has the plain functions and their claims, state/ has the page's vars, and views/ draws them. Start at rules/bakery.stet, and see rules/saving.stet for how a save is read. Refit's rounds are in rules/refit.stet, and its search is in rules/moves.stet. The claims on every handler are at the top of app.stet, and rules/turn.stet says what a save may do. views/footing.stet keeps the timeline still under a press.
+In site/src, rules/ has the plain functions and their claims, state/ has the page's vars, and views/ draws them. Start at rules/bakery.stet, and see rules/saving.stet for how a save is read. Refit's rounds are in rules/refit.stet, and its search is in rules/moves.stet. The claims on every handler are at the top of app.stet, and rules/turn.stet says what a save may do. views/still_page.stet keeps the timeline still under a press.
 
 The page uses Stet's look, icons, dialogs, toasts, tabs, tooltips, undo, shortcuts and data table. It leaves out extra/sortable, since a tray is placed at a time and isn't a row in an order. Only B goes through widgets/shortcuts, since the other keys belong to the tray or the door that has the focus.

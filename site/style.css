@@ -77,7 +77,4 @@ dialog { background: var(--sheet); color: var(--ink) }
   .scene { max-width: 460px; margin-inline: auto }
   .estimate { order: 1 }
   .shops { order: 2 }
-
-  /* The takings come first in the markup, so the browser would hold them still and let the timeline move. */
-  .on-timeline .estimate { overflow-anchor: none }
 }

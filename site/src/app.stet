@@ -6,13 +6,13 @@ import ./rules/turn { is_fair_turn, keeps_what_was_won, mints_nothing, replace_i
 import ./state/day
 import ./state/game
 import ./views/evening { Receipt }
-import ./views/footing
 import ./views/inspector { Inspector }
 import ./views/keys { press_shortcut }
 import ./views/masthead { Masthead }
 import ./views/morning { Estimate, Feeding, OrderNote }
 import ./views/scene { Scene }
 import ./views/shops { Shops }
+import ./views/still_page { BelowTimeline, OnTimeline, StillMain }
 import ./views/timeline { Timeline }
 
 // These cover every handler, action and task, including those that are added later.
@@ -30,7 +30,7 @@ view Page() {
     if game.is_unreadable {
       <p class="alert warning">"Your saved bakery couldn’t be read, so this is a new one."</p>
     }
-    <main class.on-timeline={footing.is_on_timeline}>
+    <StillMain>
       <div class="bakehouse" tabindex="-1">
         <Scene/>
         if game.bakery.is_baked {
@@ -43,13 +43,12 @@ view Page() {
       </div>
       <div class="workbench">
         <section class="planner" aria-label="The day’s plan">
-          <div on.pointerdown={footing.press_timeline()}><Timeline/></div>
-          <div on.pointerdown={footing.press_below()}><Inspector/></div>
+          <OnTimeline><Timeline/></OnTimeline>
+          <BelowTimeline><Inspector/></BelowTimeline>
         </section>
-        <div class="shops" on.pointerdown={footing.press_below()}><Shops/></div>
+        <BelowTimeline class="shops"><Shops/></BelowTimeline>
       </div>
-    </main>
-    <footing.Strut/>
+    </StillMain>
     <dialog.ConfirmDialog/>
     <toasts.ToastList/>
     <tooltips.Tooltips/>

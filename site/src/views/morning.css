@@ -12,12 +12,7 @@ header, .bundles, .order { display: flex; align-items: center; justify-content: 
 .order.filled strong { color: var(--leaf) }
 .short { color: var(--ember); font-size: 13px }
 
-/* The "coins short" line mustn't move a sack's button. Beside the shops, the browser isn't to scroll after what it pushes down. */
-@media (width > 1020px) {
-  .estimate { overflow-anchor: none }
-}
-
-/* Above the shops, it always has room for two lines. */
+/* Above the shops, the "coins short" line always has room for two lines, so that it never moves a sack. See still_page.stet. */
 @media (max-width: 1020px) {
   .estimate { grid-template-rows: auto minmax(32px, auto) auto; gap: 2px }
   .short { align-self: center; line-height: 16px }

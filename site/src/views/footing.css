@@ -1,1 +1,0 @@
-.strut { position: absolute; width: 1px; height: 100dvh; overflow-anchor: none; pointer-events: none }
