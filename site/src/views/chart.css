@@ -1,4 +1,5 @@
-.chart { position: relative; height: clamp(190px, 28vh, 300px) }
+/* The sizes that the label and the marks are placed by come from chart_sizes.stet, as variables. */
+.chart { position: relative; height: clamp(var(--least-height), 28vh, 300px) }
 .plot { display: block; width: 100%; height: 100%; overflow: visible }
 .plot path, .plot polyline { fill: none; vector-effect: non-scaling-stroke; stroke-linejoin: round }
 .grid { stroke: #ffffff12 }
@@ -12,8 +13,7 @@
 .glow-note { translate: 0 100%; color: #ffd3ba }
 .loft-note { color: #e2f5fd }
 
-/* marks.stet keeps these clear of each other, and relies on their size. */
-.landmark { display: flex; translate: -15% -3px; filter: drop-shadow(0 1px 2px #0009) }
+.landmark { display: flex; translate: var(--mark-shift); filter: drop-shadow(0 1px 2px #0009) }
 
 .band {
   position: absolute;
@@ -27,8 +27,8 @@
   transition: bottom 0.2s, height 0.2s;
 }
 
-/* label.stet keeps this clear of the dots and the marks, and relies on the sizes of all three. */
-.band span { position: absolute; z-index: 1; right: 36px; padding: 0 8px; border-radius: 9px; translate: 0 50%; background: #271612e0; line-height: 18px }
+/* This is the label. With its font and padding, it has to stay within widest_label_pixels. */
+.band span { position: absolute; z-index: 1; right: var(--label-inset); padding: 0 8px; border-radius: 9px; translate: 0 50%; background: #271612e0; line-height: var(--label-height) }
 
-.dot { width: 9px; height: 9px; border: 2px solid var(--soot); border-radius: 50%; translate: -50% 50%; background: #fff; box-shadow: 0 0 0 1px #fff }
-.dot.outside { background: #ff5333; box-shadow: 0 0 0 1px #ff5333 }
+.dot { width: var(--dot-size); height: var(--dot-size); border: 2px solid var(--soot); border-radius: 50%; translate: -50% 50%; background: #fff; box-shadow: 0 0 0 var(--dot-ring) #fff }
+.dot.outside { background: #ff5333; box-shadow: 0 0 0 var(--dot-ring) #ff5333 }

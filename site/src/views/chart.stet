@@ -3,19 +3,25 @@ import ../rules/calendar { quarters_in_day }
 import ../rules/heat { Curve, Oven, in_loft }
 import ../rules/plan { Tray }
 import ../rules/recipes { Recipe }
-import ../rules/salamander { Meal }
-import ./axis { across }
+import ./chart_sizes as sizes { chart_top, tenths_in_day, tenths_in_quarter }
 import ./food { FoodIcon }
 import ./label { Dot, label_height }
 import ./marks { Mark, marks_for }
 
 pub view Chart(oven: Oven, curve: Curve, menu: [Recipe], chosen: Recipe, selected: Tray?) {
-  // The scale suits the hottest meal, so that changing the fuel visibly moves the curve.
-  live top = oven.age.dawn_heat(Meal { fuel: :charcoal, bundles: oven.age.appetite }) + 10
+  live top = chart_top(oven.age)
   live dots: List<Dot> = if selected is some(tray) { dots_of(tray, curve) } else { [] }
   live marks = marks_for(menu, curve, @top)
 
-  <div class="chart">
+  <div
+    class="chart"
+    style.--least-height="{sizes.least_height_pixels}px"
+    style.--label-height="{sizes.label_height_pixels}px"
+    style.--label-inset="{sizes.label_inset_pixels}px"
+    style.--dot-size="{sizes.dot_pixels}px"
+    style.--dot-ring="{sizes.dot_ring_pixels}px"
+    style.--mark-shift="{-sizes.mark_left_percent}% {-sizes.mark_lift_pixels}px"
+  >
     <div class="pinned">
       for degrees in 100..@top by 100 {
         <span class="degrees" style.bottom="{up(degrees, @top)}%">"{degrees}°"</span>
@@ -46,7 +52,7 @@ pub view Chart(oven: Oven, curve: Curve, menu: [Recipe], chosen: Recipe, selecte
       </g>
     </svg>
     <Band recipe={chosen} dots={@dots} marks={@marks} top={@top}/>
-    <Labels oven={oven} curve={curve} top={@top}/>
+    <Notes oven={oven} curve={curve} top={@top}/>
     for mark in @marks { <Landmark mark={mark} top={@top}/> }
     if selected is some(tray) {
       <Readings recipe={tray.recipe} dots={@dots} top={@top}/>
@@ -54,6 +60,7 @@ pub view Chart(oven: Oven, curve: Curve, menu: [Recipe], chosen: Recipe, selecte
   </div>
 }
 
+// The chosen recipe's range, and its label.
 view Band(recipe: Recipe, dots: [Dot], marks: [Mark], top: Int) {
   if recipe.low >= top { return }
 
@@ -71,7 +78,8 @@ view Band(recipe: Recipe, dots: [Dot], marks: [Mark], top: Int) {
   </div>
 }
 
-view Labels(oven: Oven, curve: Curve, top: Int) {
+// Names the glow's line and the loft's curve.
+view Notes(oven: Oven, curve: Curve, top: Int) {
   <span class="note glow-note" style.bottom="{up(oven.age.glow, top)}%">
     "Its sleeping glow: never below {oven.age.glow}°"
   </span>
@@ -83,17 +91,17 @@ view Labels(oven: Oven, curve: Curve, top: Int) {
 view Landmark(mark: Mark, top: Int) {
   <span
     class="landmark"
-    style.left="{across(mark.tenths) / 10.0}%"
+    style.left="{along(mark.tenths)}%"
     style.bottom="{up(mark.degrees, top)}%"
   >
-    <FoodIcon recipe={mark.recipe} size={26}/>
+    <FoodIcon recipe={mark.recipe} size={sizes.mark_pixels}/>
   </span>
 }
 
 // The points of the curve that a tray is judged by.
 fn dots_of(tray: Tray, curve: Curve) -> List<Dot> {
   felt = curve.felt_by(tray)
-  List.filled_by(felt.size, i => Dot { time: tray.start + i, degrees: felt[i] })
+  List.filled_by(felt.size, i => Dot { tenths: (tray.start + i) * tenths_in_quarter, degrees: felt[i] })
 }
 
 view Readings(recipe: Recipe, dots: [Dot], top: Int) {
@@ -101,11 +109,13 @@ view Readings(recipe: Recipe, dots: [Dot], top: Int) {
     <span
       class="dot"
       class.outside={not (recipe.low <= dot.degrees <= recipe.high)}
-      style.left="{across(dot.time)}%"
+      style.left="{along(dot.tenths)}%"
       style.bottom="{up(dot.degrees, top)}%"
     ></span>
   }
 }
+
+fn along(tenths: Int) -> F64 { F64(tenths) * 100.0 / F64(tenths_in_day) }
 
 fn up(degrees: Int, top: Int) -> F64 { F64(degrees) * 100.0 / F64(top) }
 

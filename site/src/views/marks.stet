@@ -1,16 +1,20 @@
-// Finds places for the recipes' marks on the curve. These figures suit the smallest chart, which is
-// 550 by 190 pixels, and leave more room on any other.
+// Finds places for the recipes' marks on the curve.
 import ../rules/calendar { quarters_in_day }
 import ../rules/heat { Curve }
 import ../rules/recipes { Recipe }
+import ./chart_sizes {
+  mark_pixels, percent_of_height, percent_of_width, tenths_in_day, tenths_in_quarter,
+}
 
-// A mark is 26 pixels square, which is less than these shares of the chart's width and height.
-const width_percent = 5
-const height_percent = 14
+// A mark takes up less than these shares of the chart's width and height.
+const width_percent = percent_of_width(mark_pixels)
+const height_percent = percent_of_height(mark_pixels)
 
-// Marks are placed in tenths of a quarter, so that one needn't move further than it has to.
-const tenths_in_day = 10 * quarters_in_day
-pub const last_place = tenths_in_day - 10
+// README.md quotes these.
+expect (width_percent, height_percent) == (5, 14)
+
+// These two are in tenths of a quarter.
+pub const last_place = tenths_in_day - tenths_in_quarter
 const mark_width = tenths_in_day * width_percent / 100
 
 pub data Mark { key recipe: Recipe, tenths: Int, degrees: Int }
@@ -57,7 +61,7 @@ fn mark_for(recipe: Recipe, curve: Curve) -> Mark? {
   reading = curve.readings[step]
   degrees = if step > 0 and reading < recipe.low { recipe.middle() } else { reading }
   if not (recipe.low <= degrees <= recipe.high) { return none }
-  Mark { recipe, tenths: step / 2 * 10, degrees }
+  Mark { recipe, tenths: step / 2 * tenths_in_quarter, degrees }
 }
 
 // A mark keeps its height, and moves right past any earlier one that it would cover. Near dusk it

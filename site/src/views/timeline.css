@@ -1,6 +1,6 @@
 /* The chart and the shelves share one time axis, with their labels in a gutter beside it. */
 .timeline-scroller { --gutter: 76px; display: flex; overflow-x: auto; scroll-padding-left: var(--gutter) }
-.timeline { position: relative; flex: 1 0 550px; margin: 6px 22px 10px 11px; user-select: none }
+.timeline { position: relative; flex: 1 0 var(--least-width); margin: 6px 22px 10px 11px; user-select: none }
 
 /* The day slides under this as it's swiped. It stops short of the axis, since 6:00 is centered there. */
 .timeline-scroller::before { position: sticky; z-index: 3; left: 0; flex: 0 0 calc(var(--gutter) - 11px); background: var(--soot); content: "" }

@@ -6,6 +6,7 @@ import ../state/day
 import ../state/planner
 import ./axis { Hours, across }
 import ./chart { Chart }
+import ./chart_sizes { least_width_pixels }
 import ./door { DoorRow }
 import ./food { FoodIcon }
 import ./shelves { Shelves }
@@ -19,7 +20,7 @@ pub view Timeline() {
     <Tools/>
   </header>
   <div class="timeline-scroller">
-    <div class="timeline">
+    <div class="timeline" style.--least-width="{least_width_pixels}px">
       <Chart
         oven={planner.bakery.oven()}
         curve={planner.preview.curve}
