@@ -1,6 +1,8 @@
 // Which saves can be read: damaged ones, huge ones and those of older versions.
 import test_tabs { css }
-import ./helpers { Save, estimate, new_game, open_game, open_text, places, purse, saved, stock, takings }
+import ./helpers {
+  Save, estimate, new_game, open_game, open_text, places, purse, saved, stock, takings,
+}
 import ./rules/building { Building }
 import ./rules/helpers as samples { six_trays, tray }
 import ./rules/salamander { Meal }

@@ -1,14 +1,15 @@
 import json { Json }
 import ./recipes { Recipe }
 
-// A space holds one tray at a time. These are listed from the top of the building down.
-pub table Space | label: Str  | is_in_loft: Bool {
-  rafters       | "Rafters"   | true
-  loft          | "Loft"      | true
-  top           | "Top shelf" | false
-  middle        | "Mid shelf" | false
-  low           | "Low shelf" | false
-  hearth        | "Hearth"    | false
+// A space holds one tray at a time. These are listed from the top down, as the timeline draws them.
+// `above_hearth` numbers them from the hearth upward, which is the order that the rules go by.
+pub table Space | label: Str  | is_in_loft: Bool | above_hearth: Int {
+  rafters       | "Rafters"   | true             | 5
+  loft          | "Loft"      | true             | 4
+  top           | "Top shelf" | false            | 3
+  middle        | "Mid shelf" | false            | 2
+  low           | "Low shelf" | false            | 1
+  hearth        | "Hearth"    | false            | 0
 }
 
 pub type Part = walls | shelves | door | loft | cupboard | scales
@@ -103,7 +104,12 @@ pub fn Building.has(self, space: Space) -> Bool {
   }
 }
 
+// The spaces that have been built, from the top down.
 pub fn Building.spaces(self) -> List<Space> { Space.all.filter(space => @has(space)) }
+
+pub fn Building.spaces_upward(self) -> List<Space> {
+  @spaces().sorted_by(space => space.above_hearth)
+}
 
 // The three losses are in thousandths of the warmth that the bricks still hold.
 
@@ -123,6 +129,9 @@ pub fn Building.measures_needed(self, listed: Int) -> Int {
 
 expect Building {}.spaces() == [:low, :hearth]
 expect Building { shelves: 1, loft: 1 }.spaces() == [:loft, :middle, :low, :hearth]
+
+expect Building { shelves: 2, loft: 2 }.spaces_upward()
+  == [:hearth, :low, :middle, :top, :loft, :rafters]
 
 expect [0, 1, 2, 3, 4, 5, 7, 8].map(listed => Building { scales: 1 }.measures_needed(listed))
   == [0, 1, 2, 3, 3, 4, 6, 6]

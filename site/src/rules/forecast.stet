@@ -83,7 +83,9 @@ fn Baked.is_beyond_demand(self, all: [Baked], season: Season) -> Bool {
 
 // The village buys the best trays first, then the sooner out, and then from the hearth upward. Two
 // trays can't leave one space together, so there are no ties.
-fn Baked.rank(self) -> (Int, Int, Int) { (-@verdict.grade().stars, @tray.end, -Int(@tray.space)) }
+fn Baked.rank(self) -> (Int, Int, Int) {
+  (-@verdict.grade().stars, @tray.end, @tray.space.above_hearth)
+}
 
 fn sell(tray: Tray, verdict: Verdict, is_surplus: Bool) -> Sale {
   Sale { tray, verdict, is_surplus, coins: coins_for(tray.recipe, verdict.grade(), is_surplus) }

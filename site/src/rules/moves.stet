@@ -14,7 +14,7 @@ data Move { trays: List<Tray>, takings: Int }
 
 // Returns the plan after the move with the highest takings, or none if no move raises them.
 pub fn after_best_move(oven: Oven, plan: Plan, twins: [Tray]) -> Plan? {
-  movers = twins.sorted_by(tray => -Int(tray.space))
+  movers = twins.sorted_by(tray => tray.space.above_hearth)
   move = try Search(oven, plan, movers).best_move()
   if move.takings <= forecast(oven, plan).takings() { return none }
 
@@ -55,12 +55,12 @@ pub fn grade_of(tray: Tray, curve: Curve) -> Grade {
 fn Search.best_move(self) -> Move? {
   var moves = List<Move>()
   for is_in_loft in [false, true] {
-    spaces = @oven.building.spaces().reversed().filter(space => space.is_in_loft == is_in_loft)
+    spaces = @oven.building.spaces_upward().filter(space => space.is_in_loft == is_in_loft)
     if spaces.size < @count { continue }
     for start in 0..quarters_in_day { moves.append(@moves_from(start, spaces)) }
   }
 
-  moves.min_by(it => (-it.takings, it.trays[0].start, it.trays[0].end, -Int(it.trays[0].space)))
+  moves.min_by(it => (-it.takings, it.trays[0].start, it.trays[0].end, it.trays[0].space.above_hearth))
 }
 
 // The moves that ruin nothing and go in at `start`. The `spaces` are all in the oven or all above

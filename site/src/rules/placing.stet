@@ -46,7 +46,7 @@ pub fn best_in(oven: Oven, plan: Plan, recipe: Recipe, spaces: [Space]) -> Propo
 
 // Returns none if the tray would be ruined everywhere.
 pub fn find_place(oven: Oven, plan: Plan, recipe: Recipe) -> Tray? {
-  best = try best_in(oven, plan, recipe, oven.building.spaces().reversed())
+  best = try best_in(oven, plan, recipe, oven.building.spaces_upward())
   if best.verdict.grade() == :ruined { none } else { best.tray }
 }
 

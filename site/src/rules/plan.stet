@@ -95,7 +95,7 @@ pub fn Plan.rearranged(self, trays: [Tray]) -> Plan? {
 pub fn Plan.in_order(self) -> Plan {
   claim is_permutation(result.trays, @trays) and result.propped == @propped
 
-  Plan { trays: @trays.sorted_by(tray => (tray.start, -Int(tray.space))), propped: @propped }
+  Plan { trays: @trays.sorted_by(tray => (tray.start, tray.space.above_hearth)), propped: @propped }
 }
 
 // No two trays go into one space together, so there's only one such order.
@@ -106,7 +106,7 @@ pub proof fn same_trays_same_order(plan: Plan, shuffled: Plan) {
   permutation_sorted(
     plan.in_order().trays,
     shuffled.in_order().trays,
-    (a, b) => (a.start, -Int(a.space)) < (b.start, -Int(b.space)),
+    (a, b) => (a.start, a.space.above_hearth) < (b.start, b.space.above_hearth),
   )
 }
 

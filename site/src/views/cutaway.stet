@@ -25,7 +25,7 @@ pub view Cutaway(bakery: Bakery, phase: Phase, degrees: Int) {
   <path d={chamber} fill="#20100c" stroke={door_colors[bakery.building.door]} stroke-width="5"/>
   <path class="fading" d={chamber} fill="url(#embers)" opacity={min(F64(degrees) / 330.0, 1.0)}/>
 
-  shelves = bakery.building.spaces().filter(space => not space.is_in_loft).reversed()
+  shelves = bakery.building.spaces_upward().filter(space => not space.is_in_loft)
 
   for i, space in shelves key space {
     <Shelf
