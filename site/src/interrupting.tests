@@ -185,8 +185,8 @@ test "a tab that catches up with a later day shows just what a new tab does" {
 type Deed = add_loaves | undo | next_step | reload
 data Turn { in_second_tab: Bool, deed: Deed }
 
-// All that a player needs to count. `undos` has an item for each tab.
-data Tally {
+// What the game should have come to, as a player would count it. `undos` has an item for each tab.
+data Model {
   flour: Int = 8,
   trays: Int = 0,
   bakes: Int = 0,
@@ -194,55 +194,55 @@ data Tally {
   undos: [Int; 2] = [0, 0],
 }
 
-// Takes a turn both on the page and in the tally. The oven has the right heat for two trays.
-fn take_turn(tab: BrowserTab, which: Int, deed: Deed, edit tally: Tally) {
+// Takes a turn both on the page and in the model. The oven has the right heat for two trays.
+fn take_turn(tab: BrowserTab, which: Int, deed: Deed, edit model: Model) {
   match deed {
-    :add_loaves => if not tally.is_baked and tally.trays < 2 {
+    :add_loaves => if not model.is_baked and model.trays < 2 {
       tab.click("Add Loaves")
-      tally.trays += 1
-      tally.undos[which] += 1
-      tally.undos[1 - which] = 0
+      model.trays += 1
+      model.undos[which] += 1
+      model.undos[1 - which] = 0
     }
-    :undo => if tally.undos[which] > 0 {
+    :undo => if model.undos[which] > 0 {
       tab.click("Undo")
-      tally.trays -= 1
-      tally.undos[which] -= 1
+      model.trays -= 1
+      model.undos[which] -= 1
     }
-    :next_step if tally.is_baked => {
+    :next_step if model.is_baked => {
       if tab.is_visible("Skip to dusk") { tab.click("Skip to dusk") }
       tab.click(css(".next-step"))
-      if tally.bakes % 4 == 0 { tab.click("Begin year {tally.bakes / 4 + 1}") }
-      tally.is_baked = false
+      if model.bakes % 4 == 0 { tab.click("Begin year {model.bakes / 4 + 1}") }
+      model.is_baked = false
     }
     :next_step => {
       tab.click("Light the oven")
-      if tally.trays == 0 { tab.click("Light it anyway") }
-      tally.flour = max(tally.flour - 2 * tally.trays, 0)
-      tally.bakes += 1
-      tally.is_baked = true
-      tally.undos = [0, 0]
+      if model.trays == 0 { tab.click("Light it anyway") }
+      model.flour = max(model.flour - 2 * model.trays, 0)
+      model.bakes += 1
+      model.is_baked = true
+      model.undos = [0, 0]
     }
     :reload => {
       tab.reload()
-      tally.undos[which] = 0
+      model.undos[which] = 0
     }
   }
 }
 
 fn play_in_two_tabs(turns: [Turn]) {
   tabs = [open_game(new_game), open_tab("/")]
-  var tally = Tally {}
+  var model = Model {}
   for turn in turns {
     which = if turn.in_second_tab { 1 } else { 0 }
-    take_turn(tabs[which], which, turn.deed, edit tally)
+    take_turn(tabs[which], which, turn.deed, edit model)
     wait(100ms)
 
     bakery = saved(tabs[which])
-    expect bakery.pantry.stock(:flour) == tally.flour and bakery.ledger.size == tally.bakes
+    expect bakery.pantry.stock(:flour) == model.flour and bakery.ledger.size == model.bakes
     for i, tab in tabs {
-      expect tab.count(css(".tray")) == tally.trays
-      expect tab.is_visible("Light the oven") != tally.is_baked
-      expect tab.is_enabled("Undo") == (tally.undos[i] > 0)
+      expect tab.count(css(".tray")) == model.trays
+      expect tab.is_visible("Light the oven") != model.is_baked
+      expect tab.is_enabled("Undo") == (model.undos[i] > 0)
     }
   }
 }

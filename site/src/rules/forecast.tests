@@ -74,14 +74,14 @@ fn left_on_the_counter(sales: [Sale], season: Season) -> List<Tray> {
 
 // With few recipes and times, trays often tie, and often outnumber what the village wants.
 type Early = Int where 5 <= it <= 12
-data Batch { is_loaves: Bool, space: Space, start: Early, is_short: Bool }
+data EarlyTray { is_loaves: Bool, space: Space, start: Early, is_short: Bool }
 
 test "the surplus is what a shopkeeper would find, serving the best trays first" (
-  batches: [Batch; 12],
+  drawn: [EarlyTray; 12],
   season: Season,
 ) {
   oven = Oven { ..first_oven, building: Building { shelves: 2, loft: 2 }, season }
-  trays = batches.map(it => {
+  trays = drawn.map(it => {
     recipe: Recipe = if it.is_loaves { :loaves } else { :pretzels }
     tray(recipe, it.space, it.start, it.start + if it.is_short { 3 } else { 4 })
   })

@@ -70,7 +70,8 @@ test "a crowded plan loses nothing, refits alike in any order, and is then settl
   expect refit(oven, fitted) == fitted
 }
 
-// The rest is a slow model, in the ticket's words. It forecasts every move in every set of spaces.
+// The rest is a slow model of Refit as README.md describes it. It forecasts every move in every set
+// of spaces.
 
 const upward: List<Space> = [:hearth, :low, :middle, :top, :loft, :rafters]
 
