@@ -1,32 +1,133 @@
 # The Baker's Salamander
 
-A game about one falling curve of oven heat. Each dawn a fire salamander heats the bricks and goes to sleep, and you sell the cooling day: flatbread first, then loaves, custards and dried fruit. Every good year makes it larger, hotter and hungrier, until it's too warm for delicate baking even in its sleep. Five good years make it a legend.
+This is a game about one falling curve of oven heat. Each dawn a fire salamander heats the bricks and goes to sleep, and you sell the cooling day: flatbread first, then loaves, custards and dried fruit. Every good year makes the salamander larger, hotter and hungrier, until it's too warm for delicate baking even in its sleep. Your menu and your building have to grow with it, and five good years make it a legend.
 
-It's a web page of HTML and SVG, written in Stet. Stet's pages are experimental, and this one has been tried only in Chromium.
+## Start it
 
-    stet run --watch    # serves it, and prints its address
-    stet test           # runs the tests, and with --scripts times Refit in Chromium
-    stet prove          # proves the claims
-    stet release        # writes the site to site/dist
+The game is a web page of HTML and SVG, written in Stet. Run this in the project's folder, and open the address that it prints.
 
-## Playing
+    stet run --watch
 
-1. Choose the salamander's breakfast, which sets the heat at dawn.
-2. Press **Add** on a recipe, or choose one and click a shelf. A shelf's name is a button, which puts it in at its best time there, even if that ruins it. Drag a tray to move it, or its right edge to change its time. The arrow keys, Shift with Left or Right, and Delete work too.
-3. Watch the stars. Cold trays and the door steal heat from all that follows, and trays that move together share one opening. The door's row shows each loss at its time, with alternate quarters on two lines. Click it to let heat out on purpose.
-4. **Light the oven,** and spend the profit next morning on recipes, walls, shelves, a loft and scales.
+## Play one day
 
-The chart has a band for the chosen recipe's range, unless that's off its top, and a dot for each of the selected tray's readings. The band's label moves up when the dots are in its way, and to the nearest clear place when a mark is. Each recipe has a mark where the curve passes the middle of its range. If one drop passes the middle and ends below the range, the mark is on that drop, at the middle's heat. A mark that would cover another moves sideways.
+A new game has 70 coins and a sack of flour. The salamander's breakfast sets the heat at dawn, and its four bundles of oak give 330°.
 
-On a phone, the takings and Light the oven come straight after the selected tray's panel. The shelves' names and the degrees stay in view as the plan is swiped.
+1. On the Menu, press **Add** twice on flatbread, twice on loaves and twice on custards. Each tray goes in when the oven has cooled enough for it.
+2. Look at the stars. All six trays are perfect, and the miller's order shows 2/2.
+3. Read what the plan will earn. The takings are 121, the fuel -16, the groceries -8 and the profit 97.
+4. Press **Light the oven,** and then **Skip to dusk.** The purse has 167.
+5. Press **On to summer.** In the morning you can spend the profit on recipes, walls, shelves, a loft and more.
 
-A tap or a click on a tray only selects it, and a press on the timeline doesn't make the page jump. A dragged tray goes as far as the finger or the mouse does, even if the page is scrolled under it.
+To earn more, move the trays yourself. Drag a tray to move it, or drag its right edge to change its time. Cold trays and the door steal heat from all that follows, so it pays to put trays in together. If a tray isn't perfect, select it for advice.
 
-Every click on a sack buys one, so long as the purse covers it. A double click on a recipe or a stage of building buys only one thing.
+## What is proved, and what is only tested
 
-The game is saved in the browser after every change. If another tab has changed it since you last saw it, your change is refused, and the page says so and catches up. Saving has two limits: a browser that's killed can lose the last minute, and two tabs that save within milliseconds can lose one change.
+The game's calculations are proved for every input.
 
-Select a tray that isn't perfect, and it gets the first advice here that applies. One that's both too hot and too cool counts as whichever it misses by more, or as too hot in a tie.
+- Trays never exceed the oven's spaces, and the heat only falls.
+- Each tray is judged by the temperatures that it passed through, and a bake pays exactly what the preview showed.
+- Ingredients leave the pantry in whole measures, once, even if a tray is ruined.
+- No save makes up coins, or loses a recipe or a stage of building, unless you start over.
+
+All that the page draws is only tested, and so are the dragging, the keys, Undo, which change each button asks for, and that a save is stored and read back. The proofs take the tables' prices, orders and shares of heat as given, and the tests try only some of them. Tests also show that every order can be filled, and that the game can be won, but not without growing the bakery.
+
+Below, **each rule with a bullet is proved, and all the rest are only tested.** A proof says nothing of a calculation that panics or never ends.
+
+## The rules
+
+### The oven's heat
+
+- **Trays never exceed the oven's spaces.** Every tray is in a space that has been built, and no two share a space at once.
+- **The heat only falls,** and never below the salamander's sleeping glow. One more tray, or one more propped quarter hour, changes nothing before it and leaves no later moment warmer.
+- **Each loss is a share of the heat above the glow.** As a quarter begins, each tray that goes in takes its share, and the door takes one if any of the oven's own trays go in or come out. A propped door takes 12% more, and then the walls take theirs. Each drop is those shares and no others, to within a degree.
+- **A theft from a hot oven shows.** At 200° or more above the glow, the heat drops by at least a degree whenever trays go in. At 100° or more, it does whenever the door opens. Nearer the glow, a small theft may not show.
+
+Click the door's row to prop the door, and let heat out on purpose. Nothing forces the order of the recipes except the heat that they need.
+
+### Grades
+
+- **A tray has one reading for each quarter inside,** taken once that quarter's trays and door have had their shares. In the loft, a reading is 20° plus two fifths of the oven's heat above that. A reading misses only the walls' leak in that quarter, which is at most 5% of the heat above the glow, plus a degree.
+- **A tray gets the best grade that it qualifies for** in this table, or else is ruined. A recipe's time in the middle of its range makes a perfect tray, and half or twice that time ruins it.
+
+| Grade | Every reading is | It's baked |
+|-|-|-|
+| Perfect | in its range | 88% to 112% |
+| Good | within 12° of its range | 75% to 125% |
+| Fair | within 28° of its range | 60% to 140% |
+
+At other heats and times, the percentage baked is only tested. A tray has no reading as it comes out, so in winter a perfect one can come out 11° below its range.
+
+### Selling
+
+- **The best trays sell first,** whenever they come out. Within a grade, the sooner out sells first, and then the one in the lower space: hearth, low shelf, mid shelf, top shelf, loft, rafters. Of a recipe's unruined trays, exactly those beyond the day's demand are surplus.
+- **A tray earns its grade's share of the price,** or 30% of that if it's surplus, and never more than the price. Every unruined tray earns something. A ruined one earns nothing, uses up no demand and isn't surplus.
+- **The takings are what the trays earn, plus the tip.** The tip is paid exactly when enough perfect trays of the ordered recipe are out in time.
+- **The order of adding never matters.** With the same trays and the same propped door, each tray earns the same, and so does the day.
+
+### Baking and buying
+
+- **The preview is the bake.** A bake pays exactly the previewed takings, and changes neither the oven nor the plan. It charges for the fuel and for whatever the plan needs and the pantry lacks, and the purse has to cover those first.
+- **Ingredients leave the pantry in whole measures, once.** A bake takes what its trays' recipes add up to, ruined or not, less what any scales save. Nothing else takes from the pantry.
+- **Each bake adds one line to the ledger,** with its day, takings and costs. Nothing else writes there, and no day is there twice.
+- **Whatever the bakery refuses changes nothing.** It refuses a second bake that day, and nothing changes between a bake and bedtime.
+- **A purchase costs its price and gives what was bought,** and changes nothing else. It's accepted exactly when it's morning, the thing is still for sale and the purse covers it. Every stage of building adds a space, cuts a loss of heat or saves ingredients.
+
+The whole day is settled as the oven is lit, so skipping it or reloading changes nothing. Every click on a sack buys one, but a double click on a recipe or a stage of building buys only one thing.
+
+### Baker's scales
+
+The scales are the Builder's last card, with one stage that costs 250. A recipe's card lists a tray's full ingredients, with or without them.
+
+- **Once they're bought, a day needs three quarters of each ingredient, rounded up.** So a plan whose recipes add up to 1, 2 or 3 measures needs them all, 4 needs 3, 5 needs 4, and 8 needs 6. No tray is baked without one of its ingredients, and no part of a measure is carried to another ingredient or another day.
+- **They never make a day cost more, and change no heat, grade or takings.** That compares the same morning with and without them, and leaves out their own price.
+
+### Days and years
+
+- **A year is four market days, one in each season.** It's good exactly when the ledger's takings for those days, before costs, reach the goal, however little the salamander was fed.
+- **The salamander grows after each good year, and at no other time.** It grows four times, and a fifth good year makes it a legend. Each time, its glow is warmer and its breakfast grows to fill it, and on that breakfast the oven starts hotter than it did the day before.
+- **Overnight, the plan is kept, and the neighbors make a small purse up** to ten coins for each bundle of the salamander's appetite. So each morning begins with enough for a full meal of oak, and 20 coins more.
+
+A lean year can be tried again, and the game goes on after the legend. A grown salamander's old breakfast may give a cooler dawn: on four bundles of oak, a kindler gives 311° and a hatchling 330°.
+
+### Planning
+
+- **In the morning, any valid plan or meal is accepted, and no other.** A plan's spaces have to be built and its recipes learned. A meal has to be within the appetite.
+- **The plan takes a new or moved tray exactly when no other is in the way.** Adding, moving or removing one, or propping or shutting the door, leaves the rest of the plan alone.
+
+**Add** finds a tray a place, and offers none where it would be ruined. You can also choose a recipe and click a shelf. A shelf's name is a button, which puts the recipe in at its best time there, even if that ruins it. When a tray has the focus, the arrow keys move it, Shift with Left or Right changes its time, and Delete removes it.
+
+A tap or a click on a tray only selects it, and a press on the timeline doesn't make the page jump. A dragged tray goes as far as the pointer does, even if the page is scrolled under it. If the oven is lit during a drag, the tray is baked where it's shown. Any other change to the plan calls off the drag, as does pressing Refit or flipping Whole batch.
+
+### Batches
+
+A tray's batch is every tray that goes in at the same time, whatever its recipe or end. The loft and rafters make their own batches, apart from the oven's.
+
+The selected tray has a **Whole batch** switch. The key B flips it wherever the focus is, so long as it's showing. It starts off, stays as it's left, and isn't saved. While it's on, the batch is outlined until the oven is lit. Earlier, Later, Shorter, Longer, Remove, their keys and dragging then act on all of it, as one step of Undo, but Up and Down move only one tray. A button that can't act is disabled.
+
+- **A batch moves whole or not at all, and no other tray moves with it.** Its trays' times all change by the same number of quarters, and each keeps its space. Each has to stay between 6:00 and 18:00, last at least a quarter, and overlap no other.
+- **Earlier, Later, Shorter and Longer take the fewest quarters that fit them all,** hopping over any trays in the way, and fail only if none do. Removing a batch removes its trays and no others.
+
+A dragged batch stops at dawn, at dusk and at a quarter's length, as soon as any of its trays does. If another tray is in the way, it waits where it last fitted. It picks up no trays on the way, and even a batch of one keeps its space.
+
+### Refit
+
+**Refit** moves the plan's trays to suit today's heat, as one step of Undo. It says how many ended somewhere new, and what that did to the takings. It runs only when it's pressed, and is disabled once the oven is lit or if there are no trays, even with the door propped.
+
+- **The same trays refit to the same plan,** whatever order they were added in, and a second Refit changes nothing. It never props or shuts the door.
+- **Refit changes only the trays' times and spaces, and ruins no tray that wasn't ruined.** If it changes anything, the takings rise. This is checked against the preview on every call, and a refit that failed the check would panic and save nothing.
+
+That it finds the best moves, or any, is only tested. It's compared with a slow model that forecasts every move in every set of spaces, by these steps.
+
+1. Each round gives every tray a turn, in the order that they go in as the round begins, and then from the hearth upward. Rounds repeat until one moves nothing.
+2. A tray that's perfect at its turn is passed over. Any other first tries a move with its twins, which are the trays of its batch with the same recipe and end. If it has none, or they have no move, it tries one alone.
+3. A move gives those trays one start and one end, and free spaces that are all in the oven or all above it. They keep their order upward. It has to raise the day's takings, tip included, leave those trays unruined, and ruin no other that wasn't already.
+4. The move with the highest takings is taken. A tie goes to the earliest start, then the earliest end, then the lowest spaces.
+
+Sixty trays have to be refitted in under two seconds. In Chromium they take about a third of a second.
+
+### Advice
+
+A selected tray that isn't perfect gets the first advice here that applies. One that's both too hot and too cool counts as whichever it misses by more, or as too hot in a tie.
 
 | When | It's told |
 |-|-|
@@ -43,133 +144,74 @@ Select a tray that isn't perfect, and it gets the first advice here that applies
 | It's underbaked, goes in after 6:00, has its last reading at or below that middle, and would be over 112% baked with a quarter more | to go in earlier |
 | It's too hot, too cool, overbaked or underbaked | to go in later, go in earlier, come out sooner or stay longer |
 
-A quarter more or less goes by the percentage that the page would show, were no tray in the way. No time at all counts as 0%.
+A quarter more or less goes by the percentage that the page would show, and no time at all counts as 0%. A tray that's in the way is left out of that, along with the heat that it would steal. Tests compare this with the preview on drawn plans. The choice of advice and its wording are only tested, but these limits are proved.
 
-**Advice can still go in a circle,** since it looks only one step ahead. On the first day, with the door propped at 8:15, loaves from 7:45 to 9:00 are told to go in later, and from 8:00 to 9:15 to go in earlier.
+- **Every tray that isn't perfect gets advice.** It never asks for anything before dawn or after dusk, or for less of a meal that has no bundles.
+- **A tray that's more than 112% baked** is never told to go in earlier, stay longer or have a hotter dawn. No other tray is told to come out sooner.
+- **A tray isn't told to change its time** if it's in an oven whose glow is too hot for it, or in a loft that's too cool for it even at dawn.
+- **A tray is sent to the loft only if there is one.** It's never sent to a loft or an oven that's too cool for it at dawn, or that the glow alone keeps too hot.
 
-### Batches
+### The chart and the page
 
-A tray's batch is every tray that goes in at the same time, whatever its recipe or end. The loft and rafters make their own batches, apart from the oven's.
+The chart has a labeled band for the chosen recipe's range, unless that's off its top, and a dot for each of the selected tray's readings. Each recipe has a mark where the curve passes the middle of its range. If one drop passes the middle and ends below the range, the mark is on that drop, at the middle's heat. A mark that would cover another moves sideways. The label stays on the chart, and moves up when dots are in its way, or to the nearest clear place when a mark is.
 
-The selected tray has a **Whole batch** switch, with the key B. It starts off, stays as it's left, and isn't saved. While it's on, the batch is outlined, and Earlier, Later, Shorter, Longer, Remove, their keys and dragging act on all of it, as one step of Undo. Its trays shift by the same number of quarters, and each keeps its space. Up and Down still move one tray.
+- **A recipe on the menu has a mark whenever the curve passes the middle of its range,** at a heat within that range. Marks keep 5% of the chart's width or 14% of its height apart.
+- **The label keeps 9% of the chart's height from every dot** at 13:00 or later. It's 4% below or 21% above every mark from 12:42 until just before 17:45.
 
-Every tray has to stay between 6:00 and 18:00, last at least a quarter, and overlap no other. Earlier and Later hop to the nearest time that fits them all, and a button that can't act is disabled. A dragged batch waits where it last fitted, and picks up no trays on the way.
+That's room enough for no mark to cover another, and for the label to cover no mark or dot. This is measured in Chromium at 390 and 1280 wide, for every recipe in several ovens.
 
-### Refit
+The door's row shows each loss at its time, with alternate quarters on two lines. No figure there touches another, even with one in every quarter, as is measured at 390, 1021 and 1280 wide.
 
-**Refit** moves the plan's trays to suit today's heat, as one step of Undo, and says how many ended somewhere new and what that did to the takings. It runs only when it's pressed, and is disabled on an empty plan and once the oven is lit.
+On a phone, the takings and Light the oven come straight after the selected tray's panel. The shelves' names and the degrees stay in view as the plan is swiped. Buying a sack doesn't move its button, even as the purse falls short of the day's costs, as is measured from 320 to 1280 wide.
 
-- Each round gives every tray a turn, in the order that they go in as the round begins, and then from the hearth upward. Rounds repeat until one moves nothing.
-- A tray that's perfect at its turn is passed over. Any other first tries a move with its twins, which are the trays of its batch with the same recipe and end. If it has none, or they have no move, it tries one alone.
-- A move gives those trays one start and one end, and free spaces that are all in the oven or all above it. They keep their order upward. It has to raise the day's takings, tip included, leave those trays unruined, and ruin no other that wasn't already.
-- The move with the highest takings is taken. A tie goes to the earliest start, then the earliest end, then the lowest spaces.
+### Saving
 
-### Baker's scales
+The game is saved in the browser after every change. If another tab has changed it since you last saw it, your change is refused, and the page says so and catches up.
 
-The Builder's last card is **Baker's scales**, which has one stage and costs 250. From the moment that they're bought, the day's plan needs a quarter less of each ingredient than its trays' recipes add up to. That's what the bake uses, and the grocer sells only what the pantry lacks of it. A recipe's card still lists a tray's full ingredients.
-
-Ingredients come in whole measures, so the day's need of each is rounded up: the scales save one measure in every full four. A plan whose recipes add up to 1, 2 or 3 needs them all, 4 needs 3, 5 needs 4, and 8 needs 6. No part of a measure is carried to another ingredient or another day.
-
-## The rules that it keeps
-
-The rules below are proved of the game's calculations, unless one of them panics or never ends. The proofs take the tables' prices and shares of heat as given. That the page draws the answers, and that each button asks for the right change, is only tested.
-
-### Proved of the oven
-
-- **Trays never exceed the oven's spaces.** Every tray is in a space that has been built, and no two share a space at once.
-- **The heat only falls,** and the oven never goes below the salamander's sleeping glow. One more tray, or one more propped quarter, changes nothing before it and leaves no later moment warmer.
-- **Cold trays and opened doors steal warmth.** Each loss is a share of the heat above the glow. As a quarter begins, each tray that goes in takes its share, and the door takes one if any of the oven's own trays go in or come out. A propped door takes 12% more. Then the walls take theirs. Each drop is those shares and no others, to within a degree.
-- **A theft from a hot oven shows.** At 200° or more above the glow, the heat drops by at least a degree whenever trays go in. At 100° or more, it does whenever the door opens. Nearer the glow, a small theft may not show.
-- **A tray is judged by the temperatures that it passed through.** It has one reading for each quarter hour inside, taken once that quarter's trays and door have had their shares. In the loft, a reading is 20° plus two fifths of the oven's heat above that. A reading misses only the walls' leak in that quarter, which is at most 5% of the heat above the glow, plus a degree.
-- **A recipe on the menu has a mark whenever the curve passes the middle of its range,** at a heat within that range. Just where the mark goes is only tested.
-- **A tray gets the best grade that it qualifies for** in the table below, or else is ruined. A recipe's time in the middle of its range makes a perfect tray, and half or twice that time ruins it. At other heats and times, working out the percentage baked is only tested.
-
-| Grade | Every reading is | It's baked |
-|-|-|-|
-| Perfect | in its range | 88% to 112% |
-| Good | within 12° of its range | 75% to 125% |
-| Fair | within 28° of its range | 60% to 140% |
-
-### Proved of the coins and the pantry
-
-- **A tray earns its grade's share of the price,** or 30% of that if it's surplus, and never more than the price. A ruined tray earns nothing, and every other earns something. The tip is paid exactly when enough perfect trays of the ordered recipe are out in time. The day's takings are what its trays earn, plus the tip.
-- **The best trays sell first.** Of a recipe's unruined trays, exactly those beyond its demand are surplus, and none of them has a better grade than one that isn't. Within a grade, the sooner out sells first, and then the one in the lower space. A ruined tray uses up no demand.
-- **The order of adding never matters.** With the same trays and the same propped door, each tray earns the same, and so does the day.
-- **The preview is the bake.** A bake pays exactly the previewed takings. It charges for the fuel and for the morning's groceries, which are whatever the plan needs and the pantry lacks. It leaves the oven and the plan as they were.
-- **Each bake adds one line to the ledger,** with its day, takings and costs. Nothing else writes there, and no day is there twice.
-- **Ingredients leave the pantry in whole measures, once.** A bake takes what its trays' recipes add up to, ruined or not. With the scales it takes three quarters of that, rounded up, so no tray is baked without one of its ingredients. A second bake that day is refused, and nothing else takes from the pantry.
-- **The scales never make a day cost more, and change no heat, grade or takings.** That compares the same morning with and without them, and leaves out their own price.
-- **A purchase costs its price and gives what was bought,** and changes nothing else. It's accepted exactly when it's morning, the thing is still for sale and the purse covers it. Every stage of building adds a space, cuts a loss of heat or saves ingredients.
-- **Each new morning begins with enough for a full meal of oak,** and 20 coins more.
-
-### Proved of planning and growing
-
-- **In the morning, any valid plan or meal is accepted, and no other.** A plan's spaces have to be built and its recipes learned, even in a saved game. A meal has to be within the appetite.
-- **The plan takes a new or moved tray exactly when no other is in the way.** Adding, moving or removing one, or propping or shutting the door, leaves the rest of the plan alone. Where **Add** puts a tray is only tested, and it offers none that would be ruined.
-- **A batch moves whole or not at all, and no other tray moves with it.** Its trays' times all change by the same number of quarters, and each keeps its space. Earlier, Later, Shorter and Longer take the fewest quarters that fit them all, and fail only if none do. Removing a batch removes its trays and no others. How far a drag goes is only tested.
-- **The same trays refit to the same plan,** whatever order they were added in, **and a second Refit changes nothing.**
-- **Refit never lowers the takings, never ruins a tray that wasn't ruined, and changes nothing but the trays' times and spaces.** If it changes anything, the takings rise. This is checked against the preview on every call, and a refit that failed the check would panic and save nothing. That it finds the best moves, or any, is only tested.
-- **Every tray that isn't perfect gets advice, within these limits.**
-  - It never asks for anything before dawn or after dusk, or for less of a meal that has no bundles.
-  - A tray that's more than 112% baked is never told to go in earlier, stay longer or have a hotter dawn. No other tray is told to come out sooner.
-  - A tray isn't told to change its time if it's in an oven whose glow is too hot for it, or in a loft that's too cool for it even at dawn.
-  - A tray is sent to the loft only if there is one. It's never sent to a loft or an oven that's too cool for it at dawn, or that the glow alone keeps too hot.
-- **Whatever the bakery refuses changes nothing,** and nothing changes between a bake and bedtime.
-- **The salamander grows after each good year and at no other time,** until its fifth age, when a good year makes it a legend. A year is good exactly when the ledger's takings for its four days reach the goal. Each time that it grows, its glow is warmer, its breakfast is larger, and on that breakfast the oven starts hotter than it did the day before.
-
-### Proved of saving
-
-These hold for every change that the page asks to save, including Undo and any button that's added later.
+These rules hold for every change that the page asks to save, including Undo and any button that's added later. Their proofs rest on Stet's experimental model of a page, and stop at the browser's storage.
 
 - **Each save is either one whole bake, or leaves the ledger alone and takes nothing from the pantry.** A bake turns a morning into its evening, pays by that morning's preview, and comes only from lighting the oven. An evening can only become the next morning, and the salamander grows only then, after a good year.
 - **No save loses a recipe, a stage of building or the legend.** The purse grows only by a bake's takings, or by the neighbors' gift overnight.
-- **Starting over is the one exception to those,** and comes only after a yes to a question. Which question is only tested.
-- **Nothing is saved, even by starting over, until a check for a newer save has passed.** That the check compares the newest save with the bakery that the player saw is only tested.
+- **Starting over is the one exception to those,** and comes only after a yes to a question.
+- **Nothing is saved, even by starting over, until a check for a newer save has passed.**
 
-These proofs rest on Stet's experimental model of a page, and stop at the browser's storage. That a change is stored as it was made, and read back, is only tested. Progress can still be lost to a killed browser, to two tabs that save at the same moment, or to a save that can't be read. And if the site is put back to a version from before the scales, its first save drops them, with no refund.
+Which question is asked is only tested, and so is that the check compares the newest save with the bakery that the player saw. Tests also check that the bake is the one on the screen, and happens once, through reloads, a drag that's under way, full storage, a second tab, or a tab that has missed another's saves.
 
-A save is checked as it's read. If its trays overlap, or use a space or a recipe that it hasn't got, or its meal is too large, or its ledger has a day twice or one that's still to be baked, or any number in it is above 1,000,000,000,000, the page says that it couldn't be read and starts a new bakery. The old text stays in the browser, under `bakery.unread`.
+A save is checked as it's read. It's unreadable if its trays overlap, or use a space or a recipe that it hasn't got, or its meal is too large, or its ledger has a day twice or one that's still to be baked, or any number in it is above 1,000,000,000,000. The page then says so and starts a new bakery, and the old text stays in the browser under `bakery.unread`. A save at that limit can be read and baked. One that's played past it is paid in full, but may be unreadable afterward.
 
-### Only tested
+A save from before there were scales opens without them. An evening that was saved under older rules keeps its pay. Its trays and the receipt's lines show what they'd earn now, and the receipt says so if they add up to something else.
 
-- The figures in the tables, such as prices, orders and the size of each share of heat. The tests try only some of them.
-- Which advice a tray gets within the limits above, and its wording. Whether an overbaked or underbaked tray is told to move is compared with the preview of a quarter more and less, on drawn plans. Advice doesn't say if another tray is in the way, or promise that the tray can be made perfect.
-- That a save with a number above 1,000,000,000,000 isn't read, and that one at that limit is, and can be baked.
-- That a game that was saved before there were scales opens as it was, without them.
-- That every order can be filled, and that the game can be won, but not without growing the bakery.
-- That no figure on the door's row touches another, even with one in every quarter. That's measured in Chromium, at 390, 1021 and 1280 wide.
-- That the chart's label stays on the chart, and covers no mark and none of the selected tray's dots. It's proved to keep 9% of the chart's height from every dot at 13:00 or later, and to be 4% below or 21% above every mark from 12:42 until just before 17:45. That this is room enough is measured in Chromium, for every recipe in several ovens, at 390 and 1280 wide.
-- That Refit takes the turns and the moves that are described above. It's compared with a slow model that forecasts every move in every set of spaces.
-- That sixty trays are refitted in under two seconds. That's timed in Chromium, where they take about a third of a second.
-- That no recipe's mark covers another. They're proved to keep 5% of the chart's width or 14% of its height apart. That this is room enough is measured in Chromium, at 390 and 1280 wide.
-- That a press on a tray selects it and moves nothing, and that a drag follows only the pointer. That's tried in Chromium, by mouse and emulated touch, in windows from 360 to 1280 wide that are scrolled to several places. No real phone has been tried.
-- The order of the panels on a phone, and that the shelves' names and the degrees stay in view.
-- That quick clicks on a sack all count, and that buying one doesn't move its button, even as the purse falls short of the day's costs. That's measured in Chromium, in windows from 320 to 1280 wide.
-- All that the page draws, which change each button asks for, and its dragging, keys, Undo and saving.
-- That the bake is the one on the screen, and happens once, through reloads, a drag that's under way, full storage, a second tab, or a tab that has missed another's saves.
-- That a lit oven leaves nothing to undo or drop, that the selected tray exists, that a drag never adds, loses or replaces a tray, and that the day's show holds back no more than was paid. Every page test checks these after each event.
+## Known limits
 
-## Where the brief was silent
+Stet's pages are experimental, and this one has been tried only in Chromium. Presses and drags are tried by mouse and by emulated touch, in windows from 360 to 1280 wide that are scrolled to several places. No real phone has been tried.
 
-- A year is four market days, one in each season. It's good if its takings, before costs, reach the goal. A lean year can be tried again, and the game goes on after the legend.
-- The salamander grows four times, and a fifth good year makes it a legend. It grows by the takings, however little it was fed.
-- A tray has one reading as each quarter begins, and none as it comes out. So it misses what the walls leak in its last quarter, and in winter a perfect tray can come out 11° below its range.
-- Nothing forces the order of the recipes except the heat that they need.
-- The village buys a recipe's best trays first, whenever they come out: perfect, then good, then fair. Within a grade, the one that comes out sooner goes first. If they come out together, the order is hearth, low shelf, mid shelf, top shelf, loft, rafters. Those beyond the day's demand are surplus. A ruined tray earns nothing, uses up no demand and isn't surplus.
-- An evening that was saved under older rules keeps its pay. Its trays and the receipt's lines show what they'd earn now, and the receipt says so if they add up to something else.
-- Whatever the pantry lacks is bought as the oven is lit, and has to be affordable then. The whole day is settled at that moment, so skipping it or reloading changes nothing.
-- When advice tries a quarter more, a tray that's in the way is left out altogether, along with the heat that it would steal.
-- A save that's been edited to just under 1,000,000,000,000 can be played past that limit. The bake pays in full and the game goes on, but after a reload the save counts as one that can't be read.
-- The "coins short" line says "Use less fuel, or bake fewer trays" even with no bundles.
-- The plan is kept for the next day. When the salamander grows, its breakfast grows to fill it. It's hungrier, so its old breakfast may give a cooler dawn: on four bundles of oak, a kindler gives 311° and a hatchling 330°.
-- A tray that's still being dragged as the oven is lit is baked where it's shown. Any other change to the plan calls off the drag.
-- A dragged batch stops at dawn, at dusk and at a quarter's length, as soon as any of its trays does, however far the pointer has gone. With Whole batch on, a drag never changes a tray's space, even if it's alone in its batch.
-- B works wherever the focus is, so long as the switch is showing. Flipping the switch or pressing Refit calls off a drag. Once the oven is lit, no batch is outlined.
-- For Refit, a plan with no trays is empty even if the door is propped. It never props or shuts the door.
-- Overnight, the neighbors make a small purse up to ten coins for each bundle of its appetite.
+Progress can be lost. A browser that's killed can lose the last minute, two tabs that save within milliseconds can lose one change, and an unreadable save gives way to a new game. If the site is put back to a version from before the scales, its first save drops them, with no refund.
+
+Advice doesn't say if another tray is in the way, or promise that a tray can be made perfect. It looks only one step ahead, so it can go in a circle. On the first day, with the door propped at 8:15, loaves from 7:45 to 9:00 are told to go in later, and from 8:00 to 9:15 to go in earlier.
+
+Add doesn't weigh the heat that a new tray steals from later ones, so it can lower the takings.
+
+The "coins short" line says "Use less fuel, or bake fewer trays" even with no bundles.
 
 ## The code
 
-In site/src, rules/ has the plain functions and their claims, state/ has the page's vars, and views/ draws them. Start at rules/bakery.stet, and see rules/saving.stet for how a save is read. Refit's rounds are in rules/refit.stet, and its search is in rules/moves.stet. The claims on every handler are at the top of app.stet, and rules/turn.stet says what a save may do. views/still_page.stet keeps the timeline still under a press.
+    stet prove             # proves the claims
+    stet test              # runs the tests
+    stet test --scripts    # also times Refit, and tries the middle button, in Chromium
+    stet release           # writes the site to site/dist
+
+In site/src, rules/ has the plain functions and their claims, state/ has the page's vars, and views/ draws them. Start at rules/bakery.stet.
+
+| For | Read |
+|-|-|
+| What a save may do, and how it's read | the claims at the top of app.stet, rules/turn.stet and rules/saving.stet |
+| Where a new tray goes | rules/placing.stet |
+| How far trays can move | rules/lone_tray.stet and rules/batch.stet |
+| Dragging and the keys | state/drag.stet, views/pointer.stet and views/keys.stet |
+| Refit's rounds and its search | rules/refit.stet and rules/moves.stet |
+| The chart's layout | views/chart_sizes.stet |
+| Keeping the page still under a press | views/still_page.stet |
+
+The page tests are beside app.stet, with one file to a subject, and share helpers.tests. After each event, they all check that a lit oven leaves nothing to undo or drop, that the selected tray exists, that a drag never adds, loses or replaces a tray, and that the day's show holds back no more than was paid.
 
 The page uses Stet's look, icons, dialogs, toasts, tabs, tooltips, undo, shortcuts and data table. It leaves out extra/sortable, since a tray is placed at a time and isn't a row in an order. Only B goes through widgets/shortcuts, since the other keys belong to the tray or the door that has the focus.
