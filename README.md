@@ -156,7 +156,7 @@ A quarter more or less goes by the percentage that the page would show, and no t
 The chart has a labeled band for the chosen recipe's range, unless that's off its top, and a dot for each of the selected tray's readings. Each recipe has a mark where the curve passes the middle of its range. If one drop passes the middle and ends below the range, the mark is on that drop, at the middle's heat. A mark that would cover another moves sideways. The label stays on the chart, and moves up when dots are in its way, or to the nearest clear place when a mark is.
 
 - **A recipe on the menu has a mark whenever the curve passes the middle of its range,** at a heat within that range. Marks keep 5% of the chart's width or 14% of its height apart.
-- **The label keeps 9% of the chart's height from every dot** at 13:00 or later. It's 4% below or 21% above every mark from 12:42 until just before 17:45.
+- **The label keeps 9% of the chart's height from every dot** at 13:00 or later. It's at least 4% below or 21% above every mark from 12:42 until just before 17:45.
 
 That's room enough for no mark to cover another, and for the label to cover no mark or dot. This is measured in Chromium at 390 and 1280 wide, for every recipe in several ovens.
 
