@@ -60,7 +60,9 @@ fn Search.best_move(self) -> Move? {
     for start in 0..quarters_in_day { moves.append(@moves_from(start, spaces)) }
   }
 
-  moves.min_by(it => (-it.takings, it.trays[0].start, it.trays[0].end, it.trays[0].space.above_hearth))
+  moves.min_by(
+    it => (-it.takings, it.trays[0].start, it.trays[0].end, it.trays[0].space.above_hearth)
+  )
 }
 
 // The moves that ruin nothing and go in at `start`. The `spaces` are all in the oven or all above

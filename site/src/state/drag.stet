@@ -44,8 +44,12 @@ pub fn begin(grip: Grip) { @drag = :moving(grip, game.bakery.plan) }
 pub fn move(quarters: Int, space: Space) {
   :moving(grip, _) = @drag else return
   if planner.selected != grip.index { return }
-  wanted =
-    if grip.is_by_end { stretched(grip.tray, quarters) } else { slid(grip.tray, quarters, space) }
+  wanted = if grip.is_by_end {
+    stretched(grip.tray, quarters)
+  } else {
+    slid(grip.tray, quarters, space)
+  }
+
   if planner.dragged(wanted) is some(plan) { @drag = :moving(grip, plan) }
 }
 

@@ -89,11 +89,7 @@ view Notes(oven: Oven, curve: Curve, top: Int) {
 }
 
 view Landmark(mark: Mark, top: Int) {
-  <span
-    class="landmark"
-    style.left="{along(mark.tenths)}%"
-    style.bottom="{up(mark.degrees, top)}%"
-  >
+  <span class="landmark" style.left="{along(mark.tenths)}%" style.bottom="{up(mark.degrees, top)}%">
     <FoodIcon recipe={mark.recipe} size={sizes.mark_pixels}/>
   </span>
 }
@@ -101,7 +97,10 @@ view Landmark(mark: Mark, top: Int) {
 // The points of the curve that a tray is judged by.
 fn dots_of(tray: Tray, curve: Curve) -> List<Dot> {
   felt = curve.felt_by(tray)
-  List.filled_by(felt.size, i => Dot { tenths: (tray.start + i) * tenths_in_quarter, degrees: felt[i] })
+  List.filled_by(felt.size, i => Dot {
+    tenths: (tray.start + i) * tenths_in_quarter,
+    degrees: felt[i],
+  })
 }
 
 view Readings(recipe: Recipe, dots: [Dot], top: Int) {
